@@ -1,0 +1,25 @@
+import ./lists { Garment, Lists }
+import ./swap { Swap }
+
+pub fn codes(text: Str) -> List<Text> { text.words().list().map(word => Text(word)) }
+
+// Builds lists from a shorthand such as "A1>B1,C1 B1>A1". A code's letter is its owner's name.
+pub fn lists_of(shorthand: Str) -> Lists {
+  var lists = Lists {}
+  for entry in shorthand.words() {
+    (code, wanted) = entry.cut('>')
+    owner = code.first_bytes(1)
+    accepts = codes((wanted else "").replace(",", " "))
+    lists.addresses[owner] = "{owner} Street"
+    lists.garments[code] = Garment { owner, title: "Coat {code}", accepts }
+  }
+
+  lists
+}
+
+// Describes each circle, as in "2: A1 B1 locked".
+pub fn outline(swap: Swap) -> List<Text> {
+  swap.circles.map((number, circle) => {
+    "{number}: {circle.codes.join(" ")}{if circle.is_locked { " locked" } else { "" }}"
+  })
+}

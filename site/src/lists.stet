@@ -1,0 +1,51 @@
+// What the members have offered, and which loops of trades their offers allow.
+//
+// `loop` is a keyword, so the code calls a loop of trades a circle. A circle is a list of garments'
+// codes, in which each garment goes to the owner of the next, and the last to the owner of the
+// first.
+
+// `accepts` has the codes of the garments that the owner would take in return for this one.
+pub data Garment { owner: Text, title: Text, accepts: List<Text> }
+
+pub data Lists {
+  text: Text = "",  // This is what the organizer pasted, which is kept for her to edit.
+  addresses: Map<Text, Text> = Map(),  // Every member is here by name, even with no address.
+  garments: Map<Text, Garment> = Map(),  // The keys are the garments' codes.
+}
+
+pub fn next_place(place: Size, size: Size) -> Size {
+  require place < size
+  claim result == (place + 1) % size
+
+  if place + 1 == size { 0 } else { place + 1 }
+}
+
+pub fn previous_place(place: Size, size: Size) -> Size {
+  require place < size
+  claim result < size and next_place(result, size) == place
+
+  if place == 0 { size - 1 } else { place - 1 }
+}
+
+// Whether the owner of `given` said that they'd take `received` for it.
+pub fn Lists.would_trade(self, given: Str, received: Str) -> Bool {
+  @garments.get(given) is some(garment) and garment.accepts.has(received)
+}
+
+pub fn Lists.owner_of(self, code: Str) -> Text? { @garments.get(code)?.owner }
+
+// A circle is allowed if everyone in it gets something that they accept, and nobody is in it twice.
+pub fn Lists.allows(self, codes: [Text]) -> Bool {
+  codes.size >= 2 and every place in 0..codes.size {
+    @would_trade(codes[place], codes[previous_place(place, codes.size)])
+      and every earlier in 0..place { @owner_of(codes[earlier]) != @owner_of(codes[place]) }
+  }
+}
+
+// Whether a code still means the same garment, from the same member, in another version of the
+// lists.
+pub fn Lists.agrees_on(self, other: Lists, code: Str) -> Bool {
+  ours = @garments.get(code) else return false
+  theirs = other.garments.get(code) else return false
+  ours.owner == theirs.owner and ours.title == theirs.title
+}

@@ -1,0 +1,102 @@
+// One month's swap, and every change that can be made to it. Other files can read a Swap but can't
+// write its fields, so the claims on the type hold whatever the search or the page does.
+import json { Json }
+import ./lists { Lists }
+
+pub data Circle { codes: List<Text>, is_locked: Bool = false }
+
+pub type Swap {
+  pub readonly lists: Lists = Lists {},
+  pub readonly circles: Map<Int, Circle> = Map(),  // The keys are the numbers on cards and slips.
+  pub readonly withdrawn: Set<Text> = Set(),
+  next_number: Int = 1,
+}
+  // A member gives up a garment only in return for one that they accepted for it.
+  claim every _, circle in @circles { @lists.allows(circle.codes) }
+  // Every garment is in at most one circle.
+  claim every number, circle in @circles {
+    every other_number, other in @circles {
+      number == other_number or are_apart(circle.codes, other.codes)
+    }
+  }
+  // Nobody is promised a garment that has been withdrawn.
+  claim every _, circle in @circles {
+    every code in circle.codes { not @withdrawn.has(code) }
+  }
+  claim every number, _ in @circles { number < @next_number }
+
+pub Swap is Json
+
+fn are_apart(codes: [Text], others: [Text]) -> Bool { codes.all(code => not others.has(code)) }
+
+pub fn Swap.new(take lists: Lists = Lists {}) -> Swap { Swap { lists } }
+
+pub fn Swap.has_room_for(self, codes: [Text]) -> Bool {
+  @lists.allows(codes)
+    and codes.all(code => not @withdrawn.has(code))
+    and @circles.all((_, circle) => are_apart(codes, circle.codes))
+}
+
+// Adds an unlocked circle under a new number. Returns false if that would break a rule.
+pub fn Swap.propose(edit self, codes: [Text]) -> Bool {
+  claim result == old @has_room_for(codes)
+  claim if result { @circles.get(old @next_number) == Circle { codes } }
+  claim if not result { identical(self, old self) }
+  claim every number, circle in old @circles { @circles.get(number) == circle }
+
+  if not @has_room_for(codes) { return false }
+  @circles[@next_number] = Circle { codes }
+  @next_number += 1
+  true
+}
+
+pub fn Swap.set_locked(edit self, number: Int, is_locked: Bool) {
+  claim @circles.size == old @circles.size
+  claim every other, circle in old @circles {
+    @circles.get(other) == if other == number { Circle { ..circle, is_locked } } else { circle }
+  }
+
+  if edit @circles.get(number) is some(circle) { circle.is_locked = is_locked }
+}
+
+pub fn Swap.withdraw(edit self, code: Str) {
+  claim @withdrawn.has(code)
+
+  // The garment's whole circle goes, and every other circle stays as it was.
+  claim every number, circle in old @circles {
+    if circle.codes.has(code) { not @circles.has(number) } else { @circles.get(number) == circle }
+  }
+
+  claim every number, _ in @circles { (old @circles).has(number) }
+
+  @circles.retain((_, circle) => not circle.codes.has(code))
+  @withdrawn.add(code)
+}
+
+// Offers a withdrawn garment again. The circle that it was in doesn't come back with it.
+pub fn Swap.put_back(edit self, code: Str) {
+  claim not @withdrawn.has(code) and identical(@circles, old @circles)
+
+  @withdrawn.swap_remove(code)
+}
+
+// Members agree to particular garments, so a circle doesn't outlast a change to what a code means.
+pub fn Swap.would_keep(self, circle: Circle, lists: Lists) -> Bool {
+  lists.allows(circle.codes) and circle.codes.all(code => @lists.agrees_on(lists, code))
+}
+
+pub fn Swap.replace_lists(edit self, lists: Lists) {
+  claim @lists == lists
+  claim every number, circle in old @circles {
+    @circles.get(number) == if (old self).would_keep(circle, lists) { some(circle) } else { none }
+  }
+
+  // An edit never puts a withdrawn garment back on offer.
+  claim every code in old @withdrawn { @withdrawn.has(code) or not lists.garments.has(code) }
+
+  var circles = copy @circles
+  circles.retain((_, circle) => @would_keep(circle, lists))
+  @circles = circles
+  @withdrawn.retain(code => lists.garments.has(code))
+  @lists = lists
+}

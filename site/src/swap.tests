@@ -1,0 +1,66 @@
+import ./helpers { codes, lists_of, outline }
+
+const offers = "A1>C1,D1 B1>A1 C1>B1 D1>A1 A2>B2 B2>A2"
+
+fn with_two_locked() -> Swap {
+  var swap = Swap(lists_of(offers))
+  expect swap.propose(codes("A1 B1 C1")) and swap.propose(codes("A2 B2"))
+  swap.set_locked(1, true)
+  swap.set_locked(2, true)
+  swap
+}
+
+test "a circle is taken only in the direction that its members accept" {
+  var swap = Swap(lists_of(offers))
+  expect not swap.propose(codes("C1 B1 A1"))
+  expect swap.propose(codes("A1 B1 C1"))
+  expect outline(swap) == ["1: A1 B1 C1"]
+}
+
+test "a circle needs listed garments from two or more different members" {
+  var swap = Swap(lists_of("A1>A1,A2,B1,Z9 A2>A1 B1>A1"))
+  expect not swap.propose(codes(each("", "A1", "A1 A2", "A1 Z9", "A1 B1 A1 B1")))
+}
+
+test "a garment can't join a second circle" {
+  var swap = with_two_locked()
+  expect not swap.propose(codes("A1 D1"))
+}
+
+test "a withdrawal dissolves its circle, frees the rest of it, and leaves the other alone" {
+  var swap = with_two_locked()
+  swap.withdraw("B1")
+  expect not swap.propose(codes("A1 B1 C1"))
+  expect swap.propose(codes("A1 D1"))
+  expect outline(swap) == ["2: A2 B2 locked", "3: A1 D1"]
+}
+
+test "a garment that's put back can be traded again, in a circle with a new number" {
+  var swap = with_two_locked()
+  swap.withdraw("B1")
+  swap.put_back("B1")
+  expect swap.propose(codes("A1 B1 C1"))
+  expect outline(swap) == ["2: A2 B2 locked", "3: A1 B1 C1"]
+}
+
+test "new lists dissolve just the circles that they change" {
+  var swap = with_two_locked(), changed = lists_of("{offers} E1>A1")
+  swap.replace_lists(changed)
+  expect swap.circles.size == 2
+  match each(0..4) {
+    0 => changed.garments["B1"].accepts = []
+    1 => changed.garments["B1"].title = "A different coat"
+    2 => changed.garments["B1"].owner = "E"
+    else => _ = changed.garments.swap_remove("B1")
+  }
+
+  swap.replace_lists(changed)
+  expect outline(swap) == ["2: A2 B2 locked"]
+}
+
+test "a saved swap reads back, unless it has been changed to break a rule" {
+  saved = json.encode(with_two_locked())
+  expect json.try_decode<Swap>(saved) == with_two_locked()
+  broken = saved.replace(`["A2","B2"]`, each(`["A1","D1"]`, `["A2","D1"]`, `["A2","Z9"]`))
+  expect json.try_decode<Swap>(broken) is none
+}
