@@ -1,0 +1,77 @@
+fn problems_in(text: Str) -> List<Text> {
+  read_lists(text).problems.map(it => "{it.severity.name} {it.line_number}: {it.message}")
+}
+
+test "lists are read whatever their case, spacing and punctuation" {
+  text = """
+    # January
+    member:  Zoë\u{a0}Adler
+    Address: 1 High St
+    ADDRESS: Leeds
+
+    z1: Red coat: wool, M; Accepts: b1 or B2, b1.
+    Member: Ben
+    B1 : Boots accepts Z1
+    B2: Hat, accepts nothing
+    """
+  Reading { lists, problems } = read_lists(text.replace("\n", each("\n", "\r\n")))
+  expect problems.is_empty()
+  expect lists.addresses.map((name, address) => "{name}={address}")
+    == ["Zoë Adler=1 High St\nLeeds", "Ben="]
+  expect lists.garments.keys() == ["Z1", "B1", "B2"]
+  expect lists.garments.values() == [
+    Garment { owner: "Zoë Adler", title: "Red coat: wool, M", accepts: ["B1", "B2"] },
+    Garment { owner: "Ben", title: "Boots", accepts: ["Z1"] },
+    Garment { owner: "Ben", title: "Hat", accepts: [] },
+  ]
+}
+
+test "a line that could be misread is an error" {
+  text = """
+    Address: 1 High St
+    A1: Coat; accepts nothing
+    Member: Ada
+    A1: Coat; accepts nothing
+    a1: Hat; accepts nothing
+    A2: Scarf
+    A3: accepts B1
+    A4: Belt; accepts B1 but not B2
+    Memebr: Ben
+    Member:
+    Member: ADA
+    """
+  expect problems_in(text) == [
+    "error 1: Put a “Member:” line above this address.",
+    "error 2: Put a “Member:” line above this garment.",
+    "error 5: A1 is already the code of the garment on line 4.",
+    "error 6: End this line with “accepts” and some codes, or with “accepts nothing”.",
+    "error 7: Say what A3 is, as in “A3: Blue coat”.",
+    "error 8: “but” isn't a code. List only codes after “accepts”.",
+    "error 9: Start this line with “Member:”, “Address:” or a code such as “A1:”.",
+    "error 10: This member has no name.",
+    "error 11: ADA is already on line 3. Join the two lists, or tell the names apart.",
+  ]
+}
+
+test "a wish for an unlisted garment, or for one's own, is left out with a warning" {
+  text = "Member: Ada\nA1: Coat; accepts Z9 A1 B1\nMember: Ben\nB1: Boots; accepts A1"
+  expect read_lists(text).lists.garments["A1"].accepts == ["B1"]
+  expect problems_in(text) == [
+    "warning 2: Nobody lists Z9, so that wish is left out.",
+    "warning 2: A1 is Ada's own garment, so that wish is left out.",
+  ]
+}
+
+test "any text can be read, and leaves only wishes for other members' garments" (
+  name: Text,
+  title: Text,
+  wishes: Text,
+) {
+  lists = read_lists(
+    "Member: {name}\nA1: {title} accepts B1 {wishes}\nMember: Ben\nB1: {title} accepts A1"
+  ).lists
+  for _, garment in lists.garments {
+    expect lists.addresses.has(garment.owner)
+    expect garment.accepts.all(code => lists.garments[code].owner != garment.owner)
+  }
+}
