@@ -1,3 +1,4 @@
+import random
 import ./lists { Garment, Lists }
 import ./swap { Swap }
 
@@ -22,4 +23,17 @@ pub fn outline(swap: Swap) -> List<Text> {
   swap.circles.map((number, circle) => {
     "{number}: {circle.codes.join(" ")}{if circle.is_locked { " locked" } else { "" }}"
   })
+}
+
+// Makes lists in which each garment accepts up to `wishes` of the others.
+pub fn random_lists(seed: Int, members: Int, garments: Int, wishes: Int) -> Lists {
+  var rng = random.new(seed), lists = Lists {}
+  for number in 0..garments {
+    owner = "Member {rng.below(members)}"
+    accepts = List.filled_by(wishes, _ => "G{rng.below(garments)}")
+    lists.addresses[owner] = ""
+    lists.garments["G{number}"] = Garment { owner, title: "Coat", accepts }
+  }
+
+  lists
 }

@@ -31,6 +31,13 @@ fn are_apart(codes: [Text], others: [Text]) -> Bool { codes.all(code => not othe
 
 pub fn Swap.new(take lists: Lists = Lists {}) -> Swap { Swap { lists } }
 
+// Returns the garments that a search may use.
+pub fn Swap.open_codes(self) -> List<Text> {
+  locked =
+    Set.of(@circles.values().filter(circle => circle.is_locked).flat_map(circle => circle.codes))
+  @lists.garments.keys().filter(code => not locked.has(code) and not @withdrawn.has(code))
+}
+
 pub fn Swap.has_room_for(self, codes: [Text]) -> Bool {
   @lists.allows(codes)
     and codes.all(code => not @withdrawn.has(code))
@@ -48,6 +55,22 @@ pub fn Swap.propose(edit self, codes: [Text]) -> Bool {
   @circles[@next_number] = Circle { codes }
   @next_number += 1
   true
+}
+
+// Takes a search's circles in place of the unlocked ones. One that was already there keeps its
+// number.
+pub fn Swap.set_proposals(edit self, proposals: [List<Text>]) {
+  // A search leaves every locked circle alone, and locks none.
+  claim every number, circle in old @circles {
+    if circle.is_locked { @circles.get(number) == circle }
+  }
+
+  claim every number, circle in @circles {
+    if circle.is_locked { (old @circles).get(number) == circle }
+  }
+
+  @circles.retain((_, circle) => circle.is_locked or proposals.has(circle.codes))
+  for codes in proposals { _ = @propose(codes) }
 }
 
 pub fn Swap.set_locked(edit self, number: Int, is_locked: Bool) {
