@@ -16,5 +16,13 @@
 h1, h2, h3 { font-family: var(--font-heading) }
 
 @media screen {
-  body { background: var(--linen) }
+  html, body { background: var(--linen) }
+}
+
+.code {
+  flex: none;
+  padding: 0.05rem 0.35rem;
+  border-radius: 4px;
+  background: color-mix(in srgb, var(--wood) 28%, transparent);
+  font: 600 0.75rem/1.5 ui-monospace, monospace;
 }

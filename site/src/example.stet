@@ -2,6 +2,7 @@
 import ./reading { read_lists }
 import ./search { search }
 import ./swap { Swap }
+import ./wardrobe { kind_of }
 
 const example_text: Str = embed "example.txt"
 
@@ -14,3 +15,4 @@ fn searched_example() -> Swap {
 }
 
 expect read_lists(example_text).problems.is_empty()
+expect example_swap.lists.garments.all((_, garment) => kind_of(garment.title) != :other)

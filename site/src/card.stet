@@ -1,0 +1,33 @@
+// One loop's card, with its ring and who sends what to whom.
+import ./lists { Lists }
+import ./parcels { parcels_of }
+import ./ring { Ring }
+import ./swap { Circle }
+
+pub view Card(number: Int, circle: Circle, lists: Lists) {
+  <article
+    class="loop"
+    class.locked={circle.is_locked}
+    id="loop-{number}"
+    aria-label="Loop {number}"
+  >
+    <header>
+      <h3>"Loop {number}"</h3>
+      <span class="state">
+        if circle.is_locked { "Locked" } else { "Proposed" }
+      </span>
+    </header>
+    <Ring garments={circle.codes.map(code => lists.garments[code])} is_locked={circle.is_locked}/>
+    <ol>
+      for parcel in parcels_of(lists, number, circle.codes) key parcel.code {
+        <li>
+          <span class="code">{parcel.code}</span>
+          <div>
+            <span>{lists.garments[parcel.code].title}</span>
+            <small class="muted">"{parcel.sender} → {parcel.recipient}"</small>
+          </div>
+        </li>
+      }
+    </ol>
+  </article>
+}
