@@ -26,3 +26,5 @@ h1, h2, h3 { font-family: var(--font-heading) }
   background: color-mix(in srgb, var(--wood) 28%, transparent);
   font: 600 0.75rem/1.5 ui-monospace, monospace;
 }
+
+.toolbar { display: flex; flex-wrap: wrap; align-items: center; justify-content: space-between; gap: 0.75rem 1.5rem }

@@ -1,13 +1,14 @@
-import ./card { Card }
-import ./example { example_swap }
+import widgets/dialog
+import widgets/toasts
+import widgets/tooltips
+import ./loops_screen { LoopsScreen }
 
 view Page() {
-  <main class="flow">
-    <h1>"Clothing Swap Circles"</h1>
-    <div class="columns">
-      for number, circle in example_swap.circles {
-        <Card number={number} circle={circle} lists={example_swap.lists}/>
-      }
-    </div>
-  </main>
+  <div class="page">
+    <header class="toolbar"><h1>"Clothing Swap Circles"</h1></header>
+    <main class="stack"><LoopsScreen/></main>
+    <dialog.ConfirmDialog/>
+    <toasts.ToastList/>
+    <tooltips.Tooltips/>
+  </div>
 }

@@ -1,14 +1,12 @@
 import test_tabs { css, open_tab }
+import ./page_helpers { figures, locked, loops, search_again, wait_for_search }
 
 with test_tabs
 
 test "a first visit shows the example's loops, with the shortest first" {
   tab = open_tab("/")
-  loops = List.filled_by(
-    tab.count(css(".loop")),
-    index => tab.texts(css("#loop-{index + 1} .code")).join(" "),
-  )
-  expect loops == ["A2 G1", "D2 H1", "A1 B1 C1", "D1 E1 F1", "F2 H2 L2", "I1 J1 K1 L1"]
+  expect figures(tab) == ["12 of 14", "17 of 26", "0 of 6"]
+  expect loops(tab) == ["A2 G1", "D2 H1", "A1 B1 C1", "D1 E1 F1", "F2 H2 L2", "I1 J1 K1 L1"]
 }
 
 test "a card's list and its ring both say who sends what to whom" {
@@ -25,4 +23,48 @@ test "a card's list and its ring both say who sends what to whom" {
   // The first thread runs clockwise, from Ada's side to Ben's.
   expect tab.attribute(css("#loop-3 .thread:first-child"), "d")
     == "M-42.3 -65.5A78 78 0 0 1 42.3 -65.5"
+}
+
+test "withdrawing from a locked loop asks first, and leaves the other locked loop alone" {
+  tab = open_tab("/")
+  tab.click("Lock Loop 3")
+  tab.click("Lock Loop 4")
+  tab.click("Withdraw B1")
+  tab.click("Cancel")
+  expect locked(tab) == ["Loop 3", "Loop 4"]
+
+  tab.click("Withdraw B1")
+  tab.click("Withdraw it")
+  expect tab.is_visible("B1 is withdrawn, and Loop 3 is dissolved.")
+  expect figures(tab) == ["10 of 14", "14 of 25", "1 of 5"]
+  expect tab.count(css(".alert.warning")) == 1
+
+  search_again(tab)
+  expect tab.is_visible("Found 1 new loop.") and tab.count(css(".alert.warning")) == 0
+  expect loops(tab) == ["A2 G1", "D2 H1", "D1 E1 F1", "F2 H2 L2", "I1 J1 K1 L1", "A1 N1 K2 C1"]
+  expect locked(tab) == ["Loop 4"]
+}
+
+test "changing the longest loop searches again, around what's locked" {
+  tab = open_tab("/")
+  tab.type("Longest loop", "Up to 5 people a loop")
+  wait_for_search(tab)
+  expect loops(tab).last() == "C2 E2 G2 J2 M1"
+  tab.click("Lock Loop 7")
+  tab.type("Longest loop", "Pairs only")
+  wait_for_search(tab)
+  expect loops(tab) == ["A2 G1", "D2 H1", "C2 E2 G2 J2 M1"]
+  expect tab.is_visible("Found no new loops. No longer proposed: Loop 3, Loop 4, Loop 5, Loop 6.")
+}
+
+test "work outlasts a reload, and a search doesn't undo what another tab does meanwhile" {
+  tab = open_tab("/")
+  other = open_tab("/")
+  tab.click("Search again")
+  other.click("Lock Loop 2")
+  other.click("Withdraw G1")
+  wait_for_search(tab)
+  tab.reload()
+  expect locked(tab) == ["Loop 2"] and loops(tab).first() == "D2 H1"
+  expect loops(other) == loops(tab)
 }

@@ -31,3 +31,5 @@ h3 { margin: 0; font-size: 1.25rem }
 ol { display: grid; gap: 0.5rem; margin: 0; padding: 0; list-style: none }
 li { display: flex; align-items: center; gap: 0.6rem }
 li div { display: grid; flex: 1; line-height: 1.3; overflow-wrap: anywhere }
+footer { display: flex; gap: 0.25rem; margin-top: auto; padding-top: 0.25rem }
+.lock { flex: 1 }

@@ -13,7 +13,7 @@ pub view Ring(garments: [Garment], is_locked: Bool) {
   // This is how many degrees a thread leaves free for the disc at each of its ends.
   live gap = ((@disc + 5.0) / radius).to_degrees()
 
-  <svg class="ring" class.locked={is_locked} viewBox="-180 -122 360 244" aria-hidden="true">
+  <svg class="ring" class.locked={is_locked} viewBox="-172 -112 344 246" aria-hidden="true">
     for place, garment in garments key place {
       // The first trade goes over the top, from left to right.
       angle = (F64(place) - 0.5) * @step - 90.0

@@ -31,6 +31,10 @@ fn are_apart(codes: [Text], others: [Text]) -> Bool { codes.all(code => not othe
 
 pub fn Swap.new(take lists: Lists = Lists {}) -> Swap { Swap { lists } }
 
+pub fn Swap.circle_with(self, code: Str) -> Int? {
+  @circles.keys().first_where(number => @circles[number].codes.has(code))
+}
+
 // Returns the garments that a search may use.
 pub fn Swap.open_codes(self) -> List<Text> {
   locked =
