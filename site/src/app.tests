@@ -68,3 +68,25 @@ test "work outlasts a reload, and a search doesn't undo what another tab does me
   expect locked(tab) == ["Loop 2"] and loops(tab).first() == "D2 H1"
   expect loops(other) == loops(tab)
 }
+
+test "Undo brings back a dissolved loop with its lock, and skips a search that changed nothing" {
+  tab = open_tab("/")
+  expect tab.is_disabled("Undo")
+  tab.click("Lock Loop 3")
+  tab.click("Withdraw B1")
+  tab.click("Withdraw it")
+  tab.click("Undo")
+  expect tab.is_visible("Undid withdrawing B1.") and locked(tab) == ["Loop 3"]
+  search_again(tab)
+  tab.press("ctrl+z")
+  expect locked(tab).is_empty() and tab.is_disabled("Undo")
+  tab.click("Redo")
+  expect tab.is_visible("Redid locking Loop 3.") and locked(tab) == ["Loop 3"]
+}
+
+test "Undo can't erase another tab's work" {
+  tab = open_tab("/")
+  tab.click("Lock Loop 1")
+  open_tab("/").click("Lock Loop 2")
+  expect tab.is_disabled("Undo") and locked(tab) == ["Loop 1", "Loop 2"]
+}

@@ -2,6 +2,7 @@
 import json { Json }
 import storage
 import worker
+import extra/undo { History }
 import widgets/dialog
 import widgets/toasts
 import ./example { example_swap }
@@ -13,22 +14,63 @@ data Saved {
   swap: Swap,
   longest: CircleSize = 4,
   needs_search: Bool = false,  // Something has changed that could let a search do better.
+  latest_change: Text = "",    // Undo says this, since what it takes back may be out of sight.
 }
 
 Saved is Json
 
-live store = storage.slot("swap", Saved { swap: example_swap }, area: :unsent)
+var history = History<Saved>.new(max_steps: 100)
+
+live store = storage.slot(
+  "swap",
+  Saved { swap: example_swap },
+  area: :unsent,
+  on.outside_change: @history.clear(),
+)
 
 pub live swap = @store.value.swap
 pub live longest = @store.value.longest
 pub live needs_search = @store.value.needs_search
+pub live can_undo = @history.can_undo()
+pub live can_redo = @history.can_redo()
 
-fn change(make_change: pure fn(edit Saved)) { @store.change(make_change) }
+fn change(description: Str, make_change: pure fn(edit Saved)) {
+  replaced = @store.change(saved => {
+    before = copy saved
+    make_change(edit saved)
+    if saved == before { return none }
+    saved.latest_change = description
+    some(before)
+  })
 
-pub fn lock(number: Int) { change(saved => saved.swap.set_locked(number, true)) }
+  if replaced is some(before) { @history.record(before) }
+}
+
+pub fn undo() {
+  var saved = copy @store.value
+  if not @history.undo(edit saved) { return }
+  toasts.show("Undid {@store.value.latest_change}.")
+  go_back_to(saved)
+}
+
+pub fn redo() {
+  var saved = copy @store.value
+  if not @history.redo(edit saved) { return }
+  toasts.show("Redid {saved.latest_change}.")
+  go_back_to(saved)
+}
+
+fn go_back_to(saved: Saved) {
+  search_again.stop()
+  @store.set(saved)
+}
+
+pub fn lock(number: Int) {
+  change("locking Loop {number}", saved => saved.swap.set_locked(number, true))
+}
 
 pub fn unlock(number: Int) {
-  change(saved => {
+  change("unlocking Loop {number}", saved => {
     saved.swap.set_locked(number, false)
     saved.needs_search = true
   })
@@ -48,7 +90,7 @@ pub action withdraw(code: Text) {
   }
 
   outcome = @swap.circle_with(code).map(number => ", and Loop {number} is dissolved") else ""
-  change(saved => {
+  change("withdrawing {code}", saved => {
     saved.swap.withdraw(code)
     if not outcome.is_empty() { saved.needs_search = true }
   })
@@ -57,7 +99,7 @@ pub action withdraw(code: Text) {
 }
 
 pub fn set_longest(size: CircleSize) {
-  change(saved => {
+  change("changing the longest loop", saved => {
     saved.longest = size
     saved.needs_search = true
   })
@@ -78,7 +120,7 @@ pub action search_again() {
 
     // If the organizer has changed something meanwhile, this answers an old question.
     if @store.value != before { continue }
-    change(saved => {
+    change("the search", saved => {
       saved.swap.set_proposals(found)
       saved.needs_search = false
     })
