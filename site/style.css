@@ -28,3 +28,7 @@ h1, h2, h3 { font-family: var(--font-heading) }
 }
 
 .toolbar { display: flex; flex-wrap: wrap; align-items: center; justify-content: space-between; gap: 0.75rem 1.5rem }
+
+@media print {
+  .screen-only, .toasts { display: none !important }
+}

@@ -1,10 +1,13 @@
 import icons { Icon }
 import widgets/dialog
 import widgets/shortcuts
+import widgets/tabs
 import widgets/toasts
 import widgets/tooltips
 import ./desk
 import ./loops_screen { LoopsScreen }
+import ./screens { Screen }
+import ./slips_screen { SlipsScreen }
 
 type Command = undo | redo
 
@@ -26,7 +29,24 @@ view Page() {
 
   <div class="page" on.keydown={press(event)}>
     <Masthead/>
-    <main class="stack"><LoopsScreen/></main>
+    <tabs.Tabs
+      id="screens"
+      class="screen-only"
+      aria-label="Steps"
+      items={Screen.all}
+      selected={screens.current}
+      on.select={screens.show(value)}
+    >
+      view label(screen) { {screen.label} }
+    </tabs.Tabs>
+    <main>
+      <tabs.Panel id="screens" class="stack">
+        match screens.current {
+          :loops => <LoopsScreen/>
+          :slips => <SlipsScreen/>
+        }
+      </tabs.Panel>
+    </main>
     <dialog.ConfirmDialog/>
     <toasts.ToastList/>
     <tooltips.Tooltips/>
@@ -34,7 +54,7 @@ view Page() {
 }
 
 view Masthead() {
-  <header class="toolbar">
+  <header class="toolbar screen-only">
     <h1>"Clothing Swap Circles"</h1>
     <div class="row">
       <button

@@ -1,0 +1,9 @@
+// Which of the page's tabs is showing.
+pub table Screen | label: Str {
+  loops          | "Loops"
+  slips          | "Slips"
+}
+
+pub var current = Screen.loops
+
+pub fn show(screen: Screen) { @current = screen }
