@@ -29,6 +29,16 @@ h1, h2, h3 { font-family: var(--font-heading) }
 
 .toolbar { display: flex; flex-wrap: wrap; align-items: center; justify-content: space-between; gap: 0.75rem 1.5rem }
 
+/* A screen's work goes on the left, and what explains it goes in panels on the right. */
+.workbench { display: grid; grid-template-columns: minmax(0, 1fr); align-items: start; gap: 1rem }
+
+@media (width >= 60rem) {
+  .workbench { grid-template-columns: minmax(0, 1fr) 20rem }
+}
+
+.panel { padding: 1rem 1.1rem; border: 1px solid var(--border); border-radius: 14px; background: var(--paper) }
+.panel h2 { margin: 0; font-size: 1.25rem }
+
 @media print {
   .screen-only, .toasts { display: none !important }
 }

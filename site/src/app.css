@@ -3,3 +3,17 @@
 }
 
 h1 { margin: 0; font-size: clamp(1.25rem, 4.5vw, 1.9rem) }
+
+/* The welcome is a patch of cloth, with stitching round its edge. */
+.welcome {
+  padding: 1rem 1.4rem;
+  border-radius: 14px;
+  outline: 1.5px dashed #ffffff59;
+  outline-offset: -6px;
+  background: #21504a;
+  color: #f3ecdf;
+}
+
+.welcome p { flex: 1 1 20rem; margin: 0 }
+.welcome strong { display: block; font: italic 400 1.3rem/1.3 var(--font-heading) }
+.welcome button { background: #f3ecdf; color: #21504a }

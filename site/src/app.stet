@@ -5,6 +5,8 @@ import widgets/tabs
 import widgets/toasts
 import widgets/tooltips
 import ./desk
+import ./draft
+import ./lists_screen { ListsScreen }
 import ./loops_screen { LoopsScreen }
 import ./screens { Screen }
 import ./slips_screen { SlipsScreen }
@@ -29,6 +31,7 @@ view Page() {
 
   <div class="page" on.keydown={press(event)}>
     <Masthead/>
+    if desk.is_example { <Welcome/> }
     <tabs.Tabs
       id="screens"
       class="screen-only"
@@ -41,7 +44,13 @@ view Page() {
     </tabs.Tabs>
     <main>
       <tabs.Panel id="screens" class="stack">
+        if draft.is_changed and screens.current != :lists {
+          <p class="alert warning screen-only">
+            "Your edits to the lists aren't in use yet. Choose “Find loops” under Lists."
+          </p>
+        }
         match screens.current {
+          :lists => <ListsScreen/>
           :loops => <LoopsScreen/>
           :slips => <SlipsScreen/>
         }
@@ -75,6 +84,19 @@ view Masthead() {
       >
         <Icon name={icons.redo_2}/>
       </button>
+      if not desk.is_example {
+        <button on.click={draft.start_new_swap()}>"New swap"</button>
+      }
     </div>
   </header>
+}
+
+view Welcome() {
+  <aside class="welcome toolbar screen-only">
+    <p>
+      <strong>"Ada's coat goes to Ben, Ben's boots to Carmen, and Carmen's dress to Ada."</strong>
+      "This is a made-up swap to try. Lock a loop, snip out a garment and search again, then print the slips."
+    </p>
+    <button on.click={draft.start_new_swap()}>"Paste your own lists"</button>
+  </aside>
 }

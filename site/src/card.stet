@@ -8,7 +8,7 @@ import ./swap { Circle }
 
 pub view Card(number: Int, circle: Circle, lists: Lists) {
   <article
-    class="loop"
+    class="loop panel"
     class.locked={circle.is_locked}
     id="loop-{number}"
     aria-label="Loop {number}"

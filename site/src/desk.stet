@@ -6,8 +6,10 @@ import extra/undo { History }
 import widgets/dialog
 import widgets/toasts
 import ./example { example_swap }
+import ./lists { Lists }
 import ./market { CircleSize }
 import ./search { search }
+import ./summary { loop_names }
 import ./swap { Swap }
 
 data Saved {
@@ -31,6 +33,7 @@ live store = storage.slot(
 pub live swap = @store.value.swap
 pub live longest = @store.value.longest
 pub live needs_search = @store.value.needs_search
+pub live is_example = @swap.lists.text == example_swap.lists.text
 pub live can_undo = @history.can_undo()
 pub live can_redo = @history.can_redo()
 
@@ -63,6 +66,23 @@ pub fn redo() {
 fn go_back_to(saved: Saved) {
   search_again.stop()
   @store.set(saved)
+}
+
+pub fn clear() {
+  search_again.stop()
+  change("starting a new swap", saved => {
+    saved.swap = Swap()
+    saved.needs_search = false
+  })
+}
+
+pub fn use_lists(lists: Lists) {
+  change("changing the lists", saved => {
+    saved.swap.replace_lists(lists)
+    saved.needs_search = true
+  })
+
+  search_again()
 }
 
 pub fn lock(number: Int) {
@@ -139,5 +159,5 @@ fn describe_search(before: Swap, after: Swap) -> Text {
   }
 
   if dropped.is_empty() { return news }
-  "{news} No longer proposed: {dropped.map(number => "Loop {number}").join(", ")}."
+  "{news} No longer proposed: {loop_names(dropped)}."
 }

@@ -1,5 +1,6 @@
 // Which of the page's tabs is showing.
 pub table Screen | label: Str {
+  lists          | "Lists"
   loops          | "Loops"
   slips          | "Slips"
 }

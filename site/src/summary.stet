@@ -1,5 +1,8 @@
 // The figures that say how a swap is going.
+import ./lists { Lists }
 import ./swap { Swap }
+
+const max_names = 10
 
 pub fn members_without_trade(swap: Swap) -> List<Text> {
   traders = Set.of(traded_codes(swap).map(code => swap.lists.garments[code].owner))
@@ -12,4 +15,14 @@ pub fn traded_codes(swap: Swap) -> List<Text> {
 
 pub fn locked_numbers(swap: Swap) -> List<Int> {
   swap.circles.keys().filter(number => swap.circles[number].is_locked)
+}
+
+pub fn locks_broken_by(swap: Swap, lists: Lists) -> List<Int> {
+  locked_numbers(swap).filter(number => not swap.would_keep(swap.circles[number], lists))
+}
+
+pub fn loop_names(numbers: [Int]) -> Text {
+  shown = min(numbers.size, max_names)
+  names = numbers[..shown].map(number => "Loop {number}").join(", ")
+  if shown == numbers.size { names } else { "{names} and {numbers.size - shown} more" }
 }

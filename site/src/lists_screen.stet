@@ -1,0 +1,126 @@
+// Where the organizer pastes the members' lists, and sees how they were read.
+import extra/code_view { CodeField, Mark }
+import ./desk
+import ./draft
+import ./example { example_swap }
+import ./reading { Problem }
+
+const max_problems_shown = 20
+const lines_of_context = 5
+const line_height = 20  // This is a CodeField's, in pixels.
+
+const sample = """
+  Member: Ada Okafor
+  Address: 14 Alder Row, Portland
+  A1: Camel coat; accepts B1, B2
+
+  Member: Ben Lindqvist
+  Address: 802 Harbor Lane, Duluth
+  B1: Brown boots; accepts A1
+  B2: Gray hat; accepts nothing
+  """
+
+pub view ListsScreen() {
+  <div class="workbench">
+    <Editor/>
+    <aside class="stack"><Verdict/><Help/></aside>
+  </div>
+}
+
+view Editor() {
+  // A CodeField can only edit a var, so these tasks keep one in step with the draft.
+  var typed = draft.text
+
+  task follow_draft {
+    restart on draft.text
+    @typed = draft.text
+  }
+
+  task save_draft {
+    restart on @typed
+    draft.set_text(@typed)
+  }
+
+  live lines = draft.text.lines().map(line => line.size)
+  live marks = draft.reading.problems.map(problem => Mark {
+    line: problem.line_number,
+    start: 0,
+    end: @lines[problem.line_number - 1],
+  })
+
+  <div id="editor">
+    <CodeField
+      id="lists"
+      aria-label="Members' lists"
+      placeholder="Paste the members' lists here."
+      value={edit @typed}
+      marks={@marks}
+    />
+  </div>
+}
+
+view Verdict() {
+  live lists = draft.reading.lists
+  live errors = draft.reading.error_count()
+  live withdrawn = @lists.garments.keys().filter(code => desk.swap.withdrawn.has(code))
+
+  <section class="panel stack">
+    <h2>
+      "{@lists.addresses.size.with_noun("member", "members")}, {@lists.garments.size.with_noun("garment", "garments")}"
+    </h2>
+    if @errors > 0 {
+      <p class="danger">"Mend {@errors.with_noun("line", "lines")} to go on."</p>
+    }
+    if not @withdrawn.is_empty() {
+      <p class="muted">"Still withdrawn: {@withdrawn.join(", ")}."</p>
+    }
+    <div class="row">
+      <button
+        class="primary"
+        disabled={@errors > 0 or @lists.garments.is_empty()}
+        on.click={draft.find_loops()}
+      >
+        "Find loops"
+      </button>
+      if draft.text.is_blank() {
+        <button on.click={draft.set_text(example_swap.lists.text)}>"Try the example"</button>
+      }
+      if draft.is_changed {
+        <button class="ghost" on.click={draft.discard()}>"Discard edits"</button>
+      }
+    </div>
+    if not draft.reading.problems.is_empty() { <Problems problems={draft.reading.problems}/> }
+  </section>
+}
+
+view Problems(problems: [Problem]) {
+  <ul class="problems">
+    for index, problem in problems[..min(problems.size, max_problems_shown)] key index {
+      <li class.blocking={problem.severity == :error}>
+        <button class="link" on.click={go_to_line(problem.line_number)}>
+          "Line {problem.line_number}"
+        </button>
+        " {problem.message}"
+      </li>
+    }
+    if problems.size > max_problems_shown {
+      <li>"And {problems.size - max_problems_shown} more."</li>
+    }
+  </ul>
+}
+
+fn go_to_line(number: Size) {
+  Window.place_caret("lists", draft.text.lines()[..number].join("\n"))
+  Window.focus("lists")
+  Window.scroll("editor", 0, max(0, number - lines_of_context - 1) * line_height)
+}
+
+view Help() {
+  <section class="panel stack">
+    <h2>"How to write the lists"</h2>
+    <pre>{sample}</pre>
+    <p class="muted">
+      "Give each garment its own code, with a digit in it. After “accepts”, list the garments that its owner would take for it. They'll get one of those, or keep what they have."
+    </p>
+  </section>
+}

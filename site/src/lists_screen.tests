@@ -1,0 +1,100 @@
+import test_tabs { css, open_tab }
+import ./page_helpers { figures, locked, loops, open_swap, paste_lists, wait_for_search }
+
+with test_tabs
+
+const field = "Members' lists"
+
+const two_pairs = """
+  Member: Pia
+  P1: Coat; accepts Q1
+  P2: Hat; accepts Q2
+  Member: Quinn
+  Address: 1 Quay Street
+  Q1: Boots; accepts P1
+  Q2: Scarf; accepts P2
+  """
+
+test "a wrong line blocks the search until it's mended, but a wish for nothing doesn't" {
+  set_time_limit(120s)
+  tab = open_tab("/")
+  tab.click("Paste your own lists")
+  expect tab.value(field) == "" and tab.is_disabled("Find loops")
+  paste_lists(tab, "{two_pairs}, Z9\nRae")
+  expect tab.texts(css(".problems button")) == ["Line 8", "Line 7"]
+  expect tab.is_disabled("Find loops") and tab.is_visible("Mend 1 line to go on.")
+  tab.click("Line 8")
+  expect tab.is_focused(field)
+
+  paste_lists(tab, "{two_pairs}, Z9\nMember: Rae")
+  expect tab.is_visible("3 members, 4 garments")
+  tab.click("Find loops")
+  wait_for_search(tab)
+  expect loops(tab) == ["P1 Q1", "P2 Q2"] and figures(tab) == ["2 of 3", "4 of 4", "0 of 2"]
+}
+
+test "unused edits outlast a reload, and are pointed out until they're discarded" {
+  set_time_limit(120s)
+  notice = "Your edits to the lists aren't in use yet. Choose “Find loops” under Lists."
+  tab = open_swap(two_pairs)
+  expect not tab.is_visible(notice)
+  tab.click("Lists")
+  paste_lists(tab, "Member: Half")
+  tab.reload()
+  expect tab.is_visible(notice) and loops(tab).size == 2
+  tab.click("Lists")
+  expect tab.value(field) == "Member: Half"
+  tab.click("Discard edits")
+  tab.click("Discard")
+  expect tab.value(field) == two_pairs
+}
+
+test "a missing address can be added without disturbing a locked loop" {
+  set_time_limit(120s)
+  tab = open_swap(two_pairs)
+  tab.click("Lock Loop 1")
+  tab.click("Slips")
+  expect tab.has_text(css(".alert"), "There's no address for Pia.")
+  tab.click("Lists")
+  paste_lists(tab, two_pairs.replace("Pia", "Pia\nAddress: 2 Pier Road"))
+  tab.click("Find loops")
+  tab.click("Slips")
+  expect tab.texts(css(".to .address")) == ["1 Quay Street", "2 Pier Road"]
+  expect tab.count(css(".alert")) == 0
+}
+
+test "lists that break a locked loop are used only after a yes" {
+  set_time_limit(120s)
+  tab = open_swap(two_pairs)
+  tab.click("Lock Loop 1")
+  tab.click("Lock Loop 2")
+  tab.click("Lists")
+  paste_lists(tab, two_pairs.replace("accepts Q1", "accepts nothing"))
+  tab.click("Find loops")
+  expect tab.has_text(css("dialog"), "agreed in Loop 1.")
+  answer = each("Cancel", "Use the new lists")
+  tab.click(answer)
+  tab.click("Loops")
+  expect locked(tab).join(", ") == if answer == "Cancel" { "Loop 1, Loop 2" } else { "Loop 2" }
+}
+
+test "a new swap starts empty, and can be undone" {
+  set_time_limit(120s)
+  tab = open_swap(two_pairs)
+  tab.click("New swap")
+  tab.click("Clear and start")
+  expect tab.value(field) == ""
+  tab.click("Undo")
+  expect tab.value(field) == two_pairs
+}
+
+test "a problem's link scrolls to its line" {
+  set_time_limit(120s)
+  tab = open_tab("/")
+  tab.click("Lists")
+  paste_lists(tab, "Oops{"\n".repeat(200)}Oops")
+  tab.click("Line 201")
+  expect tab.bounding_box(field).y < -3000.0
+  tab.click("Line 1")
+  expect tab.bounding_box(field).y >= 0.0
+}
