@@ -4,6 +4,7 @@ import ./desk
 import ./draft
 import ./example { example_swap }
 import ./reading { Problem }
+import ./spreadsheet { lists_from_rows }
 
 const max_problems_shown = 20
 const lines_of_context = 5
@@ -21,9 +22,14 @@ const sample = """
   """
 
 pub view ListsScreen() {
+  live rewritten = lists_from_rows(draft.text)
+
   <div class="workbench">
     <Editor/>
-    <aside class="stack"><Verdict/><Help/></aside>
+    <aside class="stack">
+      if @rewritten is some(text) { <SpreadsheetOffer rewritten={text}/> } else { <Verdict/> }
+      <Help/>
+    </aside>
   </div>
 }
 
@@ -57,6 +63,13 @@ view Editor() {
       marks={@marks}
     />
   </div>
+}
+
+view SpreadsheetOffer(rewritten: Str) {
+  <section class="panel stack">
+    <h2>"That looks like a spreadsheet"</h2>
+    <button class="primary" on.click={draft.set_text(rewritten)}>"Turn the rows into lists"</button>
+  </section>
 }
 
 view Verdict() {
@@ -121,6 +134,9 @@ view Help() {
     <pre>{sample}</pre>
     <p class="muted">
       "Give each garment its own code, with a digit in it. After “accepts”, list the garments that its owner would take for it. They'll get one of those, or keep what they have."
+    </p>
+    <p class="muted">
+      "Or paste a spreadsheet, with the columns Member, Address, Code, Garment and Accepts."
     </p>
   </section>
 }

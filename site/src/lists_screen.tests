@@ -98,3 +98,14 @@ test "a problem's link scrolls to its line" {
   tab.click("Line 1")
   expect tab.bounding_box(field).y >= 0.0
 }
+
+test "rows from a spreadsheet become lists" {
+  set_time_limit(120s)
+  tab = open_tab("/")
+  tab.click("Lists")
+  paste_lists(tab, "Member\tCode\tGarment\tAccepts\nPia\t1\tCoat\t2\nQuinn\t2\tHat\t1")
+  tab.click("Turn the rows into lists")
+  tab.click("Find loops")
+  wait_for_search(tab)
+  expect loops(tab) == ["1 2"]
+}
