@@ -6,6 +6,7 @@ import widgets/toasts
 import widgets/tooltips
 import ./desk
 import ./draft
+import ./garments_screen { GarmentsScreen }
 import ./lists_screen { ListsScreen }
 import ./loops_screen { LoopsScreen }
 import ./screens { Screen }
@@ -52,6 +53,7 @@ view Page() {
         match screens.current {
           :lists => <ListsScreen/>
           :loops => <LoopsScreen/>
+          :garments => <GarmentsScreen/>
           :slips => <SlipsScreen/>
         }
       </tabs.Panel>

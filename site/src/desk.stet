@@ -118,6 +118,13 @@ pub action withdraw(code: Text) {
   toasts.show("{code} is withdrawn{outcome}.")
 }
 
+pub fn put_back(code: Str) {
+  change("putting back {code}", saved => {
+    saved.swap.put_back(code)
+    saved.needs_search = true
+  })
+}
+
 pub fn set_longest(size: CircleSize) {
   change("changing the longest loop", saved => {
     saved.longest = size

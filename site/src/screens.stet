@@ -2,6 +2,7 @@
 pub table Screen | label: Str {
   lists          | "Lists"
   loops          | "Loops"
+  garments       | "Garments"
   slips          | "Slips"
 }
 

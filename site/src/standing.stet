@@ -1,0 +1,61 @@
+// Says where each garment stands, and why one that's in no circle has been left out.
+import random
+import ./market { Market, max_circle_size }
+import ./swap { Swap }
+
+pub type Standing =
+  | locked(number: Int)
+  | proposed(number: Int)
+  | withdrawn
+  | accepts_nothing
+  | unwanted
+  | could_fit(size: Int)  // It makes a circle of this size with other garments that are left over.
+  | stranded
+
+pub fn Standing.explain(self) -> Text {
+  match self {
+    :locked(number) | :proposed(number) => "Loop {number}"
+    :withdrawn => ""
+    :accepts_nothing => "Accepts nothing that's on offer"
+    :unwanted => "Nobody accepts it"
+    :could_fit(size) => "Would fit in a loop of {size}"
+    :stranded => "Wanted, but no loop is left for it"
+  }
+}
+
+pub fn standings(swap: Swap) -> Map<Text, Standing> {
+  var found = Map<Text, Standing>()
+  for code in swap.withdrawn { found[code] = :withdrawn }
+  for number, circle in swap.circles {
+    for code in circle.codes {
+      found[code] = if circle.is_locked { :locked(number) } else { :proposed(number) }
+    }
+  }
+
+  offered = swap.lists.garments.keys().filter(code => not swap.withdrawn.has(code))
+  wanted = Set.of(offered.flat_map(code => swap.lists.garments[code].accepts))
+  leftovers = Market(swap.lists, offered.filter(code => not found.has(code)).sorted())
+  for garment, code in leftovers.codes {
+    found[code] = if swap.lists.garments[code].accepts.all(other => swap.withdrawn.has(other)) {
+      :accepts_nothing
+    } else if not wanted.has(code) {
+      :unwanted
+    } else {
+      standing_among(leftovers, garment)
+    }
+  }
+
+  found
+}
+
+fn standing_among(leftovers: Market, garment: Size) -> Standing {
+  var rng = random.new(0)
+  is_taken = List.filled(leftovers.codes.size, false)
+  for size in 2..=max_circle_size {
+    if leftovers.find_circle(garment, size, is_taken, 0, edit rng) is not none {
+      return :could_fit(size)
+    }
+  }
+
+  :stranded
+}
