@@ -1,26 +1,93 @@
 // The main screen, where the organizer searches for loops and locks them.
 import icons { Icon }
+import unicode
+import widgets/combobox { Combobox }
 import ./card { Card }
 import ./desk
+import ./hoop { Hoop }
 import ./market { max_circle_size }
-import ./summary { locked_numbers, members_without_trade, traded_codes }
+import ./screens
+import ./summary { locked_numbers, members_without_trade, numbers_with, traded_codes }
+import ./waiting { Waiting }
+
+var query = ""
+live chosen = if desk.swap.lists.addresses.has(@query) { some(@query) } else { none }
 
 pub view LoopsScreen() {
+  if desk.swap.lists.garments.is_empty() {
+    <div class="empty">
+      <h2>"No garments yet"</h2>
+      <button on.click={screens.show(:lists)}>"Paste the members' lists"</button>
+    </div>
+  } else {
+    <Results/>
+  }
+}
+
+view Results() {
   <div class="toolbar"><Figures/><SearchControls/></div>
   if desk.needs_search and not desk.search_again.running {
     <p class="alert warning">
       "Things have changed since the last search. Search again to look for new loops."
     </p>
   }
+  <div class="workbench">
+    <Cards/>
+    <aside class="stack"><Overview/><Waiting swap={desk.swap} chosen={@chosen}/></aside>
+  </div>
+}
+
+view Cards() {
+  live numbers = if @chosen is some(name) {
+    numbers_with(desk.swap, name)
+  } else {
+    desk.swap.circles.keys()
+  }
+
   <section class="cards" aria-label="Loops" tabindex="-1">
-    for number, circle in desk.swap.circles {
-      <Card number={number} circle={circle} lists={desk.swap.lists}/>
-    }
-    if desk.swap.circles.is_empty() {
+    if @chosen is some(name) {
+      <p class="filter row">
+        <span>"{name} is in {@numbers.size.with_noun("loop", "loops")}."</span>
+        <button class="link" on.click={@query = ""}>"Show everyone's"</button>
+      </p>
+    } else if @numbers.is_empty() {
       <p class="empty">
-        "There are no loops yet. Allow longer ones, or ask members to accept a few more things."
+        if desk.needs_search {
+          "There are no loops yet."
+        } else {
+          "No loops were found. Allow longer ones, or ask members to accept a few more things."
+        }
       </p>
     }
+    for number in @numbers {
+      <Card number={number} circle={desk.swap.circles[number]} lists={desk.swap.lists}/>
+    }
+  </section>
+}
+
+view Overview() {
+  live matches = desk.swap.lists.addresses.keys()
+    .filter(name => unicode.name_key(name).contains(unicode.name_key(@query)))
+
+  <section class="panel stack">
+    <h2>"The whole swap"</h2>
+    <Hoop
+      swap={desk.swap}
+      chosen={@chosen}
+      on.choose={@query = if @query == value { "" } else { value }}
+    />
+    <p class="legend muted">"Solid threads are locked. Hollow pins have no trade."</p>
+    <Combobox
+      aria-label="Find a member"
+      placeholder="Find a member's loops…"
+      text={@query}
+      options={@matches}
+      mode={:auto_highlight}
+      on.input={@query = value}
+      on.pick={@query = value}
+    >
+      view row(name) { {name} }
+    </Combobox>
   </section>
 }
 

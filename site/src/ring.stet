@@ -40,7 +40,9 @@ view Stop(garment: Garment, angle: F64, disc: F64) {
     <circle r={disc}/>
     <g transform="scale({disc / 31.0}) translate(-24 -24)"><Shape title={garment.title}/></g>
     <text x={@label.x} y={@label.y * 1.1 + 4.0} text-anchor={@label.outward_anchor()}>
-      {unicode.truncate(garment.owner.cut(' ').0, 8)}
+      {short_name(garment.owner)}
     </text>
   </g>
 }
+
+pub fn short_name(name: Str) -> Text { unicode.truncate(name.cut(' ').0, 8) }

@@ -1,5 +1,6 @@
 // Says where each garment stands, and why one that's in no circle has been left out.
 import random
+import ./lists { Lists }
 import ./market { Market, max_circle_size }
 import ./swap { Swap }
 
@@ -58,4 +59,14 @@ fn standing_among(leftovers: Market, garment: Size) -> Standing {
   }
 
   :stranded
+}
+
+// Returns the leftover garments that would make a pair with this one, if only its owner accepted
+// them.
+pub fn offers_for(code: Str, lists: Lists, standing_of: Map<Text, Standing>) -> List<Text> {
+  lists.garments.keys().filter(other => {
+    lists.would_trade(other, code)
+      and not lists.would_trade(code, other)
+      and not (standing_of[other] is :locked(_) | :proposed(_) | :withdrawn)
+  })
 }

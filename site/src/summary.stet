@@ -17,6 +17,12 @@ pub fn locked_numbers(swap: Swap) -> List<Int> {
   swap.circles.keys().filter(number => swap.circles[number].is_locked)
 }
 
+pub fn numbers_with(swap: Swap, member: Str) -> List<Int> {
+  swap.circles.keys().filter(number => {
+    swap.circles[number].codes.any(code => swap.lists.garments[code].owner == member)
+  })
+}
+
 pub fn locks_broken_by(swap: Swap, lists: Lists) -> List<Int> {
   locked_numbers(swap).filter(number => not swap.would_keep(swap.circles[number], lists))
 }

@@ -1,0 +1,52 @@
+// The members who have no trade, with why not, and what might change that.
+import ./lists { Lists }
+import ./pictures { Picture }
+import ./standing { Standing, offers_for, standings }
+import ./summary { members_without_trade }
+import ./swap { Swap }
+
+const first_shown = 6
+
+pub view Waiting(swap: Swap, chosen: Text?) {
+  var shows_all = false
+  live names = members_without_trade(swap).sorted_by(name => chosen != name)
+  live shown = if @shows_all { @names.size } else { min(@names.size, first_shown) }
+  live standing_of = standings(swap)
+
+  <section class="panel stack" id="waiting">
+    <h2>
+      if @names.is_empty() { "Everyone has a trade" } else { "No trade yet" }
+    </h2>
+    for name in @names[..@shown] {
+      <Member name={name} lists={swap.lists} standing_of={@standing_of}/>
+    }
+    if @shown < @names.size {
+      <button on.click={@shows_all = true}>"Show all {@names.size}"</button>
+    }
+  </section>
+}
+
+view Member(name: Str, lists: Lists, standing_of: Map<Text, Standing>) {
+  live codes = lists.garments.keys().filter(code => lists.garments[code].owner == name)
+
+  <div class="member">
+    <h3>{name}</h3>
+    if @codes.is_empty() { <small class="muted">"Has listed no garments"</small> }
+    for code in @codes {
+      title = lists.garments[code].title
+      <div class="garment">
+        <Picture title={title}/>
+        <div>
+          <span>"{code}: {title}"</span>
+          <small class="muted">{standing_of[code].explain()}</small>
+          if offers_for(code, lists, standing_of).first() is some(offer) {
+            other = lists.garments[offer]
+            <small class="hint">
+              "Ask about {offer} ({other.title}), which {other.owner} would give for it."
+            </small>
+          }
+        </div>
+      </div>
+    }
+  </div>
+}
