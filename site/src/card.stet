@@ -1,12 +1,17 @@
 // One loop's card, with its ring and who sends what to whom.
 import icons { Icon }
+import widgets/menus { Menu, MenuItem }
+import widgets/toasts
 import ./desk
+import ./draft
 import ./lists { Lists }
-import ./parcels { parcels_of }
+import ./parcels { Parcel, parcels_of }
 import ./ring { Ring }
 import ./swap { Circle }
 
 pub view Card(number: Int, circle: Circle, lists: Lists) {
+  live parcels = parcels_of(lists, number, circle.codes)
+
   <article
     class="loop panel"
     class.locked={circle.is_locked}
@@ -21,26 +26,43 @@ pub view Card(number: Int, circle: Circle, lists: Lists) {
     </header>
     <Ring garments={circle.codes.map(code => lists.garments[code])} is_locked={circle.is_locked}/>
     <ol>
-      for parcel in parcels_of(lists, number, circle.codes) key parcel.code {
-        <li>
-          <span class="code">{parcel.code}</span>
-          <div>
-            <span>{lists.garments[parcel.code].title}</span>
-            <small class="muted">"{parcel.sender} → {parcel.recipient}"</small>
-          </div>
-          <button
-            class="ghost icon small"
-            aria-label="Withdraw {parcel.code}"
-            data-tip="Withdraw this garment"
-            on.click={desk.withdraw(parcel.code)}
-          >
-            <Icon name={icons.scissors}/>
-          </button>
-        </li>
+      for parcel in @parcels key parcel.code {
+        <Trade parcel={parcel} title={lists.garments[parcel.code].title}/>
       }
     </ol>
-    <footer><LockButton number={number} is_locked={circle.is_locked}/></footer>
+    <footer>
+      <LockButton number={number} is_locked={circle.is_locked}/>
+      <Menu class="icon" aria-label="More for Loop {number}">
+        view label() { <Icon name={icons.ellipsis}/> }
+        <MenuItem on.click={copy_message(message_for(number, @parcels, lists))}>
+          "Copy a message for its members"
+        </MenuItem>
+        if not circle.is_locked {
+          for parcel in @parcels key parcel.code {
+            <MenuItem on.click={draft.decline(parcel)}>"{parcel.sender} said no"</MenuItem>
+          }
+        }
+      </Menu>
+    </footer>
   </article>
+}
+
+view Trade(parcel: Parcel, title: Str) {
+  <li>
+    <span class="code">{parcel.code}</span>
+    <div>
+      <span>{title}</span>
+      <small class="muted">"{parcel.sender} → {parcel.recipient}"</small>
+    </div>
+    <button
+      class="ghost icon small"
+      aria-label="Withdraw {parcel.code}"
+      data-tip="Withdraw this garment"
+      on.click={desk.withdraw(parcel.code)}
+    >
+      <Icon name={icons.scissors}/>
+    </button>
+  </li>
 }
 
 view LockButton(number: Int, is_locked: Bool) {
@@ -54,4 +76,29 @@ view LockButton(number: Int, is_locked: Bool) {
     <Icon name={if is_locked { icons.lock_open } else { icons.lock }}/>
     {@verb}
   </button>
+}
+
+// This leaves out the addresses, which members don't need until the loop is confirmed.
+fn message_for(number: Int, parcels: [Parcel], lists: Lists) -> Text {
+  trades = parcels.map(parcel => {
+    "- {parcel.sender} sends {parcel.code} ({lists.garments[parcel.code].title}) to {parcel.recipient}."
+  })
+
+  """
+    You're in Loop {number} of this month's clothing swap:
+
+    {trades.join("\n")}
+
+    Please reply to confirm, and don't mail anything until you have your slip.
+    """
+}
+
+action copy_message(message: Text) {
+  restart if running
+
+  if await Clipboard.write(message) {
+    toasts.show("The message is copied.", kind: :success)
+  } else {
+    toasts.show("This browser wouldn't copy the message.", kind: :error)
+  }
 }

@@ -2,7 +2,10 @@
 import json { Json }
 import storage
 import widgets/dialog
+import widgets/toasts
 import ./desk
+import ./lines { without_wish }
+import ./parcels { Parcel }
 import ./reading { read_lists }
 import ./screens
 import ./summary { loop_names, locks_broken_by }
@@ -52,6 +55,16 @@ pub action find_loops() {
   desk.use_lists(lists)
   @edits.set(Edits {})
   screens.show(:loops)
+}
+
+// A member who says no to a trade no longer accepts it. Taking it off their list dissolves the
+// loop, and keeps the search from offering it to them in another.
+pub fn decline(parcel: Parcel) {
+  if @is_changed { set_text(without_wish(@text, parcel.code, parcel.in_return)) }
+  desk.use_lists(
+    read_lists(without_wish(desk.swap.lists.text, parcel.code, parcel.in_return)).lists
+  )
+  toasts.show("{parcel.sender} no longer accepts {parcel.in_return} for {parcel.code}.")
 }
 
 pub action start_new_swap() {

@@ -53,9 +53,29 @@ fn read_offer(code: Str, details: Str) -> Line {
   :offer(Offer { code, title, accepts })
 }
 
+// Rewrites the lists so that one garment no longer accepts another. Other lines stay as they were
+// typed.
+pub fn without_wish(text: Str, code: Str, unwanted: Str) -> Text {
+  lines = text.split('\n').list().map(line => match read_line(line) {
+    :offer(offer) if offer.code == code =>
+      write_offer(Offer { ..offer, accepts: offer.accepts.filter(other => other != unwanted) })
+    else => Text(line)
+  })
+
+  lines.join("\n")
+}
+
+fn write_offer(offer: Offer) -> Text {
+  accepts: Text = if offer.accepts.is_empty() { "nothing" } else { offer.accepts.join(", ") }
+  "{offer.code}: {offer.title}; {keyword} {accepts}"
+}
+
 // A code has a digit in it, which tells it from an ordinary word.
 fn is_code(word: Str) -> Bool {
   word.chars.any(c => c.is_digit()) and word.chars.all(c => unicode.is_word_char(c) or c == '-')
 }
 
 fn is_separator(c: Char) -> Bool { c is ' ' | ',' | ';' | ':' | '.' | '|' }
+
+expect without_wish("a1: Hat accepts b1\nA2:Cap accepts B1\n", "A1", "B1")
+  == "A1: Hat; accepts nothing\nA2:Cap accepts B1\n"
