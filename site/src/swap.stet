@@ -14,6 +14,7 @@ pub type Swap {
   // A member gives up a garment only in return for one that they accepted for it.
   claim every _, circle in @circles { @lists.allows(circle.codes) }
   // Every garment is in at most one circle.
+  // allow(slow-guard): A swap has a few hundred circles at most, as in test/large_swap.py.
   claim every number, circle in @circles {
     every other_number, other in @circles {
       number == other_number or are_apart(circle.codes, other.codes)

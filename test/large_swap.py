@@ -1,0 +1,125 @@
+#!/usr/bin/env python3
+"""Takes a swap of 1,000 garments through the built site in Chromium, with its real worker, and
+checks the slips against the lists that were pasted."""
+import collections, contextlib, functools, http.server, json, os, random, re, shutil
+import subprocess, tempfile, threading, time
+
+GARMENTS, MEMBERS, WISHES, LOCKS = 1000, 400, 10, 10
+
+
+class Page:
+    """A tab, which is driven by the DevTools protocol over Chromium's pipes."""
+
+    def __init__(self, browser, url):
+        self.browser, self.session, self.last_id = browser, {}, 0
+        target = self.call("Target.createTarget", url="about:blank")
+        self.session = self.call("Target.attachToTarget", flatten=True, **target)
+        self.call("Page.navigate", url=url)
+
+    def call(self, method, **params):
+        self.last_id += 1
+        request = {"id": self.last_id, "method": method, "params": params, **self.session}
+        self.browser.stdin.write(json.dumps(request).encode() + b"\0")
+        self.browser.stdin.flush()
+        while (reply := self.receive()).get("id") != self.last_id:
+            pass
+        return reply["result"]
+
+    def receive(self):
+        message = bytearray()
+        while (byte := self.browser.stdout.read(1)) != b"\0":
+            assert byte, "Chromium has quit"
+            message += byte
+        return json.loads(message)
+
+    def run(self, script):
+        reply = self.call("Runtime.evaluate", expression=script, returnByValue=True)
+        assert "exceptionDetails" not in reply, reply
+        return reply["result"].get("value")
+
+    def find(self, selector):
+        """Waits for an element, and returns a script that gives it."""
+        script, deadline = f"document.querySelector({json.dumps(selector)})", time.time() + 90
+        while not self.run(f"{script} != null"):
+            assert time.time() < deadline, f"{selector} never appeared"
+            time.sleep(0.02)
+        return script
+
+    def click(self, selector):
+        self.run(f"{self.find(selector)}.click()")
+
+    def fill(self, selector, text):
+        field = self.find(selector)
+        self.run(f"{field}.value = {json.dumps(text)}")
+        self.run(f"{field}.dispatchEvent(new InputEvent('input', {{bubbles: true}}))")
+
+    def texts(self, selector):
+        self.find(selector)
+        return self.run(f"[...document.querySelectorAll('{selector}')].map(it => it.textContent)")
+
+
+@contextlib.contextmanager
+def open_site():
+    handler = functools.partial(http.server.SimpleHTTPRequestHandler, directory=os.environ["SITE"])
+    server = http.server.ThreadingHTTPServer(("127.0.0.1", 0), handler)
+    threading.Thread(target=server.serve_forever, daemon=True).start()
+    chromium = os.environ.get("CHROME_PATH") or shutil.which("chromium") or "google-chrome"
+    with tempfile.TemporaryDirectory(ignore_cleanup_errors=True) as profile:
+        flags = ["--headless", "--no-sandbox", "--remote-debugging-pipe", f"--user-data-dir={profile}"]
+        command = ["sh", "-c", 'exec "$@" 3<&0 4>&1 >/dev/null 2>&1', "sh", chromium, *flags]
+        with subprocess.Popen(command, stdin=subprocess.PIPE, stdout=subprocess.PIPE) as browser:
+            try:
+                yield Page(browser, f"http://127.0.0.1:{server.server_port}/")
+            finally:
+                browser.terminate()
+
+
+@contextlib.contextmanager
+def timed(step):
+    start = time.time()
+    yield
+    print(f"{step}: {time.time() - start:.1f} s")
+
+
+def write_lists(owners, wishes):
+    lines = []
+    for member in sorted(set(owners.values())):
+        lines += [f"Member: {member}", "Address: 1 Long Road"]
+        codes = [code for code, owner in owners.items() if owner == member]
+        lines += [f"{code}: Blue coat; accepts {', '.join(wishes[code])}" for code in codes]
+    return "\n".join(lines)
+
+
+def check_slips(page, owners, wishes):
+    senders, recipients = page.texts(".from strong"), page.texts(".to strong")
+    trades = [re.findall(r"G\d+", footer) for footer in page.texts(".slip footer")]
+    goes_to = {sent: recipient for (sent, _), recipient in zip(trades, recipients)}
+    assert len(goes_to) == len(trades) >= 2 * LOCKS
+    assert collections.Counter(senders) == collections.Counter(recipients)
+    for sender, (sent, received) in zip(senders, trades):
+        assert owners[sent] == sender == goes_to[received] and received in wishes[sent]
+
+
+def main():
+    rng = random.Random(1)
+    owners = {f"G{number}": f"Member {rng.randrange(MEMBERS)}" for number in range(GARMENTS)}
+    wishes = {code: rng.sample(list(owners), WISHES) for code in owners}
+    with open_site() as page:
+        page.click(".welcome button")
+        with timed("Pasting"):
+            page.fill("#lists", write_lists(owners, wishes))
+            page.find(".primary:enabled")
+        with timed("Searching"):
+            page.click(".primary")
+            loops = len(page.texts(".loop h3"))
+        assert loops > 200, loops
+        with timed(f"Locking {LOCKS} loops"):
+            for number in rng.sample(range(1, loops + 1), LOCKS):
+                page.click(f"#loop-{number} .lock")
+                page.find(f"#loop-{number}.locked")
+        page.click("[role=tab]:last-of-type")
+        check_slips(page, owners, wishes)
+
+
+if __name__ == "__main__":
+    main()
