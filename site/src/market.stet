@@ -58,6 +58,11 @@ fn distances_to(goal: Size, wishes: [List<Size>]) -> List<u8> {
   distances
 }
 
+// A scout decides which way each hunt turns, and counts the garments that all of them look at.
+pub data Scout { rng: Rng, looks: Int = 0 }
+
+pub fn Scout.new(seed: Int) -> Scout { Scout { rng: random.new(seed) } }
+
 // Returns a random circle of exactly `size` garments that begins with `start`. At most `max_taken`
 // of the others may be ones that `is_taken` marks.
 pub fn Market.find_circle(
@@ -66,25 +71,32 @@ pub fn Market.find_circle(
   size: Int,
   is_taken: [Bool],
   max_taken: Int,
-  edit rng: Rng,
+  edit scout: Scout,
 ) -> List<Size>? {
   var hunt = Hunt { path: [start], size }
-  if @complete(edit hunt, is_taken, max_taken, edit rng) { hunt.path } else { none }
+  if @complete(edit hunt, is_taken, max_taken, edit scout) { hunt.path } else { none }
 }
 
 type Hunt { path: List<Size>, size: Int, steps_left: Int = max_steps }
 
 // Extends the path until it's a circle. If it can't, it leaves the path as it was and returns
 // false.
-fn Market.complete(self, edit hunt: Hunt, is_taken: [Bool], max_taken: Int, edit rng: Rng) -> Bool {
+fn Market.complete(
+  self,
+  edit hunt: Hunt,
+  is_taken: [Bool],
+  max_taken: Int,
+  edit scout: Scout,
+) -> Bool {
   trades_left = hunt.size - hunt.path.size
   if trades_left == 0 { return true }
 
   takers = @takers[hunt.path[hunt.path.size - 1]]
   if takers.is_empty() { return false }
   distances = @distances[hunt.path[0]]
-  offset = rng.below(takers.size)
+  offset = scout.rng.below(takers.size)
   for turn in 0..takers.size {
+    scout.looks += 1
     next = takers[(offset + turn) % takers.size]
     if distances[next] > trades_left or (is_taken[next] and max_taken == 0) { continue }
     if hunt.steps_left == 0 { return false }
@@ -92,7 +104,7 @@ fn Market.complete(self, edit hunt: Hunt, is_taken: [Bool], max_taken: Int, edit
     if hunt.path.any(garment => @owners[garment] == @owners[next]) { continue }
 
     hunt.path.push(next)
-    if @complete(edit hunt, is_taken, max_taken - Int(is_taken[next]), edit rng) { return true }
+    if @complete(edit hunt, is_taken, max_taken - Int(is_taken[next]), edit scout) { return true }
     hunt.path.pop()
   }
 

@@ -5,8 +5,8 @@ fn circle_in(shorthand: Str, size: Int, taken: Str = "", max_taken: Int = 0) -> 
   lists = lists_of(shorthand)
   market = Market(lists, lists.garments.keys())
   is_taken = market.codes.map(code => taken.contains(code))
-  var rng = random.new(1)
-  circle = try market.find_circle(0, size, is_taken, max_taken, edit rng)
+  var scout = Scout(1)
+  circle = try market.find_circle(0, size, is_taken, max_taken, edit scout)
   circle.map(garment => market.codes[garment]).join(" ")
 }
 

@@ -44,6 +44,18 @@ test "a lower limit drops a long proposal, but not a long locked circle" {
   expect outline(swap) == ["2: A2 B2 C2 locked"]
 }
 
+test "five members who accept nearly everything don't keep the search busy" {
+  set_time_limit(120s)
+  var swap = Swap(random_lists(1, 5, 200, 150))
+  swap.set_proposals(search(swap, 6, 1))
+
+  // The search runs out of work one pair short of a perfect 100, with no circle among the
+  // leftovers.
+  expect swap.circles.size >= 99
+  for number in 1..=100 { swap.set_locked(number, true) }
+  expect found(swap, longest: 6).is_empty()
+}
+
 // The rest is a slow, plain model, which tries every set of circles.
 fn circles_from(path: List<Text>, lists: Lists, longest: Int) -> List<List<Text>> {
   var circles: List<List<Text>> = if lists.allows(path) { [path] } else { [] }

@@ -1,7 +1,6 @@
 // Says where each garment stands, and why one that's in no circle has been left out.
-import random
 import ./lists { Lists }
-import ./market { Market, max_circle_size }
+import ./market { Market, Scout, max_circle_size }
 import ./swap { Swap }
 
 pub type Standing =
@@ -50,10 +49,10 @@ pub fn standings(swap: Swap) -> Map<Text, Standing> {
 }
 
 fn standing_among(leftovers: Market, garment: Size) -> Standing {
-  var rng = random.new(0)
+  var scout = Scout(0)
   is_taken = List.filled(leftovers.codes.size, false)
   for size in 2..=max_circle_size {
-    if leftovers.find_circle(garment, size, is_taken, 0, edit rng) is not none {
+    if leftovers.find_circle(garment, size, is_taken, 0, edit scout) is not none {
       return :could_fit(size)
     }
   }
