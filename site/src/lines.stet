@@ -13,7 +13,7 @@ const keyword = "accepts"
 
 pub fn read_line(text: Str) -> Line {
   line = unicode.words(text).join(" ")
-  if line.is_empty() or line.starts_with("#") { return :blank }
+  if line is "" | "#" or line.starts_with("# ") { return :blank }
 
   (before, after) = line.cut(':')
   label = unicode.upper(before.trim())

@@ -37,6 +37,7 @@ type Reader {
   problems: List<Problem> = [],
   line_number: Size = 0,
   member: Text? = none,
+  is_address_over: Bool = false,  // A garment has come since this member's address.
   member_lines: Map<Text, Size> = Map(),
   garment_lines: Map<Text, Size> = Map(),
 }
@@ -52,11 +53,18 @@ fn Reader.start_member(edit self, name: Str) {
   }
 
   @member = name
+  @is_address_over = false
   @lists.addresses[name] = ""
 }
 
 fn Reader.add_address(edit self, line: Str) {
   member = @member else return @refuse("Put a “Member:” line above this address.")
+
+  // Without their “Member:” line, someone's garments would be taken for the last member's.
+  if @is_address_over {
+    return @refuse("{member} already has an address. Is a “Member:” line missing?")
+  }
+
   edit address = @lists.addresses[member]
   if not address.is_empty() { address.add("\n") }
   address.add(line)
@@ -68,6 +76,7 @@ fn Reader.add_offer(edit self, offer: Offer) {
     return @refuse("{offer.code} is already the code of the garment on line {first_line}.")
   }
 
+  @is_address_over = not @lists.addresses[owner].is_empty()
   @garment_lines[offer.code] = @line_number
   @lists.garments[offer.code] = Garment { owner, title: offer.title, accepts: offer.accepts }
 }

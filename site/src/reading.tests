@@ -53,6 +53,14 @@ test "a line that could be misread is an error" {
   ]
 }
 
+test "a missing member's line is noticed, and a garment isn't taken for a comment" {
+  text = "Member: Ada\nAddress: York\nA1: Coat; accepts nothing\nAddress: Hull\n#2: Hat; accepts A1"
+  expect problems_in(text) == [
+    "error 4: Ada already has an address. Is a “Member:” line missing?",
+    "error 5: Start this line with “Member:”, “Address:” or a code such as “A1:”.",
+  ]
+}
+
 test "a wish for an unlisted garment, or for one's own, is left out with a warning" {
   text = "Member: Ada\nA1: Coat; accepts Z9 A1 B1\nMember: Ben\nB1: Boots; accepts A1"
   expect read_lists(text).lists.garments["A1"].accepts == ["B1"]
