@@ -32,6 +32,11 @@ view Page() {
 
   <div class="page" on.keydown={press(event)}>
     <Masthead/>
+    if desk.is_unreadable {
+      <p class="alert danger">
+        "The swap that was saved in this browser couldn't be read, so this is the example."
+      </p>
+    }
     if desk.is_example { <Welcome/> }
     <tabs.Tabs
       id="screens"

@@ -90,3 +90,23 @@ test "Undo can't erase another tab's work" {
   open_tab("/").click("Lock Loop 2")
   expect tab.is_disabled("Undo") and locked(tab) == ["Loop 1", "Loop 2"]
 }
+
+test "a double click locks a loop, and doesn't unlock it again" {
+  tab = open_tab("/")
+  tab.double_click(css("#loop-1 .lock"))
+  expect locked(tab) == ["Loop 1"]
+}
+
+test "a saved swap that breaks a rule is refused, with a notice" {
+  tab = open_tab("/")
+  tab.click("Lock Loop 1")
+  saved = tab.stored(:unsent, "swap") else panic("the lock was saved")
+  tab.store(:unsent, "swap", saved.replace(`["A2","G1"]`, `["A2","B2"]`))
+  tab.reload()
+  expect tab.count(css(".alert.danger")) == 1 and locked(tab).is_empty()
+}
+
+test "random clicking and typing never breaks the page" {
+  set_time_limit(240s)
+  open_tab("/").run_random_steps(120)
+}

@@ -2,6 +2,7 @@
 import icons { Icon }
 import widgets/menus { Menu, MenuItem }
 import widgets/toasts
+import ./clicks { is_repeat }
 import ./desk
 import ./draft
 import ./lists { Lists }
@@ -58,7 +59,7 @@ view Trade(parcel: Parcel, title: Str) {
       class="ghost icon small"
       aria-label="Withdraw {parcel.code}"
       data-tip="Withdraw this garment"
-      on.click={desk.withdraw(parcel.code)}
+      on.click={if not is_repeat(event) { desk.withdraw(parcel.code) }}
     >
       <Icon name={icons.scissors}/>
     </button>
@@ -71,7 +72,10 @@ view LockButton(number: Int, is_locked: Bool) {
   <button
     class="lock"
     aria-label="{@verb} Loop {number}"
-    on.click={if is_locked { desk.unlock(number) } else { desk.lock(number) }}
+    on.click={
+      if is_repeat(event) { return }
+      if is_locked { desk.unlock(number) } else { desk.lock(number) }
+    }
   >
     <Icon name={if is_locked { icons.lock_open } else { icons.lock }}/>
     {@verb}

@@ -34,6 +34,7 @@ pub live swap = @store.value.swap
 pub live longest = @store.value.longest
 pub live needs_search = @store.value.needs_search
 pub live is_example = @swap.lists.text == example_swap.lists.text
+pub live is_unreadable = @store.is_unreadable
 pub live can_undo = @history.can_undo()
 pub live can_redo = @history.can_redo()
 

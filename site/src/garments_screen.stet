@@ -1,6 +1,7 @@
 // Every garment in one table, from which any of them can be withdrawn or put back.
 import fields
 import extra/data_table { DataTable, actions_column, column }
+import ./clicks { is_repeat }
 import ./desk
 import ./pictures { Picture }
 import ./standing { Standing, standings }
@@ -67,7 +68,10 @@ view WithdrawButton(code: Str) {
   <button
     class="small"
     aria-label="{@verb} {code}"
-    on.click={if @is_withdrawn { desk.put_back(code) } else { desk.withdraw(code) }}
+    on.click={
+      if is_repeat(event) { return }
+      if @is_withdrawn { desk.put_back(code) } else { desk.withdraw(code) }
+    }
   >
     {@verb}
   </button>
