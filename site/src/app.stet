@@ -1,4 +1,5 @@
 import icons { Icon }
+import site
 import widgets/dialog
 import widgets/shortcuts
 import widgets/tabs
@@ -11,6 +12,8 @@ import ./lists_screen { ListsScreen }
 import ./loops_screen { LoopsScreen }
 import ./screens { Screen }
 import ./slips_screen { SlipsScreen }
+
+const config = site.Config { base: "./" }
 
 type Command = undo | redo
 
@@ -71,7 +74,7 @@ view Page() {
 
 view Masthead() {
   <header class="toolbar screen-only">
-    <h1>"Clothing Swap Circles"</h1>
+    <h1><img src="icon.svg" alt=""/>"Clothing Swap Circles"</h1>
     <div class="row">
       <button
         class="ghost icon"

@@ -110,3 +110,14 @@ test "random clicking and typing never breaks the page" {
   set_time_limit(240s)
   open_tab("/").run_random_steps(120)
 }
+
+test "every screen fits a phone" {
+  set_time_limit(120s)
+  tab = open_tab("/")
+  tab.resize(360, 800)
+  tab.click("Lock Loop 6")
+  for screen in ["Lists", "Loops", "Garments", "Slips"] {
+    tab.click(screen)
+    expect not tab.overflows_horizontally(css("html"))
+  }
+}

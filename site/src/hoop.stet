@@ -32,8 +32,10 @@ pub view Hoop(swap: Swap, chosen: Text?, on.choose: Text) {
         for parcel in parcels key parcel.code { <path d={thread_for(parcel, @angles)}/> }
       </g>
     }
+    // A pin is a shortcut for the pointer. The field that finds a member does the same by keyboard.
     for name, angle in @angles {
       <g
+        role="presentation"
         class="pin"
         class.waiting={@waiting.has(name)}
         class.chosen={chosen == name}

@@ -66,9 +66,6 @@ view Cards() {
 }
 
 view Overview() {
-  live matches = desk.swap.lists.addresses.keys()
-    .filter(name => unicode.name_key(name).contains(unicode.name_key(@query)))
-
   <section class="panel stack">
     <h2>"The whole swap"</h2>
     <Hoop
@@ -77,6 +74,14 @@ view Overview() {
       on.choose={@query = if @query == value { "" } else { value }}
     />
     <p class="legend muted">"Solid threads are locked. Hollow pins have no trade."</p>
+  </section>
+}
+
+view MemberFinder() {
+  live matches = desk.swap.lists.addresses.keys()
+    .filter(name => unicode.name_key(name).contains(unicode.name_key(@query)))
+
+  <div>
     <Combobox
       aria-label="Find a member"
       placeholder="Find a member's loops…"
@@ -88,7 +93,7 @@ view Overview() {
     >
       view row(name) { {name} }
     </Combobox>
-  </section>
+  </div>
 }
 
 view Figures() {
@@ -116,6 +121,7 @@ view Figure(label: Str, part: Int, whole: Int) {
 
 view SearchControls() {
   <div class="row">
+    <MemberFinder/>
     <select aria-label="Longest loop" value={desk.longest} on.change={desk.set_longest(value)}>
       for size in 2..=max_circle_size {
         <option value="{size}">

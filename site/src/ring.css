@@ -8,7 +8,7 @@ text { fill: var(--foreground); font-size: 15px; font-weight: 600 }
 .locked .thread { stroke-dasharray: 11 0 }
 
 @media (prefers-reduced-motion: no-preference) {
-  .ring:hover .thread { animation: sew 600ms linear infinite }
+  .ring:hover .thread { animation: sew 600ms linear 5 }
 }
 
 @keyframes sew { to { stroke-dashoffset: -11 } }

@@ -78,7 +78,7 @@ view Slip(parcel: Parcel, lists: Lists) {
     <footer>
       <p><b>"Enclose {parcel.code}: {@sent.title}"</b></p>
       <p>
-        "In return, {@received.owner} sends {parcel.sender} {parcel.in_return}: {@received.title}"
+        "In return, the sender gets {parcel.in_return} ({@received.title}) from {@received.owner}."
       </p>
     </footer>
   </article>
