@@ -65,6 +65,8 @@ pub fn Swap.propose(edit self, codes: [Text]) -> Bool {
 // Takes a search's circles in place of the unlocked ones. One that was already there keeps its
 // number.
 pub fn Swap.set_proposals(edit self, proposals: [List<Text>]) {
+  claim identical(@lists, old @lists) and identical(@withdrawn, old @withdrawn)
+
   // A search leaves every locked circle alone, and locks none.
   claim every number, circle in old @circles {
     if circle.is_locked { @circles.get(number) == circle }
@@ -88,7 +90,11 @@ pub fn Swap.set_locked(edit self, number: Int, is_locked: Bool) {
 }
 
 pub fn Swap.withdraw(edit self, code: Str) {
-  claim @withdrawn.has(code)
+  claim every other: Text {
+    @withdrawn.has(other) == (other == code or (old @withdrawn).has(other))
+  }
+
+  claim identical(@lists, old @lists)
 
   // The garment's whole circle goes, and every other circle stays as it was.
   claim every number, circle in old @circles {
