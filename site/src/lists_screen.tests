@@ -109,3 +109,19 @@ test "rows from a spreadsheet become lists" {
   wait_for_search(tab)
   expect loops(tab) == ["1 2"]
 }
+
+test "edits that were begun earlier don't bring back a withdrawn garment or a declined trade" {
+  set_time_limit(120s)
+  tab = open_swap(two_pairs)
+  tab.click("Lists")
+  paste_lists(tab, "{two_pairs}\nMember: Rae")
+  tab.click("Loops")
+  tab.click("Withdraw P1")
+  tab.click("More for Loop 2")
+  tab.click("Quinn said no")
+  tab.click("Lists")
+  expect tab.is_visible("Still withdrawn: P1.")
+  tab.click("Find loops")
+  wait_for_search(tab)
+  expect figures(tab) == ["0 of 3", "0 of 3", "0 of 0"]
+}

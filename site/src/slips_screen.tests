@@ -45,3 +45,11 @@ test "only the slips are printed" {
   expect not controls.any(control => tab.is_visible(control))
   expect tab.is_visible("Enclose A2: Red silk scarf")
 }
+
+test "unlocking a loop takes away its slips" {
+  tab = open_tab("/")
+  tab.click("Lock Loop 1")
+  tab.click("Unlock Loop 1")
+  tab.click("Slips")
+  expect tab.is_visible("Nothing to mail yet")
+}
