@@ -51,7 +51,7 @@ test "unused edits outlast a reload, and are pointed out until they're discarded
 
 test "a missing address can be added without disturbing a locked loop" {
   set_time_limit(120s)
-  tab = open_swap(two_pairs)
+  tab = open_swap("{two_pairs}\nMember: Rae")  // Rae receives nothing, so needs no address.
   tab.click("Lock Loop 1")
   tab.click("Slips")
   expect tab.has_text(css(".alert"), "There's no address for Pia.")
