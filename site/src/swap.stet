@@ -25,12 +25,24 @@ pub type Swap {
     every code in circle.codes { not @withdrawn.has(code) }
   }
   claim every number, _ in @circles { number < @next_number }
+  // A number that's on a message or a slip never comes to mean another circle.
+  claim every method { keeps_numbers(old self, self) }
 
 pub Swap is Json
 
 fn are_apart(codes: [Text], others: [Text]) -> Bool { codes.all(code => not others.has(code)) }
 
-pub fn Swap.new(take lists: Lists = Lists {}) -> Swap { Swap { lists } }
+spec fn keeps_numbers(before: Swap, after: Swap) -> Bool {
+  after.next_number >= before.next_number and every number, circle in after.circles {
+    number >= before.next_number or before.circles.get(number)?.codes == circle.codes
+  }
+}
+
+pub fn Swap.new(take lists: Lists = Lists {}) -> Swap {
+  claim identical(result.lists, lists) and result.circles.is_empty() and result.withdrawn.is_empty()
+
+  Swap { lists }
+}
 
 pub fn Swap.circle_with(self, code: Str) -> Int? {
   @circles.keys().first_where(number => @circles[number].codes.has(code))
@@ -55,6 +67,8 @@ pub fn Swap.propose(edit self, codes: [Text]) -> Bool {
   claim if result { @circles.get(old @next_number) == Circle { codes } }
   claim if not result { identical(self, old self) }
   claim every number, circle in old @circles { @circles.get(number) == circle }
+  claim every number, _ in @circles { (old @circles).has(number) or number == old @next_number }
+  claim identical(@lists, old @lists) and identical(@withdrawn, old @withdrawn)
 
   if not @has_room_for(codes) { return false }
   @circles[@next_number] = Circle { codes }
@@ -81,6 +95,8 @@ pub fn Swap.set_proposals(edit self, proposals: [List<Text>]) {
 }
 
 pub fn Swap.set_locked(edit self, number: Int, is_locked: Bool) {
+  claim identical(self, Swap { ..old self, circles: @circles })
+  claim every other, _ in @circles { (old @circles).has(other) }
   claim @circles.size == old @circles.size
   claim every other, circle in old @circles {
     @circles.get(other) == if other == number { Circle { ..circle, is_locked } } else { circle }
@@ -109,7 +125,11 @@ pub fn Swap.withdraw(edit self, code: Str) {
 
 // Offers a withdrawn garment again. The circle that it was in doesn't come back with it.
 pub fn Swap.put_back(edit self, code: Str) {
-  claim not @withdrawn.has(code) and identical(@circles, old @circles)
+  claim every other: Text {
+    @withdrawn.has(other) == (other != code and (old @withdrawn).has(other))
+  }
+
+  claim identical(@lists, old @lists) and identical(@circles, old @circles)
 
   @withdrawn.swap_remove(code)
 }
@@ -120,13 +140,17 @@ pub fn Swap.would_keep(self, circle: Circle, lists: Lists) -> Bool {
 }
 
 pub fn Swap.replace_lists(edit self, lists: Lists) {
-  claim @lists == lists
+  claim identical(@lists, lists)
   claim every number, circle in old @circles {
     @circles.get(number) == if (old self).would_keep(circle, lists) { some(circle) } else { none }
   }
 
   // An edit never puts a withdrawn garment back on offer.
   claim every code in old @withdrawn { @withdrawn.has(code) or not lists.garments.has(code) }
+
+  // Nor does it add a circle or a withdrawal.
+  claim every number, _ in @circles { (old @circles).has(number) }
+  claim every code in @withdrawn { (old @withdrawn).has(code) and lists.garments.has(code) }
 
   var circles = copy @circles
   circles.retain((_, circle) => @would_keep(circle, lists))
