@@ -36,9 +36,26 @@ pub fn Lists.owner_of(self, code: Str) -> Text? { @garments.get(code)?.owner }
 
 // A circle is allowed if everyone in it gets something that they accept, and nobody is in it twice.
 pub fn Lists.allows(self, codes: [Text]) -> Bool {
+  // The swap's claims rest on this function, so this says what it means without its helpers.
+  claim result == (codes.size >= 2 and is_accepted(codes, self) and has_no_owner_twice(codes, self))
+
   codes.size >= 2 and every place in 0..codes.size {
     @would_trade(codes[place], codes[previous_place(place, codes.size)])
       and every earlier in 0..place { @owner_of(codes[earlier]) != @owner_of(codes[place]) }
+  }
+}
+
+spec fn is_accepted(codes: [Text], lists: Lists) -> Bool {
+  every place, code in codes {
+    lists.garments.get(codes[(place + 1) % codes.size]) is some(next) and next.accepts.has(code)
+  }
+}
+
+spec fn has_no_owner_twice(codes: [Text], lists: Lists) -> Bool {
+  every place, code in codes {
+    every other_place, other in codes {
+      place == other_place or lists.garments.get(code)?.owner != lists.garments.get(other)?.owner
+    }
   }
 }
 

@@ -50,6 +50,13 @@ pub fn Swap.circle_with(self, code: Str) -> Int? {
 
 // Returns the garments that a search may use.
 pub fn Swap.open_codes(self) -> List<Text> {
+  claim every code: Text {
+    result.has(code)
+      == (@lists.garments.has(code)
+        and not @withdrawn.has(code)
+        and every _, circle in @circles { not (circle.is_locked and circle.codes.has(code)) })
+  }
+
   locked =
     Set.of(@circles.values().filter(circle => circle.is_locked).flat_map(circle => circle.codes))
   @lists.garments.keys().filter(code => not locked.has(code) and not @withdrawn.has(code))
@@ -90,8 +97,55 @@ pub fn Swap.set_proposals(edit self, proposals: [List<Text>]) {
     if circle.is_locked { (old @circles).get(number) == circle }
   }
 
+  // Each proposal is taken, unless it breaks a rule or shares a garment with a circle that's there.
+  claim every codes in proposals {
+    if is_on_offer(codes, @lists, @withdrawn) {
+      any _, circle in @circles { overlap(codes, circle.codes) }
+    }
+  }
+
+  claim every codes in proposals {
+    if is_on_offer(codes, @lists, @withdrawn) and is_uncontested(codes, proposals, old @circles) {
+      any _, circle in @circles { circle.codes == codes }
+    }
+  }
+
+  // An earlier proposal stays just if it's proposed again, and nothing else is added.
+  claim every number, circle in old @circles {
+    if proposals.has(circle.codes) { @circles.get(number) == circle }
+  }
+
+  claim every _, circle in @circles { circle.is_locked or proposals.has(circle.codes) }
+
   @circles.retain((_, circle) => circle.is_locked or proposals.has(circle.codes))
   for codes in proposals { _ = @propose(codes) }
+
+  // If nothing contests a proposal, the circle that it overlaps can only be itself.
+  prove every codes in proposals {
+    if is_on_offer(codes, @lists, @withdrawn) {
+      any _, circle in @circles { overlap(codes, circle.codes) }
+    }
+  }
+
+  prove every codes in proposals {
+    if is_uncontested(codes, proposals, old @circles) {
+      every _, circle in @circles { circle.codes == codes or not overlap(codes, circle.codes) }
+    }
+  }
+}
+
+spec fn is_on_offer(codes: [Text], lists: Lists, withdrawn: Set<Text>) -> Bool {
+  lists.allows(codes) and every code in codes { not withdrawn.has(code) }
+}
+
+// No locked circle and no other proposal has any of these garments.
+spec fn is_uncontested(codes: [Text], proposals: [List<Text>], circles: Map<Int, Circle>) -> Bool {
+  (every other in proposals { other == codes or not overlap(codes, other) })
+    and every _, circle in circles { not (circle.is_locked and overlap(codes, circle.codes)) }
+}
+
+spec fn overlap(codes: [Text], others: [Text]) -> Bool {
+  any code in codes { others.has(code) }
 }
 
 pub fn Swap.set_locked(edit self, number: Int, is_locked: Bool) {
@@ -136,6 +190,13 @@ pub fn Swap.put_back(edit self, code: Str) {
 
 // Members agree to particular garments, so a circle doesn't outlast a change to what a code means.
 pub fn Swap.would_keep(self, circle: Circle, lists: Lists) -> Bool {
+  claim result
+    == (lists.allows(circle.codes) and every code in circle.codes {
+      @lists.garments.get(code) is some(was)
+        and lists.garments.get(code) is some(now)
+        and (now.owner, now.title) == (was.owner, was.title)
+    })
+
   lists.allows(circle.codes) and circle.codes.all(code => @lists.agrees_on(lists, code))
 }
 
