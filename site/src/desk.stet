@@ -86,6 +86,17 @@ pub fn use_lists(lists: Lists) {
   search_again()
 }
 
+// Returns false if the trade is in a locked loop, as it may be if another tab has just locked it.
+pub fn decline(code: Str, unwanted: Str) -> Bool {
+  change("changing the lists", saved => {
+    if saved.swap.decline(code, unwanted) { saved.needs_search = true }
+  })
+
+  if @swap.lists.would_trade(code, unwanted) { return false }
+  search_again()
+  true
+}
+
 pub fn lock(number: Int) {
   change("locking Loop {number}", saved => saved.swap.set_locked(number, true))
 }

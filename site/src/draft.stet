@@ -60,11 +60,18 @@ pub action find_loops() {
 // A member who says no to a trade no longer accepts it. Taking it off their list dissolves the
 // loop, and keeps the search from offering it to them in another.
 pub fn decline(parcel: Parcel) {
-  if @is_changed { set_text(without_wish(@text, parcel.code, parcel.in_return)) }
-  desk.use_lists(
-    read_lists(without_wish(desk.swap.lists.text, parcel.code, parcel.in_return)).lists
-  )
-  toasts.show("{parcel.sender} no longer accepts {parcel.in_return} for {parcel.code}.")
+  Parcel { sender, code, in_return, .. } = parcel
+  if not desk.decline(code, in_return) {
+    return toasts.show("That loop is locked now, so unlock it first.", kind: :error)
+  }
+
+  if @is_changed { set_text(without_wish(@text, code, in_return)) }
+  toasts.show("{sender} no longer accepts {in_return} for {code}.")
+
+  // The wish would come back with the mending, if it's on a line that can't be read.
+  if @reading.error_count() > 0 {
+    toasts.show("When you mend the lists, check that {code} doesn't accept {in_return}.")
+  }
 }
 
 pub action start_new_swap() {

@@ -3,6 +3,7 @@
 // `loop` is a keyword, so the code calls a loop of trades a circle. A circle is a list of garments'
 // codes, in which each garment goes to the owner of the next, and the last to the owner of the
 // first.
+import ./lines { without_wish }
 
 // `accepts` has the codes of the garments that the owner would take in return for this one.
 pub data Garment { owner: Text, title: Text, accepts: List<Text> }
@@ -57,6 +58,31 @@ spec fn has_no_owner_twice(codes: [Text], lists: Lists) -> Bool {
       place == other_place or lists.garments.get(code)?.owner != lists.garments.get(other)?.owner
     }
   }
+}
+
+// This edits the garment and the text side by side. Reading the text again could change more, since
+// it may have been saved when the page was less strict. That the two still agree is only tested.
+pub fn Lists.remove_wish(edit self, code: Str, unwanted: Str) {
+  claim lacks_just_wish(self, old self, code, unwanted)
+
+  @text = without_wish(@text, code, unwanted)
+  if edit @garments.get(code) is some(garment) {
+    garment.accepts.retain(wanted => wanted != unwanted)
+  }
+}
+
+// One wish is gone, and every other wish, garment and address is as it was.
+pub spec fn lacks_just_wish(after: Lists, before: Lists, code: Str, unwanted: Str) -> Bool {
+  identical(after.addresses, before.addresses)
+    and (every other, _ in after.garments { before.garments.has(other) })
+    and every other, was in before.garments {
+      after.garments.get(other) is some(now)
+        and (now.owner, now.title) == (was.owner, was.title)
+        and every wanted: Text {
+          now.accepts.has(wanted)
+            == (was.accepts.has(wanted) and (other, wanted) != (code, unwanted))
+        }
+    }
 }
 
 // Whether a code still means the same garment, from the same member, in another version of the

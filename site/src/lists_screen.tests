@@ -125,3 +125,16 @@ test "edits that were begun earlier don't bring back a withdrawn garment or a de
   wait_for_search(tab)
   expect figures(tab) == ["0 of 3", "0 of 3", "0 of 0"]
 }
+
+test "a no comes with a reminder if the edits have a line that can't be read" {
+  set_time_limit(120s)
+  reminder = "When you mend the lists, check that Q2 doesn't accept P2."
+  tab = open_swap(two_pairs)
+  tab.click("Lists")
+  ending = each("", " or maybe P1")
+  paste_lists(tab, "{two_pairs}{ending}")
+  tab.click("Loops")
+  tab.click("More for Loop 2")
+  tab.click("Quinn said no")
+  expect tab.is_visible(reminder) == not ending.is_empty()
+}

@@ -1,9 +1,16 @@
 // One month's swap, and every change that can be made to it. Other files can read a Swap but can't
 // write its fields, so the claims on the type hold whatever the search or the page does.
 import json { Json }
-import ./lists { Lists }
+import ./lists { Lists, lacks_just_wish, previous_place }
 
 pub data Circle { codes: List<Text>, is_locked: Bool = false }
+
+// Whether the owner of `given` gets `received` for it in this circle.
+fn Circle.trades(self, given: Str, received: Str) -> Bool {
+  any place in 0..@codes.size {
+    @codes[place] == given and @codes[previous_place(place, @codes.size)] == received
+  }
+}
 
 pub type Swap {
   pub readonly lists: Lists = Lists {},
@@ -186,6 +193,47 @@ pub fn Swap.put_back(edit self, code: Str) {
   claim identical(@lists, old @lists) and identical(@circles, old @circles)
 
   @withdrawn.swap_remove(code)
+}
+
+// Records that the owner of `code` won't take `unwanted` for it after all. Returns false if that
+// trade is in a locked circle.
+pub fn Swap.decline(edit self, code: Str, unwanted: Str) -> Bool {
+  claim result
+    == not any _, circle in old @circles { circle.is_locked and circle.trades(code, unwanted) }
+
+  claim if not result { identical(self, old self) }
+
+  claim if result { lacks_just_wish(@lists, old @lists, code, unwanted) }
+  claim identical(@withdrawn, old @withdrawn)
+
+  // Only the circle with that trade goes, and never a locked one.
+  claim every number, circle in old @circles {
+    if circle.is_locked or not circle.trades(code, unwanted) {
+      @circles.get(number) == circle
+    } else {
+      not @circles.has(number)
+    }
+  }
+
+  claim every number, _ in @circles { (old @circles).has(number) }
+
+  if @circles.any((_, circle) => circle.is_locked and circle.trades(code, unwanted)) {
+    return false
+  }
+
+  @circles.retain((_, circle) => not circle.trades(code, unwanted))
+  @lists.remove_wish(code, unwanted)
+  prove every _, circle in @circles { @lists.allows(circle.codes) } by {
+    outlasts_wish(circle, old @lists, @lists, code, unwanted)
+  }
+
+  true
+}
+
+proof fn outlasts_wish(circle: Circle, before: Lists, after: Lists, code: Str, unwanted: Str) {
+  require before.allows(circle.codes) and not circle.trades(code, unwanted)
+  require lacks_just_wish(after, before, code, unwanted)
+  claim after.allows(circle.codes)
 }
 
 // Members agree to particular garments, so a circle doesn't outlast a change to what a code means.

@@ -64,3 +64,12 @@ test "a saved swap reads back, unless it has been changed to break a rule" {
   broken = saved.replace(`["A2","B2"]`, each(`["A1","D1"]`, `["A2","D1"]`, `["A2","Z9"]`))
   expect json.try_decode<Swap>(broken) is none
 }
+
+test "a no dissolves only the circle with that trade, and is refused while that's locked" {
+  var swap = with_two_locked()
+  expect not swap.decline("A1", "C1") and swap == with_two_locked()
+  swap.set_locked(1, false)
+  expect swap.decline("A1", "B1") and swap.circles.size == 2  // A1 goes to B, but isn't for B1.
+  expect swap.decline("A1", "C1")
+  expect swap.lists.garments["A1"].accepts == ["D1"] and outline(swap) == ["2: A2 B2 locked"]
+}
