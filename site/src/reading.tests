@@ -1,3 +1,6 @@
+import random
+import ./drawn { addresses_meant, draw_members, garments_meant, pick, write_lines, write_text }
+
 fn problems_in(text: Str) -> List<Text> {
   read_lists(text).problems.map(it => "{it.severity.name} {it.line_number}: {it.message}")
 }
@@ -81,5 +84,33 @@ test "any text can be read, and leaves only wishes for other members' garments" 
   for _, garment in lists.garments {
     expect lists.addresses.has(garment.owner)
     expect garment.accepts.all(code => lists.garments[code].owner != garment.owner)
+  }
+}
+
+test "what's read is what was written, with a warning for each wish that's left out" (seed: u32) {
+  var rng = random.new(seed)
+  members = draw_members(edit rng)
+  text = write_text(write_lines(members, edit rng), edit rng)
+  Reading { lists, problems } = read_lists(text)
+  expect lists
+    == Lists { text, addresses: addresses_meant(members, "\n"), garments: garments_meant(members) }
+
+  written = members.flat_map(member => member.items).sum(item => item.wishes.size)
+  kept = lists.garments.values().sum(garment => garment.accepts.size)
+  expect problems.map(problem => problem.severity) == List.filled(written - kept, Severity.warning)
+}
+
+test "after a no, the text differs in one line and still says what the lists do" (seed: u32) {
+  var rng = random.new(seed)
+  members = draw_members(edit rng)
+  var lists = read_lists(write_text(write_lines(members, edit rng), edit rng)).lists
+  for code, garment in garments_meant(members) {
+    for unwanted in garment.accepts {
+      before = copy lists.text
+      lists.remove_wish(code, unwanted)
+      reading = read_lists(lists.text)
+      expect reading.lists == lists and reading.error_count() == 0
+      expect before.lines().count(line => not lists.text.lines().has(line)) == 1
+    }
   }
 }
