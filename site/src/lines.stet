@@ -4,6 +4,7 @@
 //     Address: 14 Alder Row, Portland, OR 97202
 //     A1: Camel wool coat, M; accepts B2, C1
 import unicode
+import ./wardrobe { kind_of }
 
 pub data Offer { code: Text, title: Text, accepts: List<Text> }
 
@@ -19,11 +20,19 @@ pub fn read_line(text: Str) -> Line {
   label = unicode.upper(before.trim())
   match after?.trim() {
     some("") if label == "MEMBER" => :unreadable("This member has no name.")
+    some(rest) if label is "MEMBER" | "ADDRESS" and holds_another_line(rest) =>
+      :unreadable("Two lines may have run together here. Give each its own line.")
     some(name) if label == "MEMBER" => :member(name)
     some(address) if label == "ADDRESS" => :address(address)
     some(details) if is_code(label) => read_offer(label, details)
     else => :unreadable("Start this line with “Member:”, “Address:” or a code such as “A1:”.")
   }
+}
+
+fn holds_another_line(rest: Str) -> Bool {
+  squeezed = rest.lower_ascii().replace(" :", ":")
+  has_offer = squeezed.cut(':').1 is some(details) and details.contains(keyword)
+  has_offer or squeezed.contains("member:") or squeezed.contains("address:")
 }
 
 fn read_offer(code: Str, details: Str) -> Line {
@@ -33,6 +42,13 @@ fn read_offer(code: Str, details: Str) -> Line {
   title = unicode.trim_where(details[..at], is_separator)
   if title.is_empty() {
     return :unreadable("Say what {code} is, as in “{code}: Blue coat”.")
+  }
+
+  if not ends_description(details[..at]) {
+    word = title.cut_last(' ').1 else title
+    return :unreadable(
+      "“{word}” could change what “accepts” means. Write it as in “{code}: Blue coat; accepts B1”, with only what's wanted."
+    )
   }
 
   var accepts = List<Text>()
@@ -51,6 +67,15 @@ fn read_offer(code: Str, details: Str) -> Line {
   }
 
   :offer(Offer { code, title, accepts })
+}
+
+// No list could have every word such as "never", so this looks for what's known to be harmless
+// before "accepts": a mark, or the name of a garment.
+fn ends_description(before: Str) -> Bool {
+  trimmed = before.trim()
+  last_word = unicode.split_suffix_where(trimmed, unicode.is_letter).1
+  [",", ";", ":", ".", "|", " -", "–", "—"].any(mark => trimmed.ends_with(mark))
+    or kind_of(last_word) != :other
 }
 
 // Rewrites the lists so that one garment no longer accepts another. Other lines stay as they were

@@ -32,12 +32,15 @@ pub fn read_lists(text: Str) -> Reading {
   }
 }
 
+// How far a member's list has got. Their address may come before their garments, or after them.
+type Section = top | garments | late_address
+
 type Reader {
   lists: Lists,
   problems: List<Problem> = [],
   line_number: Size = 0,
   member: Text? = none,
-  is_address_over: Bool = false,  // A garment has come since this member's address.
+  section: Section = :top,
   member_lines: Map<Text, Size> = Map(),
   garment_lines: Map<Text, Size> = Map(),
 }
@@ -53,7 +56,7 @@ fn Reader.start_member(edit self, name: Str) {
   }
 
   @member = name
-  @is_address_over = false
+  @section = :top
   @lists.addresses[name] = ""
 }
 
@@ -61,8 +64,12 @@ fn Reader.add_address(edit self, line: Str) {
   member = @member else return @refuse("Put a “Member:” line above this address.")
 
   // Without their “Member:” line, someone's garments would be taken for the last member's.
-  if @is_address_over {
-    return @refuse("{member} already has an address. Is a “Member:” line missing?")
+  if @section == :garments {
+    if not @lists.addresses[member].is_empty() {
+      return @refuse("{member} already has an address. Is a “Member:” line missing?")
+    }
+
+    @section = :late_address
   }
 
   edit address = @lists.addresses[member]
@@ -76,7 +83,11 @@ fn Reader.add_offer(edit self, offer: Offer) {
     return @refuse("{offer.code} is already the code of the garment on line {first_line}.")
   }
 
-  @is_address_over = not @lists.addresses[owner].is_empty()
+  if @section == :late_address {
+    @refuse("An address comes between {owner}'s garments. Is a “Member:” line missing?")
+  }
+
+  @section = :garments
   @garment_lines[offer.code] = @line_number
   @lists.garments[offer.code] = Garment { owner, title: offer.title, accepts: offer.accepts }
 }

@@ -114,3 +114,61 @@ test "after a no, the text differs in one line and still says what the lists do"
     }
   }
 }
+
+fn error_lines(text: Str) -> List<Size> {
+  read_lists(text).problems.filter(it => it.severity == :error).map(it => it.line_number)
+}
+
+test "a garment isn't traded for one that it never accepts" {
+  text = "Member: Ann\nA1: Coat; never accepts B1\nMember: Bo\nB1: Boots; accepts A1"
+  expect problems_in(text)[0]
+    == "error 2: “never” could change what “accepts” means. Write it as in “A1: Blue coat; accepts B1”, with only what's wanted."
+  expect not read_lists(text).lists.would_trade("A1", "B1")
+}
+
+test "a word that qualifies “accepts” is an error, wherever it stands" (seed: u32) {
+  var rng = random.new(seed)
+  members = draw_members(edit rng)
+  title = members[0].items[0].title
+  mark = pick(["; ", ", ", ". ", " - ", " "], edit rng)
+  word =
+    pick(["never ", "NO LONGER ", "not ", "hardly ", "(never) ", "nunca ", "non-", "un"], edit rng)
+  details = pick(
+    [
+      "{word}accepts 1",
+      "accepts {word.trim()} 1",
+      "accepts 2, {word}accepts 1",
+      "accepts 1 {word}",
+    ],
+    edit rng,
+  )
+
+  lines = write_lines(members, edit rng) + ["Member: Last", "Z9: {title}{mark}{details}"]
+  expect error_lines(lines.join("\n")) == [lines.size]
+}
+
+test "“accepts” needs no semicolon after a dash, or after the name of a garment" {
+  details = each("Blue coat accepts", "T-SHIRT accepts", "Kimono - accepts", "Kimono—accepts")
+  reading = read_lists("Member: Ann\nA1: {details} B1\nMember: Bo\nB1: Hat; accepts nothing")
+  expect reading.problems.is_empty() and reading.lists.would_trade("A1", "B1")
+}
+
+test "two lines that have run together are an error" (seed: u32) {
+  var rng = random.new(seed)
+  var lines = write_lines(draw_members(edit rng), edit rng)
+  at = rng.below(lines.size - 1)
+
+  // The last two are line breaks in a word processor.
+  joined = lines[at] + pick([" ", "\t", "\u{b}", "\u{2028}"], edit rng) + lines[at + 1]
+  lines[at] = joined
+  lines.remove(at + 1)
+  expect error_lines(lines.join("\n")).has(at + 1)
+}
+
+expect problems_in("Member: Ada\nAddress: The shop next door accepts parcels").is_empty()
+
+test "an address between a member's garments may be someone else's" {
+  text = "Member: Ada\nA1: Coat; accepts nothing\nAddress: Hull\nB1: Hat; accepts nothing"
+  expect problems_in(text)
+    == ["error 4: An address comes between Ada's garments. Is a “Member:” line missing?"]
+}
