@@ -58,6 +58,12 @@ view Page() {
             "Your edits to the lists aren't in use yet. Choose “Find loops” under Lists."
           </p>
         }
+        // Lists that were saved when the page was less strict may be in use with such a line.
+        if not draft.is_changed and screens.current != :lists and draft.reading.error_count() > 0 {
+          <p class="alert danger screen-only">
+            "A line of the lists may have been misread. Mend it under Lists before you print."
+          </p>
+        }
         match screens.current {
           :lists => <ListsScreen/>
           :loops => <LoopsScreen/>

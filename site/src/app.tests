@@ -106,6 +106,21 @@ test "a saved swap that breaks a rule is refused, with a notice" {
   expect tab.count(css(".alert.danger")) == 1 and locked(tab).is_empty()
 }
 
+test "saved lists with a line that's now refused are pointed out, and a no leaves its loop alone" {
+  notice = "A line of the lists may have been misread. Mend it under Lists before you print."
+  tab = open_tab("/")
+  tab.click("Lock Loop 1")
+  expect not tab.is_visible(notice)
+  saved = tab.stored(:unsent, "swap") else panic("the lock was saved")
+  tab.store(:unsent, "swap", saved.replace("scarf; accepts G1", "scarf gladly accepts G1"))
+  tab.reload()
+  expect tab.is_visible(notice)
+  tab.click("More for Loop 3")
+  tab.click("Carmen Ruiz said no")
+  wait_for_search(tab)
+  expect locked(tab) == ["Loop 1"] and not loops(tab).has("A1 B1 C1")
+}
+
 test "random clicking and typing never breaks the page" {
   set_time_limit(240s)
   open_tab("/").run_random_steps(120)
