@@ -4,7 +4,7 @@ import ./desk
 import ./draft
 import ./example { example_swap }
 import ./reading { Problem }
-import ./spreadsheet { lists_from_rows }
+import ./spreadsheet { Sheet, read_sheet }
 
 const max_problems_shown = 20
 const lines_of_context = 5
@@ -22,12 +22,12 @@ const sample = """
   """
 
 pub view ListsScreen() {
-  live rewritten = lists_from_rows(draft.text)
+  live sheet = read_sheet(draft.text)
 
   <div class="workbench">
     <Editor/>
     <aside class="stack">
-      if @rewritten is some(text) { <SpreadsheetOffer rewritten={text}/> } else { <Verdict/> }
+      if @sheet is some(sheet) { <SpreadsheetOffer sheet={sheet}/> } else { <Verdict/> }
       <Help/>
     </aside>
   </div>
@@ -65,10 +65,20 @@ view Editor() {
   </div>
 }
 
-view SpreadsheetOffer(rewritten: Str) {
+view SpreadsheetOffer(sheet: Sheet) {
   <section class="panel stack">
     <h2>"That looks like a spreadsheet"</h2>
-    <button class="primary" on.click={draft.set_text(rewritten)}>"Turn the rows into lists"</button>
+    match sheet {
+      :refused(reason) => <p class="alert danger">{reason}</p>
+      :converted(lists, left_out) => {
+        if not left_out.is_empty() {
+          <p class="alert warning">
+            "This leaves out {left_out.join(", ")}. If you need one of those, name its column as below."
+          </p>
+        }
+        <button class="primary" on.click={draft.set_text(lists)}>"Turn the rows into lists"</button>
+      }
+    }
   </section>
 }
 
@@ -136,7 +146,7 @@ view Help() {
       "Give each garment its own code, with a digit in it. After “accepts”, list the garments that its owner would take for it. They'll get one of those, or keep what they have."
     </p>
     <p class="muted">
-      "Or paste a spreadsheet, with the columns Member, Address, Code, Garment and Accepts."
+      "Or paste a spreadsheet, with the columns Member, Address, Code, Garment and Accepts. An address can go on in Address 2, City, State, Zip and Country."
     </p>
   </section>
 }

@@ -138,3 +138,23 @@ test "a no comes with a reminder if the edits have a line that can't be read" {
   tab.click("Quinn said no")
   expect tab.is_visible(reminder) == not ending.is_empty()
 }
+
+test "a spreadsheet's unused columns are named, and one that's unclear can't be used" {
+  set_time_limit(120s)
+  rows = "ID,Member,Address,City,Code,Garment,Accepts\n1,Pia,2 Pier,Hull,2,Coat,1\n2,Quinn,1 Quay,York,1,Hat,2"
+  tab = open_tab("/")
+  tab.click("Paste your own lists")
+  paste_lists(tab, "{rows},3")
+  expect tab.has_text(css(".alert.danger"), "Line 3 has more cells")
+  expect not tab.is_visible("Turn the rows into lists") and not tab.is_visible("Find loops")
+
+  paste_lists(tab, rows)
+  expect tab.has_text(css(".alert.warning"), "This leaves out ID.")
+  tab.click("Turn the rows into lists")
+  tab.click("Find loops")
+  wait_for_search(tab)
+  tab.click("Lock Loop 1")
+  tab.click("Slips")
+  expect tab.texts(css(".to .address")) == ["1 Quay, York", "2 Pier, Hull"]
+  expect tab.texts(css(".slip b")) == ["Enclose 2: Coat", "Enclose 1: Hat"]
+}

@@ -1,14 +1,139 @@
 // Rewrites rows that were pasted from a spreadsheet as lists, which are then read like any others.
 import csv
 import unicode
+import ./lines { read_line }
 
-data Row { member: Text, address: Text, code: Text, title: Text, accepts: Text }
+// `left_out` names each column that has something in it, but isn't in the lists.
+pub type Sheet = converted(lists: Text, left_out: List<Text>) | refused(reason: Text)
+
+// These columns are needed. Another name counts only if no column has the usual one.
+table Field | other_names: Str {
+  member    | "name owner"
+  code      | "id"
+  garment   | "item description"
+  accepts   | "wants"
+}
+
+// An address is put together from these columns, in this order.
+const address_parts: List<Text> = [
+  "address", "street", "street address", "address 1", "address line 1", "address 2",
+  "address line 2", "apt", "apartment", "city", "town", "county", "state", "province", "zip",
+  "zip code", "postcode", "postal code", "country",
+]
+
+data Record { line_number: Size, cells: List<Text> }
+data Layout { fields: List<Size>, address: List<Size> }  // `fields` has a column for each Field.
+data Row { member: Text, address: Text, offer: Text }
 type Block { member: Text, address: Text, garments: Text = "" }
+type Unclear { reason: Text }
 
 // Returns none unless the text is a table whose first row names the columns that are needed.
-pub fn lists_from_rows(text: Str) -> Text? {
+pub fn read_sheet(text: Str) -> Sheet? {
+  separator = csv.guess_separator(text.trim().cut('\n').0)
+  records = read_records(text, separator) catch _ { return none }
+  header = (try records.first()).cells.map(name => Text(unicode.trim(name)))
+  if Field.all.any(field => columns_for(field, header).is_empty()) { return none }
+
+  body = records[1..].filter(record => record.cells.any(it => not it.is_blank()))
+  convert(header, body, separator) catch unclear { Sheet.refused(unclear.reason) }
+}
+
+fn read_records(text: Str, separator: csv.Separator) -> List<Record> {
+  repaired = csv.repair(text, separator, csv.Leniency { quotes: :allow_bare })
+  var reader = csv.reader(repaired, separator), records = List<Record>()
+  while reader.next() {
+    records.push(Record { line_number: reader.line, cells: reader.row })
+  }
+
+  records
+}
+
+fn convert(header: [Text], body: [Record], separator: csv.Separator) -> Sheet {
+  layout = layout_of(header)
+  var rows = List<Row>()
+  for record in body {
+    check_shape(record, header.size, separator)
+    rows.push(read_row(record, layout))
+  }
+
+  var left_out = List<Text>()
+  for column, name in header {
+    if layout.fields.has(column) or layout.address.has(column) { continue }
+    if body.all(record => cell(record, column).is_empty()) { continue }
+    left_out.push(if name.is_empty() { "column {column + 1}" } else { name })
+  }
+
+  :converted(write_lists(rows), left_out)
+}
+
+fn layout_of(header: [Text]) -> Layout {
+  var fields = List<Size>()
+  for field in Field.all {
+    columns = columns_for(field, header)
+    if columns.size > 1 {
+      names = columns.map(column => "“{header[column]}”").join(" and ")
+      fail Unclear { reason: "{names} could each be the {field.name} column. Rename all but one." }
+    }
+
+    fields.push(columns[0])
+  }
+
+  Layout { fields, address: address_parts.flat_map(part => columns_named(part, header)) }
+}
+
+fn columns_for(field: Field, header: [Text]) -> List<Size> {
+  usual = columns_named(field.name, header)
+  if not usual.is_empty() { return usual }
+  field.other_names.words().list().flat_map(name => columns_named(name, header))
+}
+
+fn columns_named(name: Str, header: [Text]) -> List<Size> {
+  var columns = List<Size>()
+  for column, other in header {
+    if unicode.name_key(other) == name { columns.push(column) }
+  }
+
+  columns
+}
+
+fn check_shape(record: Record, width: Size, separator: csv.Separator) {
+  if record.cells.size > width {
+    fail Unclear {
+      reason: "Line {record.line_number} has more cells than there are columns. Does a cell need quotes around it?",
+    }
+  }
+
+  // Two stray quotes, such as ditto marks, make one cell of all the rows between them.
+  if record.cells.any(it => it.has('\n') and it.split(separator).list().size >= width) {
+    fail Unclear {
+      reason: "A quote on line {record.line_number} may have run some rows together. Check that line.",
+    }
+  }
+}
+
+fn read_row(record: Record, layout: Layout) -> Row {
+  [member, code, title, accepts] =
+    layout.fields.map(column => cell(record, column)) else panic("there are four fields")
+  offer = "{code}: {title}; accepts {if accepts.is_empty() { "nothing" } else { accepts[..] }}"
+
+  // The reader marks most bad codes, but would take one such as "# 1" or "1:2" for something else.
+  if code.has(':') or read_line(offer) is :blank | :member(_) | :address(_) {
+    fail Unclear { reason: "“{code}” on line {record.line_number} isn't a code." }
+  }
+
+  parts = layout.address.map(column => cell(record, column)).filter(part => not part.is_empty())
+  Row { member, address: parts.join(", "), offer }
+}
+
+// Returns a cell on one line. A row may leave off its last cells if they're empty.
+fn cell(record: Record, column: Size) -> Text {
+  text = record.cells.get(column) else return ""
+  unicode.trim(text).lines().join(", ")
+}
+
+fn write_lists(rows: [Row]) -> Text {
   var blocks = List<Block>()
-  for row in try read_rows(text) {
+  for row in rows {
     found = block_for(row, blocks)
     if found is none {
       blocks.push(Block { member: row.member, address: row.address })
@@ -16,8 +141,7 @@ pub fn lists_from_rows(text: Str) -> Text? {
 
     edit block = blocks[found else (blocks.size - 1)]
     if block.address.is_empty() { block.address = row.address }
-    accepts = if row.accepts.is_empty() { "nothing" } else { row.accepts[..] }
-    block.garments.add("{row.code}: {row.title}; accepts {accepts}\n")
+    block.garments.add("{row.offer}\n")
   }
 
   blocks
@@ -31,31 +155,4 @@ fn block_for(row: Row, blocks: [Block]) -> Size? {
     unicode.equals_no_case(block.member, row.member)
       and (row.address.is_empty() or block.address.is_empty() or block.address == row.address)
   })
-}
-
-fn read_rows(text: Str) -> List<Row>? {
-  separator = csv.guess_separator(text.trim().cut('\n').0)
-  repaired = csv.repair(text, separator, csv.Leniency { quotes: :allow_bare })
-  rows = csv.rows(repaired, separator) catch _ { return none }
-  header = (try rows.first()).map(name => unicode.name_key(name))
-
-  member = try header.find_where(name => name is "member" | "name" | "owner")
-  address = header.find("address")
-  code = try header.find_where(name => name is "code" | "id")
-  title = try header.find_where(name => name is "garment" | "item" | "description")
-  accepts = try header.find_where(name => name is "accepts" | "wants")
-
-  rows[1..].filter(cells => cells.any(it => not it.is_blank())).map(cells => Row {
-    member: cell(cells, member),
-    address: address.map(column => cell(cells, column)) else "",
-    code: cell(cells, code),
-    title: cell(cells, title),
-    accepts: cell(cells, accepts),
-  })
-}
-
-// Returns a cell on one line. A row may leave off its last cells if they're empty.
-fn cell(cells: [Text], column: Size) -> Text {
-  text = cells.get(column) else return ""
-  unicode.trim(text).lines().join(", ")
 }

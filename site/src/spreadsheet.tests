@@ -1,5 +1,10 @@
 import ./reading { read_lists }
 
+fn converted(rows: Str) -> (Text, List<Text>) {
+  some(:converted(lists, left_out)) = read_sheet(rows) else panic("those rows are clear")
+  (lists, left_out)
+}
+
 test "rows are gathered by member, whatever the separator and the order of the columns" {
   rows = """
     Code|Name|Item|Address|Wants
@@ -9,7 +14,7 @@ test "rows are gathered by member, whatever the separator and the order of the c
     ||||
     A2|ada|Hat|1 High St
     """
-  expect lists_from_rows(rows.replace("|", each("\t", ",", ";"))) == """
+  expect converted(rows.replace("|", each("\t", ",", ";"))).0 == """
     Member: Ada
     Address: 1 High St
     A1: Coat; accepts B1
@@ -23,12 +28,60 @@ test "rows are gathered by member, whatever the separator and the order of the c
 }
 
 test "one name at two addresses isn't taken for one person" {
-  text = lists_from_rows("member,address,code,garment,accepts\nSam,York,S1,Hat,\nSam,Hull,S2,Coat,")
-    else panic("that's a table")
+  text = converted("member,address,code,garment,accepts\nSam,York,S1,Hat,\nSam,Hull,S2,Coat,").0
   expect read_lists(text).error_count() == 1
 }
 
 test "other text isn't taken for a table" {
-  expect lists_from_rows(each("", "Member: Ada\nA1: Coat, M; accepts B1", "member,code\nAda,A1"))
-    is none
+  expect read_sheet(each("", "Member: Ada\nA1: Coat, M; accepts B1", "member,code\nAda,A1")) is none
+}
+
+test "an ID column isn't taken for the codes when there's a Code column" {
+  (text, left_out) = converted("""
+    ID,Member,Address,Code,Garment,Accepts
+    1,Ann,1 Elm,1,Coat,2
+    2,Bo,2 Oak,3,Boots,1
+    3,Cy,3 Ash,2,Hat,
+    """)
+  lists = read_lists(text).lists
+  expect lists.garments["1"].accepts.map(code => lists.garments[code].title) == ["Hat"]
+  expect left_out == ["ID"]
+}
+
+test "an address takes in the city and the zip, and other columns that hold something are named" {
+  rows = """
+    Zip,Member,Address,City,State,Code,Garment,Accepts,Email,Notes,
+    97202,Ann,1 Elm,Portland,,A1,Coat,,,Fragile,x
+    """
+  expect converted(rows)
+    == (
+      "Member: Ann\nAddress: 1 Elm, Portland, 97202\nA1: Coat; accepts nothing\n",
+      ["Notes", "column 11"],
+    )
+}
+
+test "rows that could be misread are refused" {
+  header = "Member,Address,Code,Garment,Accepts"
+  too_wide = "Line 3 has more cells than there are columns. Does a cell need quotes around it?"
+  for (rows, reason) in [
+    (
+      "Member,ID,Item,Description,Accepts",
+      "“Item” and “Description” could each be the garment column. Rename all but one.",
+    ),
+    (
+      "{header},accepts",
+      "“Accepts” and “accepts” could each be the accepts column. Rename all but one.",
+    ),
+    ("{header}\n\nAnn,1 Elm,1,Coat,2,3", too_wide),
+    ("{header}\n\nAnn,1 Elm,1,Boots, 9,", too_wide),
+    (
+      "{header}\nAnn,\",1,Coat,2\nBo,\",2,Hat,3",
+      "A quote on line 2 may have run some rows together. Check that line.",
+    ),
+    ("{header}\nAnn,1 Elm,# 1,Coat,2", "“# 1” on line 2 isn't a code."),
+    ("{header}\nAnn,1 Elm,1:2,Coat,2", "“1:2” on line 2 isn't a code."),
+    ("{header}\nAnn,1 Elm,Member,Coat,2", "“Member” on line 2 isn't a code."),
+  ] {
+    expect read_sheet(rows) == Sheet.refused(reason)
+  }
 }
