@@ -1,3 +1,7 @@
+import random { Rng }
+import ./drawn {
+  addresses_meant, draw_members, garments_meant, in_any_case, pick, some_of, write_wishes,
+}
 import ./reading { read_lists }
 
 fn converted(rows: Str) -> (Text, List<Text>) {
@@ -84,4 +88,66 @@ test "rows that could be misread are refused" {
   ] {
     expect read_sheet(rows) == Sheet.refused(reason)
   }
+}
+
+// Returns a row that's quoted as a spreadsheet would quote it.
+fn write_row(cells: [Text], separator: Str) -> Text {
+  cells
+    .map(it => if it.contains(separator) or it.has('"') {
+      `"` + it.replace(`"`, `""`) + `"`
+    } else {
+      it
+    })
+    .join(separator)
+}
+
+fn one_name(names: Str, edit rng: Rng) -> Text {
+  in_any_case(pick(names.split('/').list().map(name => Text(name)), edit rng), edit rng)
+}
+
+test "what's read from a spreadsheet is what its rows say, and any other column is named" (
+  seed: u32,
+) {
+  var rng = random.new(seed)
+  members = draw_members(edit rng)
+
+  // Each decoy would be read if the column with the usual name weren't there.
+  var header = List<Text>(), extras = some_of(["Notes", "Email address", "No."], 0, 2, edit rng)
+  for (usual, others) in [
+    ("Member", "Name/Owner"), ("Code", "ID"), ("Garment", "Item/Description"), ("Accepts", "Wants"),
+  ] {
+    style = rng.below(3)
+    header.push(one_name(if style == 0 { others } else { usual }, edit rng))
+    if style == 1 { extras.push(one_name(others, edit rng)) }
+  }
+
+  for names in ["Address/Street", "Address 2/City/Town", "Zip/Postcode/Country"] {
+    header.push(one_name(names, edit rng))
+  }
+
+  header.append(extras)
+  var rows = List<List<Text>>()
+  for member in members {
+    for index, item in member.items {
+      // Only a member's first row has to give their address.
+      address: List<Text> = if index == 0 or rng.below(2) == 0 { member.address } else { [] }
+      var row: List<Text> = [member.name, item.code, item.title, write_wishes(item, edit rng)]
+      row.append(address + List.filled(3 - address.size, ""))
+      row.append(List.filled(extras.size, "{1 + rng.below(3)}"))
+      rows.push(row)
+    }
+  }
+
+  var order = List.filled_by(header.size, column => column)
+  rng.shuffle(edit order)
+  rng.shuffle(edit rows)
+  separator = pick(["\t", ",", ";"], edit rng)
+  lines = ([header] + rows).map(row => write_row(order.map(column => row[column]), separator))
+  start = pick(["", "\n", "\u{feff}"], edit rng)
+  (text, left_out) = converted(start + lines.join(pick(["\n", "\r\n", "\n\n"], edit rng)))
+
+  reading = read_lists(text)
+  expect reading.error_count() == 0 and left_out.sorted() == extras.sorted()
+  expect reading.lists.garments == garments_meant(members)
+  expect reading.lists.addresses == addresses_meant(members, ", ")
 }
