@@ -13,6 +13,14 @@ import ./loops_screen { LoopsScreen }
 import ./screens { Screen }
 import ./slips_screen { SlipsScreen }
 
+// Whichever button leads to it, a change may name locked loops to dissolve only after a yes.
+claim before desk.change(consent: consent) {
+  consent.circles.is_empty() or dialog.confirm returned true
+}
+
+// The swap is saved only by such a change, or by Undo and Redo. The rest save just the draft.
+claim never uses Storage.set except [desk.change, desk.go_back_to, draft.save]
+
 const config = site.Config { base: "./" }
 
 type Command = undo | redo

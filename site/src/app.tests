@@ -69,6 +69,35 @@ test "work outlasts a reload, and a search doesn't undo what another tab does me
   expect loops(other) == loops(tab)
 }
 
+test "a yes doesn't cover a loop that another tab locked while the question was open" {
+  tab = open_tab("/")
+  tab.click("Lock Loop 3")
+  tab.click("Withdraw A1")
+  other = open_tab("/")
+  other.click("Withdraw B1")
+  other.click("Withdraw it")
+  search_again(other)
+  other.click("Lock Loop 7")
+  tab.click("Withdraw it")
+  expect locked(tab) == ["Loop 7"] and loops(tab).last() == "A1 N1 K2 C1"
+  expect tab.is_visible(
+    "That would dissolve a loop that has just been locked, so nothing was changed."
+  )
+
+  tab.click("Withdraw A1")
+  expect tab.has_text(css("dialog"), "dissolve Loop 7?")
+  tab.click("Withdraw it")
+  expect locked(other).is_empty()
+}
+
+test "leaving the example asks first if a loop is locked" {
+  tab = open_tab("/")
+  tab.click("Lock Loop 3")
+  tab.click("Paste your own lists")
+  tab.click("Cancel")
+  expect locked(tab) == ["Loop 3"]
+}
+
 test "Undo brings back a dissolved loop with its lock, and skips a search that changed nothing" {
   tab = open_tab("/")
   expect tab.is_disabled("Undo")

@@ -3,8 +3,8 @@ import json { Json }
 import storage
 import worker
 import extra/undo { History }
-import widgets/dialog
 import widgets/toasts
+import ./consent { Consent, ask, no_consent }
 import ./example { example_swap }
 import ./lists { Lists }
 import ./market { CircleSize }
@@ -38,16 +38,44 @@ pub live is_unreadable = @store.is_unreadable
 pub live can_undo = @history.can_undo()
 pub live can_redo = @history.can_redo()
 
-fn change(description: Str, make_change: pure fn(edit Saved)) {
-  replaced = @store.change(saved => {
-    before = copy saved
-    make_change(edit saved)
-    if saved == before { return none }
-    saved.latest_change = description
-    some(before)
+type Outcome = changed(before: Saved) | unchanged | refused
+
+// Makes a change, but takes it back if it has dissolved a locked loop without her consent.
+fn Saved.attempt(edit self, consent: Consent, make_change: pure fn(edit Saved)) -> Outcome {
+  claim every number, circle in old @swap.circles {
+    if circle.is_locked and consent.circles.get(number) != circle {
+      @swap.circles.get(number) is some(kept) and kept.codes == circle.codes
+    }
+  }
+
+  claim if result is :refused { identical(self, old self) }
+
+  var changed = copy self
+  make_change(edit changed)
+  if changed == self { return :unchanged }
+  if not consent.covers(@swap, changed.swap) { return :refused }
+  :changed(replace(edit self, changed))
+}
+
+// Returns false if the change is refused.
+fn change(
+  description: Str,
+  make_change: pure fn(edit Saved),
+  consent: Consent = no_consent,
+) -> ignorable Bool {
+  outcome = @store.change(saved => {
+    attempted = saved.attempt(consent, make_change)
+    if attempted is :changed(_) { saved.latest_change = description }
+    attempted
   })
 
-  if replaced is some(before) { @history.record(before) }
+  if outcome is :changed(before) { @history.record(before) }
+  if outcome is not :refused { return true }
+  toasts.show(
+    "That would dissolve a loop that has just been locked, so nothing was changed.",
+    kind: :error,
+  )
+  false
 }
 
 pub fn undo() {
@@ -69,21 +97,24 @@ fn go_back_to(saved: Saved) {
   @store.set(saved)
 }
 
-pub fn clear() {
-  search_again.stop()
-  change("starting a new swap", saved => {
+pub fn clear(consent: Consent) -> Bool {
+  is_done = change("starting a new swap", consent: consent, make_change: saved => {
     saved.swap = Swap()
     saved.needs_search = false
   })
+
+  if is_done { search_again.stop() }
+  is_done
 }
 
-pub fn use_lists(lists: Lists) {
-  change("changing the lists", saved => {
+pub fn use_lists(lists: Lists, consent: Consent) -> Bool {
+  is_done = change("changing the lists", consent: consent, make_change: saved => {
     saved.swap.replace_lists(lists)
     saved.needs_search = true
   })
 
-  search_again()
+  if is_done { search_again() }
+  is_done
 }
 
 // Returns false if the trade is in a locked loop, as it may be if another tab has just locked it.
@@ -111,23 +142,24 @@ pub fn unlock(number: Int) {
 pub action withdraw(code: Text) {
   skip if running
 
+  var consent = no_consent
   if @swap.circle_with(code) is some(number) and @swap.circles[number].is_locked {
-    is_sure = await dialog.confirm(
+    consent = await ask(
+      copy @swap,
+      [number],
       "Withdraw {code} and dissolve Loop {number}?",
-      detail: "This loop is locked. Tell its members not to mail anything for it, and throw away any slips that you've printed for it. The other loops stay as they are.",
-      accept: "Withdraw it",
-      is_destructive: true,
-    )
-    if not is_sure { return }
+      "This loop is locked. Tell its members not to mail anything for it, and throw away any slips that you've printed for it. The other loops stay as they are.",
+      "Withdraw it",
+    ) else return
   }
 
   outcome = @swap.circle_with(code).map(number => ", and Loop {number} is dissolved") else ""
-  change("withdrawing {code}", saved => {
+  is_done = change("withdrawing {code}", consent: consent, make_change: saved => {
     saved.swap.withdraw(code)
     if not outcome.is_empty() { saved.needs_search = true }
   })
 
-  toasts.show("{code} is withdrawn{outcome}.")
+  if is_done { toasts.show("{code} is withdrawn{outcome}.") }
 }
 
 pub fn put_back(code: Str) {

@@ -3,12 +3,13 @@ import json { Json }
 import storage
 import widgets/dialog
 import widgets/toasts
+import ./consent { ask, no_consent }
 import ./desk
 import ./lines { without_wish }
 import ./parcels { Parcel }
 import ./reading { read_lists }
 import ./screens
-import ./summary { loop_names, locks_broken_by }
+import ./summary { locked_numbers, loop_names, locks_broken_by }
 
 data Edits { text: Text? = none }
 Edits is Json
@@ -19,9 +20,11 @@ pub live text = @edits.value.text else desk.swap.lists.text
 pub live is_changed = @text != desk.swap.lists.text
 pub live reading = read_lists(@text)
 
+fn save(next: Edits) { @edits.set(next) }
+
 pub fn set_text(typed: Str) {
   if typed == @text { return }
-  @edits.set(if typed == desk.swap.lists.text { Edits {} } else { Edits { text: typed } })
+  save(if typed == desk.swap.lists.text { Edits {} } else { Edits { text: typed } })
 }
 
 pub action discard() {
@@ -32,7 +35,7 @@ pub action discard() {
     accept: "Discard",
     is_destructive: true,
   ) {
-    @edits.set(Edits {})
+    save(Edits {})
   }
 }
 
@@ -42,18 +45,24 @@ pub action find_loops() {
   if @reading.error_count() > 0 { return }
   lists = copy @reading.lists
   broken = locks_broken_by(desk.swap, lists)
+  var consent = no_consent
   if not broken.is_empty() {
-    is_sure = await dialog.confirm(
+    consent = await ask(
+      copy desk.swap,
+      broken,
       "Dissolve {broken.size.with_noun("locked loop", "locked loops")}?",
-      detail: "These lists change what was agreed in {loop_names(broken)}. Tell those members not to mail anything, and throw away their slips.",
-      accept: "Use the new lists",
-      is_destructive: true,
-    )
-    if not is_sure { return }
+      "These lists change what was agreed in {loop_names(broken)}. Tell those members not to mail anything, and throw away their slips.",
+      "Use the new lists",
+    ) else return
   }
 
-  desk.use_lists(lists)
-  @edits.set(Edits {})
+  // Another tab may have recorded a no meanwhile, which these lists would undo.
+  if @text != lists.text {
+    return toasts.show("The lists have just been changed in another tab. Try again.", kind: :error)
+  }
+
+  if not desk.use_lists(lists, consent) { return }
+  save(Edits {})
   screens.show(:loops)
 }
 
@@ -77,17 +86,19 @@ pub fn decline(parcel: Parcel) {
 pub action start_new_swap() {
   skip if running
 
-  if @is_changed or not (desk.is_example or @text.is_empty()) {
-    is_sure = await dialog.confirm(
+  locked = locked_numbers(desk.swap)
+  var consent = no_consent
+  if @is_changed or not locked.is_empty() or not (desk.is_example or @text.is_empty()) {
+    consent = await ask(
+      copy desk.swap,
+      locked,
       "Start a new swap?",
-      detail: "This clears the lists and every loop, so print your slips first.",
-      accept: "Clear and start",
-      is_destructive: true,
-    )
-    if not is_sure { return }
+      "This clears the lists and every loop, so print your slips first.",
+      "Clear and start",
+    ) else return
   }
 
-  desk.clear()
-  @edits.set(Edits {})
+  if not desk.clear(consent) { return }
+  save(Edits {})
   screens.show(:lists)
 }

@@ -90,7 +90,10 @@ pub fn write_text(lines: [Text], edit rng: Rng) -> Text {
   ending = pick(["\n", "\r\n"], edit rng)
   var text = pick(["", "\u{feff}"], edit rng)
   for line in lines {
-    if rng.below(5) == 0 { text.add(pick(["", " ", "# 1: Cape; accepts 2"], edit rng) + ending) }
+    if rng.below(5) == 0 {
+      text.add(pick(["", " ", "# 1: Cape; accepts 2"], edit rng) + ending)
+    }
+
     text.add(line + ending)
   }
 

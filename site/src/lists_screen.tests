@@ -78,6 +78,30 @@ test "lists that break a locked loop are used only after a yes" {
   expect locked(tab).join(", ") == if answer == "Cancel" { "Loop 1, Loop 2" } else { "Loop 2" }
 }
 
+test "a yes to new lists doesn't undo a lock or a no from another tab" {
+  set_time_limit(120s)
+  tab = open_swap(two_pairs)
+  tab.click("Lock Loop 1")
+  tab.click("Lists")
+  is_locking = each(true, false)
+  edited = two_pairs.replace("Coat", "Cape")
+  paste_lists(tab, if is_locking { edited.replace("Hat", "Cap") } else { edited })
+  tab.click("Find loops")
+  other = open_tab("/")
+  if is_locking {
+    other.click("Lock Loop 2")
+  } else {
+    other.click("More for Loop 2")
+    other.click("Quinn said no")
+  }
+
+  tab.click("Use the new lists")
+  expect tab.value(field).contains("Cape")
+  expect tab.value(field).contains("accepts P2") == is_locking
+  tab.click("Loops")
+  expect locked(tab).join(", ") == if is_locking { "Loop 1, Loop 2" } else { "Loop 1" }
+}
+
 test "a new swap starts empty, and can be undone" {
   set_time_limit(120s)
   tab = open_swap(two_pairs)
