@@ -92,3 +92,19 @@ test "on small swaps, the search does as well as trying everything" {
   possible = lists.garments.keys().flat_map(code => circles_from([code], lists, longest))
   expect merit(circles, lists) == best_merit([], possible, lists)
 }
+
+test "a search keeps to its limit, and all that it finds fits around locks and withdrawals" {
+  set_time_limit(120s)
+  seed = each(0..40)
+  var swap = Swap(random_lists(seed, 10, 24, 3))
+  swap.set_proposals(search(swap, 6, seed))
+  for number in 1..=seed % 3 { swap.set_locked(number, true) }
+  swap.withdraw("G{seed % 24}")
+
+  longest = 2 + seed % 5
+  circles = search(swap, longest, seed)
+  expect circles.all(circle => circle.size <= longest)
+  swap.set_proposals(circles)
+  proposed = swap.circles.values().filter(circle => not circle.is_locked)
+  expect proposed.map(circle => circle.codes).sorted() == circles.sorted()
+}
