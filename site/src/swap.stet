@@ -217,6 +217,12 @@ pub fn Swap.decline(edit self, code: Str, unwanted: Str) -> Bool {
 
   claim every number, _ in @circles { (old @circles).has(number) }
 
+  // These don't rest on `trades`: other garments' circles neither refuse a no nor suffer by it.
+  claim result or any _, circle in @circles { circle.is_locked and circle.codes.has(code) }
+  claim every number, circle in old @circles {
+    if not circle.codes.has(code) { @circles.get(number) == circle }
+  }
+
   if @circles.any((_, circle) => circle.is_locked and circle.trades(code, unwanted)) {
     return false
   }
