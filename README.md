@@ -20,16 +20,31 @@ Work is saved as you go. Undo reaches back 100 changes, until the page is reload
 
 ## The rules
 
-These are **proved**, in site/src/swap.stet and parcels.stet, for any lists and whatever the search suggests:
+These are **proved**, in site/src/lists.stet, swap.stet and parcels.stet, for any lists and whatever the search suggests. The proofs begin with the lists as they were read, and end with the parcels that the slips are drawn from.
 
 - A member gives up a garment only in return for one that they accepted for it.
 - Every garment is in at most one loop, and in at most one parcel.
 - Everyone sends exactly as many parcels as they receive.
 - A withdrawal dissolves its whole loop and leaves every other loop as it was. A withdrawn garment is in no loop or parcel.
-- Taking in a search's results leaves every locked loop alone.
+- A search is offered just the garments that are neither locked nor withdrawn. Taking in its results leaves every locked loop alone, and takes each loop that keeps these rules and shares no garment with a locked loop or another result.
+- A no removes that one wish and no other, and leaves every locked loop alone. Only the loop with that trade is dissolved.
+- Locking, unlocking, proposing and putting back change nothing else.
+- New lists dissolve just the loops that they change, as described below. They add no loop or withdrawal, and put no withdrawn garment back on offer.
+- A loop's number isn't given to another loop, short of Undo or a new swap.
 - There's a parcel to mail for every garment in a locked loop, and for no other.
 
-These are **only tested**: reading the pasted text; that the search finds loops, and good ones; which edits to the lists dissolve a loop; the reasons given for an unmatched garment; saving and Undo; and all that the page draws and its buttons do, including the slips that are drawn from the parcels.
+**A locked loop is dissolved only after a yes.** That's **checked on every change**, in desk.stet, against the loops that the organizer was asked about. So a loop that another tab locks while the question is open survives, and the change is refused. It's proved that this check lets no other locked loop go, and, in app.stet, that no button can name a loop to it without a yes. The compiler checks that nothing else saves the swap, apart from Undo and Redo, which don't ask. That the question's words name the right loops is only tested, and claims about a page rest on Stet's experimental model of one.
+
+A saved swap is **checked as it's loaded**, and refused if a loop has an unaccepted trade, another loop's garment or a withdrawn one.
+
+These are **only tested**:
+
+- Reading the pasted text. Drawn lists and spreadsheets have to read back as they were written, and drawn lines that are run together or qualify "accepts" have to be refused.
+- That after a no, the lists' text says the same as the wishes that are in use.
+- That the search finds loops, and good ones, within the longest allowed.
+- The reasons given for an unmatched garment.
+- Saving and Undo.
+- All that the page draws, and which change each button makes. The slips are compared with drawn lists after locks, noes and withdrawals in two tabs.
 
 ## Choices that the brief left open
 
@@ -37,7 +52,8 @@ These are **only tested**: reading the pasted text; that the search finds loops,
 - **The search may miss the best answer.** It matches an exhaustive search on the 200 small swaps in its tests, but can fall a little short on large ones, where searching again may help. A thousand garments took from 2 to 8 seconds, by the longest loop allowed.
 - **A loop has two to six members,** each once. The limit starts at four.
 - **Editing the lists** keeps a loop unless one of its garments has gone, has a new owner or description, or no longer accepts what it was getting. The page asks before that dissolves a locked loop. A withdrawn garment stays withdrawn for as long as its code is listed.
-- **A line that could be misread** has to be mended before the lists are used. A wish for an unlisted garment is left out, with a warning.
+- **A line that could be misread** has to be mended before the lists are used. That includes two lines run together, an address between a member's garments, and "accepts" after anything but a punctuation mark or a garment's name, as in "Coat; never accepts B1". All that's before the mark is the description. A missing "Member:" line can be noticed only by where an address falls. A wish for an unlisted garment is left out, with a warning.
+- **A spreadsheet's columns** may also be called Name or Owner, ID, Item or Description, and Wants, but the usual name wins, so Code beats ID. Columns such as Address 2, City, State, Zip and Country join the address. Any other column that holds something is left out, with a warning. Two columns for one thing, a row with too many cells, or rows joined by stray quotes have to be mended.
 - **Pictures** are guessed from English words in a description. Anything else gets a tag.
 
 ## Working on it
@@ -51,7 +67,7 @@ In site/src, a loop is called a circle, since `loop` is a keyword.
 
 | Files | Their job |
 |-|-|
-| lists, swap, parcels | The rules |
+| lists, swap, parcels, consent | The rules |
 | lines, reading, spreadsheet | Reading what's pasted |
 | market, plan, search | Finding loops |
 | summary, standing, wardrobe | Working out what to show |
