@@ -36,6 +36,14 @@ test "one name at two addresses isn't taken for one person" {
   expect read_lists(text).error_count() == 1
 }
 
+test "a row that doesn't say whose it is is refused" {
+  header = "Member,Address,Code,Garment,Accepts"
+  expect read_sheet("{header}\nAnn,1 Elm,A1,Coat,\n,,A2,Hat,\nBo,2 Oak,B1,Boots,\n,,B2,Scarf,")
+    == Sheet.refused("Line 3 has no member. Put their name on each of their rows.")
+  expect read_sheet("{header}\nSam,York,S1,Coat,\nSam,Hull,S2,Hat,\nSam,,S3,Cap,")
+    == Sheet.refused("Line 4 could be Sam at York or Sam at Hull. Tell the names apart.")
+}
+
 test "other text isn't taken for a table" {
   expect read_sheet(each("", "Member: Ada\nA1: Coat, M; accepts B1", "member,code\nAda,A1")) is none
 }
