@@ -159,3 +159,34 @@ test "what's read from a spreadsheet is what its rows say, and any other column 
   expect reading.lists.garments == garments_meant(members)
   expect reading.lists.addresses == addresses_meant(members, ", ")
 }
+
+test "each member's garments stay together and apart from others', or the rows are refused" (
+  seed: u32,
+) {
+  var rng = random.new(seed), members = draw_members(edit rng)
+  has_namesakes = rng.below(2) == 0
+  if has_namesakes { members[1].name = in_any_case(members[0].name, edit rng) }
+
+  // A member's later rows may leave out their address, their name or both.
+  var rows = List<List<Text>>()
+  for number, member in members {
+    for index, item in member.items {
+      name: Text = if index > 0 and rng.below(8) == 0 { "" } else { member.name }
+      address: Text = if index > 0 and rng.below(2) == 0 { "" } else { "{number} Elm" }
+      rows.push([name, address, item.code, item.title, ""])
+    }
+  }
+
+  rng.shuffle(edit rows)
+  lines = rows.map(row => write_row(row, ","))
+  match read_sheet("Member,Address,Code,Garment,Accepts\n{lines.join("\n")}") {
+    some(:converted(text, _)) => {
+      gathered = text.split_text("\n\n").list().map(list => read_lists(list).lists.garments.keys())
+      expect gathered.map(codes => codes.sorted()).sorted()
+        == members.map(member => member.items.map(item => item.code).sorted()).sorted()
+    }
+    some(:refused(_)) =>
+      expect rows.any(row => row[0].is_empty() or (has_namesakes and row[1].is_empty()))
+    none => panic("those rows are a table")
+  }
+}
