@@ -23,8 +23,7 @@ const address_parts: List<Text> = [
 
 data Record { line_number: Size, cells: List<Text> }
 data Layout { fields: List<Size>, address: List<Size> }  // `fields` has a column for each Field.
-data Row { member: Text, address: Text, offer: Text }
-type Block { member: Text, address: Text, garments: Text = "" }
+data Row { line_number: Size, member: Text, address: Text, offer: Text }
 type Unclear { reason: Text }
 
 // Returns none unless the text is a table whose first row names the columns that are needed.
@@ -114,6 +113,12 @@ fn check_shape(record: Record, width: Size, separator: csv.Separator) {
 fn read_row(record: Record, layout: Layout) -> Row {
   [member, code, title, accepts] =
     layout.fields.map(column => cell(record, column)) else panic("there are four fields")
+  if member.is_empty() {
+    fail Unclear {
+      reason: "Line {record.line_number} has no member. Put their name on each of their rows.",
+    }
+  }
+
   offer = "{code}: {title}; accepts {if accepts.is_empty() { "nothing" } else { accepts[..] }}"
 
   // The reader marks most bad codes, but would take one such as "# 1" or "1:2" for something else.
@@ -122,7 +127,7 @@ fn read_row(record: Record, layout: Layout) -> Row {
   }
 
   parts = layout.address.map(column => cell(record, column)).filter(part => not part.is_empty())
-  Row { member, address: parts.join(", "), offer }
+  Row { line_number: record.line_number, member, address: parts.join(", "), offer }
 }
 
 // Returns a cell on one line. A row may leave off its last cells if they're empty.
@@ -131,28 +136,33 @@ fn cell(record: Record, column: Size) -> Text {
   unicode.trim(text).lines().join(", ")
 }
 
+// One name at two addresses may be two people, so those stay apart, for the reader to query.
 fn write_lists(rows: [Row]) -> Text {
-  var blocks = List<Block>()
+  var addresses = Map<Text, List<Text>>()
   for row in rows {
-    found = block_for(row, blocks)
-    if found is none {
-      blocks.push(Block { member: row.member, address: row.address })
-    }
-
-    edit block = blocks[found else (blocks.size - 1)]
-    if block.address.is_empty() { block.address = row.address }
-    block.garments.add("{row.offer}\n")
+    edit known = addresses.get_or_insert(unicode.name_key(row.member), [])
+    if not row.address.is_empty() and not known.has(row.address) { known.push(row.address) }
   }
 
-  blocks
-    .map(block => "Member: {block.member}\nAddress: {block.address}\n{block.garments}")
-    .join("\n")
+  var lists = Map<(Text, Text), Text>()
+  for row in rows {
+    name = unicode.name_key(row.member)
+    address = address_for(row, addresses[name])
+    edit list = lists.get_or_insert((name, address), "Member: {row.member}\nAddress: {address}\n")
+    list.add("{row.offer}\n")
+  }
+
+  lists.values().join("\n")
 }
 
-// One name at two addresses may be two people, so those stay apart, for the reader to query.
-fn block_for(row: Row, blocks: [Block]) -> Size? {
-  blocks.find_where(block => {
-    unicode.equals_no_case(block.member, row.member)
-      and (row.address.is_empty() or block.address.is_empty() or block.address == row.address)
-  })
+// A row may leave out the address, if no more than one is `known` for that name.
+fn address_for(row: Row, known: [Text]) -> Text {
+  if not row.address.is_empty() { return row.address }
+  if known is [first, second, ..] {
+    fail Unclear {
+      reason: "Line {row.line_number} could be {row.member} at {first} or {row.member} at {second}. Tell the names apart.",
+    }
+  }
+
+  known.first() else ""
 }
