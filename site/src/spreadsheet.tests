@@ -90,6 +90,10 @@ test "rows that could be misread are refused" {
       "{header}\nAnn,\",1,Coat,2\nBo,\",2,Hat,3",
       "A quote on line 2 may have run some rows together. Check that line.",
     ),
+    (
+      "{header},Notes\nAnn,1 Elm,A1,\"Big coat,B1\nBo,2 Oak,B1,Jeans 32\",C1",
+      "A quote on line 2 may have run some rows together. Check that line.",
+    ),
     ("{header}\nAnn,1 Elm,# 1,Coat,2", "“# 1” on line 2 isn't a code."),
     ("{header}\nAnn,1 Elm,1:2,Coat,2", "“1:2” on line 2 isn't a code."),
     ("{header}\nAnn,1 Elm,Member,Coat,2", "“Member” on line 2 isn't a code."),
