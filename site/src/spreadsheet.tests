@@ -105,7 +105,7 @@ test "rows that could be misread are refused" {
 // Returns a row that's quoted as a spreadsheet would quote it.
 fn write_row(cells: [Text], separator: Str) -> Text {
   cells
-    .map(it => if it.contains(separator) or it.has('"') {
+    .map(it => if it.contains(separator) or it.has('"') or it.has('\n') {
       `"` + it.replace(`"`, `""`) + `"`
     } else {
       it
@@ -193,4 +193,52 @@ test "each member's garments stay together and apart from others', or the rows a
       expect rows.any(row => row[0].is_empty() or (has_namesakes and row[1].is_empty()))
     none => panic("those rows are a table")
   }
+}
+
+// Returns a header and four members' rows, which leave off their empty cells at the end.
+fn draw_table(address: Str, edit rng: Rng) -> List<List<Text>> {
+  var header: List<Text> = ["Member", "Address", "Code", "Garment", "Accepts"]
+  rng.shuffle(edit header)
+  var table: List<List<Text>> = [header + some_of(["Notes", "Email"], 0, 2, edit rng)]
+  for number in 1..=4 {
+    var row = header.map(name => match name {
+      "Member" => "Member {number}"
+      "Address" => pick([address, ""], edit rng)
+      "Code" => "{number}"
+      "Garment" => Text("Coat")
+      else => pick(["{5 - number}", ""], edit rng)
+    })
+
+    while row.last() == "" { row.pop() }
+    table.push(row)
+  }
+
+  table
+}
+
+test "two stray quotes never make one row of several" {
+  set_time_limit(120s)
+  var rng = random.new(each(0..1000))
+  var table = draw_table("1 Elm", edit rng)
+  first = 1 + rng.below(3)
+  last = first + 1 + rng.below(4 - first)
+  (opening, closing) = (rng.below(table[first].size), rng.below(table[last].size))
+
+  // Quotes round just a line break can't be told from those of a cell that has two lines.
+  if last == first + 1 and opening == table[first].size - 1 and closing == 0 { return }
+  table[first][opening] = `"` + table[first][opening]
+  table[last][closing].add(`"`)
+
+  separator = pick(["\t", ",", ";"], edit rng)
+  expect read_sheet(table.map(row => row.join(separator)).join("\n")) is some(:refused(_))
+}
+
+test "an address with several lines isn't taken for several rows" (seed: u32) {
+  var rng = random.new(seed)
+  address = pick(["1 Elm\nYork, OR, 97202", "Apt 2, 1 Elm,\n97202", "1 Elm\n2\n3"], edit rng)
+  separator = pick(["\t", ",", ";"], edit rng)
+  lines = draw_table(address, edit rng).map(row => write_row(row, separator))
+  lists = read_lists(converted(lines.join("\n")).0).lists
+  expect lists.garments.keys() == ["1", "2", "3", "4"]
+  expect lists.addresses.all((_, read) => read.is_empty() or read == address.replace("\n", ", "))
 }
