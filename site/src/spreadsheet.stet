@@ -102,12 +102,20 @@ fn check_shape(record: Record, width: Size, separator: csv.Separator) {
     }
   }
 
-  // Two stray quotes, such as ditto marks, make one cell of all the rows between them.
-  if record.cells.any(it => it.has('\n') and it.split(separator).list().size >= width) {
+  if record.cells.any(it => may_hold_rows(it, width, separator)) {
     fail Unclear {
-      reason: "A quote on line {record.line_number} may have run some rows together. Check that line.",
+      reason: "A quote on line {record.line_number} may have run some rows together. Take it out, or put its cell on one line.",
     }
   }
+}
+
+// Two stray quotes, such as ditto marks, make one cell of all the rows between them. Those rows may
+// be short, but a comma that someone wrote in an address has a space or a line break after it.
+fn may_hold_rows(text: Str, width: Size, separator: csv.Separator) -> Bool {
+  if not text.has('\n') { return false }
+  parts = text.split(separator).list()
+  parts.size >= width
+    or parts[1..].any(part => not [" ", "\r", "\n"].any(space => part.starts_with(space)))
 }
 
 fn read_row(record: Record, layout: Layout) -> Row {

@@ -88,11 +88,11 @@ test "rows that could be misread are refused" {
     ("{header}\n\nAnn,1 Elm,1,Boots, 9,", too_wide),
     (
       "{header}\nAnn,\",1,Coat,2\nBo,\",2,Hat,3",
-      "A quote on line 2 may have run some rows together. Check that line.",
+      "A quote on line 2 may have run some rows together. Take it out, or put its cell on one line.",
     ),
     (
       "{header},Notes\nAnn,1 Elm,A1,\"Big coat,B1\nBo,2 Oak,B1,Jeans 32\",C1",
-      "A quote on line 2 may have run some rows together. Check that line.",
+      "A quote on line 2 may have run some rows together. Take it out, or put its cell on one line.",
     ),
     ("{header}\nAnn,1 Elm,# 1,Coat,2", "“# 1” on line 2 isn't a code."),
     ("{header}\nAnn,1 Elm,1:2,Coat,2", "“1:2” on line 2 isn't a code."),
