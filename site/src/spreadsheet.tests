@@ -44,6 +44,14 @@ test "a row that doesn't say whose it is is refused" {
     == Sheet.refused("Line 4 could be Sam at York or Sam at Hull. Tell the names apart.")
 }
 
+test "a quote at the start of a cell doesn't hide that the text is a table" {
+  start = "Member\tCode\tGarment\tAccepts\nAnn\t1\tHat\t2\nBo\t2\t"
+  expect read_sheet("{start}\"Vintage\" coat\t1") is some(:converted(text, _))
+    and text.contains(`2: "Vintage" coat; accepts 1`)
+  expect read_sheet("{start}\"Vintage coat\t1")
+    == Sheet.refused("Line 3 can't be read: a quote isn't closed.")
+}
+
 test "other text isn't taken for a table" {
   expect read_sheet(each("", "Member: Ada\nA1: Coat, M; accepts B1", "member,code\nAda,A1")) is none
 }
