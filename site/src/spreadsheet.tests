@@ -250,3 +250,11 @@ test "an address with several lines isn't taken for several rows" (seed: u32) {
   expect lists.garments.keys() == ["1", "2", "3", "4"]
   expect lists.addresses.all((_, read) => read.is_empty() or read == address.replace("\n", ", "))
 }
+
+test "whatever is under a table's header, it's read as a table" (seed: u32) {
+  var rng = random.new(seed)
+  separator = pick(["\t", ",", ";"], edit rng)
+  pieces = List.filled_by(12, _ => pick([separator, `"`, "\n", " ", "1", "Ann"], edit rng))
+  header = write_row(["Member", "Code", "Garment", "Accepts"], separator)
+  expect read_sheet("{header}\n{pieces.join("")}") is not none
+}
