@@ -29,18 +29,23 @@ type Unclear { reason: Text }
 // Returns none unless the text is a table whose first row names the columns that are needed.
 pub fn read_sheet(text: Str) -> Sheet? {
   separator = csv.guess_separator(text.trim().cut('\n').0)
-  records = read_records(text, separator) catch _ { return none }
-  header = (try records.first()).cells.map(name => Text(unicode.trim(name)))
+  repaired = csv.repair(text, separator, csv.Leniency { quotes: :allow_stray })
+  var reader = csv.reader(repaired, separator)
+  _ = reader.next() catch _ { return none }
+  header = reader.row.map(name => Text(unicode.trim(name)))
   if Field.all.any(field => columns_for(field, header).is_empty()) { return none }
 
-  body = records[1..].filter(record => record.cells.any(it => not it.is_blank()))
+  body = read_body(edit reader) catch error {
+    return Sheet.refused("Line {error.line} can't be read: {error.kind.message()}.")
+  }
+
   convert(header, body, separator) catch unclear { Sheet.refused(unclear.reason) }
 }
 
-fn read_records(text: Str, separator: csv.Separator) -> List<Record> {
-  repaired = csv.repair(text, separator, csv.Leniency { quotes: :allow_bare })
-  var reader = csv.reader(repaired, separator), records = List<Record>()
+fn read_body(edit reader: csv.Reader) -> List<Record> {
+  var records = List<Record>()
   while reader.next() {
+    if reader.row.all(it => it.is_blank()) { continue }
     records.push(Record { line_number: reader.line, cells: reader.row })
   }
 
@@ -102,20 +107,22 @@ fn check_shape(record: Record, width: Size, separator: csv.Separator) {
     }
   }
 
-  if record.cells.any(it => may_hold_rows(it, width, separator)) {
+  if record.cells.any(it => may_be_joined(it, width, separator)) {
     fail Unclear {
       reason: "A quote on line {record.line_number} may have run some rows together. Take it out, or put its cell on one line.",
     }
   }
 }
 
-// Two stray quotes, such as ditto marks, make one cell of all the rows between them. Those rows may
-// be short, but a comma that someone wrote in an address has a space or a line break after it.
-fn may_hold_rows(text: Str, width: Size, separator: csv.Separator) -> Bool {
-  if not text.has('\n') { return false }
+// Two stray quotes, such as ditto marks, make one cell of all that's between them. The rows may be
+// short, but a comma that someone wrote in an address has a space or a line break after it.
+fn may_be_joined(text: Str, width: Size, separator: csv.Separator) -> Bool {
   parts = text.split(separator).list()
-  parts.size >= width
-    or parts[1..].any(part => not [" ", "\r", "\n"].any(space => part.starts_with(space)))
+  if text.has('\n') and parts.size >= width { return true }
+
+  // A cell keeps its quotes if there's more after the second, as in `"Vintage" coat`.
+  (text.has('\n') or text.starts_with(`"`))
+    and parts[1..].any(part => not [" ", "\r", "\n"].any(space => part.starts_with(space)))
 }
 
 fn read_row(record: Record, layout: Layout) -> Row {

@@ -50,6 +50,7 @@ test "a quote at the start of a cell doesn't hide that the text is a table" {
     and text.contains(`2: "Vintage" coat; accepts 1`)
   expect read_sheet("{start}\"Vintage coat\t1")
     == Sheet.refused("Line 3 can't be read: a quote isn't closed.")
+  expect read_sheet("{start}\"Vintage coat\t1\" or so") is some(:refused(_))
 }
 
 test "other text isn't taken for a table" {
