@@ -165,6 +165,13 @@ test "two lines that have run together are an error" (seed: u32) {
   expect error_lines(lines.join("\n")).has(at + 1)
 }
 
+test "a garment or a member isn't hidden in another line" {
+  rest = "Member: Bo\nB1: Boots, size 9: worn; accepts nothing"
+  expect problems_in("Member: Ann\nA1: Coat, A2: Hat; accepts B1\n{rest}")
+    == ["error 2: “A2:” may begin another garment. Give each its own line, or take out that colon."]
+  expect error_lines("Member: Ann\n# Late entries\u{b}{rest}") == [2]
+}
+
 expect problems_in("Member: Ada\nAddress: The shop next door accepts parcels").is_empty()
 
 test "an address between a member's garments may be someone else's" {
