@@ -165,6 +165,24 @@ test "two lines that have run together are an error" (seed: u32) {
   expect error_lines(lines.join("\n")).has(at + 1)
 }
 
+test "no line is hidden by a description or a comment that it has run into" (seed: u32) {
+  var rng = random.new(seed)
+  members = draw_members(edit rng)
+  var lines = write_lines(members, edit rng)
+  at = rng.below(lines.size)
+  line_break = pick(["\u{b}", "\u{c}", "\u{85}", "\u{2028}", "\u{2029}"], edit rng)
+  start: Text = match read_line(lines[at]) {
+    :offer(offer) if rng.below(2) == 0 => {
+      between = pick([" ", ", ", ",", " and ", "; wants 1 ", "/", line_break], edit rng)
+      "{offer.code}7: {members[0].items[0].title}{between}"
+    }
+    else => pick(["#", "# Late entries"], edit rng) + line_break
+  }
+
+  lines[at] = start + lines[at]
+  expect error_lines(lines.join("\n")).has(at + 1)
+}
+
 test "a garment or a member isn't hidden in another line" {
   rest = "Member: Bo\nB1: Boots, size 9: worn; accepts nothing"
   expect problems_in("Member: Ann\nA1: Coat, A2: Hat; accepts B1\n{rest}")
