@@ -11,17 +11,21 @@ pub data Offer { code: Text, title: Text, accepts: List<Text> }
 pub type Line = blank | member(Text) | address(Text) | offer(Offer) | unreadable(reason: Text)
 
 const keyword = "accepts"
+const run_together = "Two lines may have run together here. Give each its own line."
 
 pub fn read_line(text: Str) -> Line {
   line = unicode.words(text).join(" ")
-  if line is "" | "#" or line.starts_with("# ") { return :blank }
+  if line is "" | "#" or line.starts_with("# ") {
+    if unicode.trim(text).chars.any(is_line_break) { return :unreadable(run_together) }
+    return :blank
+  }
 
   (before, after) = line.cut(':')
   label = unicode.upper(before.trim())
   match after?.trim() {
     some("") if label == "MEMBER" => :unreadable("This member has no name.")
     some(rest) if label is "MEMBER" | "ADDRESS" and holds_another_line(rest) =>
-      :unreadable("Two lines may have run together here. Give each its own line.")
+      :unreadable(run_together)
     some(name) if label == "MEMBER" => :member(name)
     some(address) if label == "ADDRESS" => :address(address)
     some(details) if is_code(label) => read_offer(label, details)
@@ -42,6 +46,12 @@ fn read_offer(code: Str, details: Str) -> Line {
   title = unicode.trim_where(details[..at], is_separator)
   if title.is_empty() {
     return :unreadable("Say what {code} is, as in “{code}: Blue coat”.")
+  }
+
+  if another_label(title, code) is some(label) {
+    return :unreadable(
+      "“{label}:” may begin another garment. Give each its own line, or take out that colon."
+    )
   }
 
   if not ends_description(details[..at]) {
@@ -67,6 +77,15 @@ fn read_offer(code: Str, details: Str) -> Line {
   }
 
   :offer(Offer { code, title, accepts })
+}
+
+// Looks for a word before a colon that's like this garment's code. So after "A1:", "A2:" counts and
+// "size 9:" doesn't.
+fn another_label(title: Str, code: Str) -> Text? {
+  (before, some(_)) = title.cut_last(':') else return none
+  before.split(':').list()
+    .map(part => Text(unicode.split_suffix_where(part.trim(), is_code_char).1))
+    .first_where(word => is_code(word) and word[0].is_digit() == code[0].is_digit())
 }
 
 // No list could have every word such as "never", so this looks for what's known to be harmless
@@ -97,8 +116,13 @@ fn write_offer(offer: Offer) -> Text {
 
 // A code has a digit in it, which tells it from an ordinary word.
 fn is_code(word: Str) -> Bool {
-  word.chars.any(c => c.is_digit()) and word.chars.all(c => unicode.is_word_char(c) or c == '-')
+  word.chars.any(c => c.is_digit()) and word.chars.all(is_code_char)
 }
+
+fn is_code_char(c: Char) -> Bool { unicode.is_word_char(c) or c == '-' }
+
+// These end a line in a word processor, but not in the page's field.
+fn is_line_break(c: Char) -> Bool { c is '\u{b}' | '\u{c}' | '\u{85}' | '\u{2028}' | '\u{2029}' }
 
 fn is_separator(c: Char) -> Bool { c is ' ' | ',' | ';' | ':' | '.' | '|' }
 
