@@ -150,6 +150,18 @@ test "edits that were begun earlier don't bring back a withdrawn garment or a de
   expect figures(tab) == ["0 of 3", "0 of 3", "0 of 0"]
 }
 
+test "a withdrawn garment that's given another code is still withdrawn" {
+  set_time_limit(120s)
+  tab = open_swap(two_pairs)
+  tab.click("Withdraw P1")
+  tab.click("Lists")
+  paste_lists(tab, two_pairs.replace("P1", "P3"))
+  expect tab.is_visible("Still withdrawn: P3.")
+  tab.click("Find loops")
+  wait_for_search(tab)
+  expect loops(tab) == ["P2 Q2"]
+}
+
 test "a no comes with a reminder if the edits have a line that can't be read" {
   set_time_limit(120s)
   reminder = "When you mend the lists, check that Q2 doesn't accept P2."
