@@ -83,7 +83,8 @@ fn read_offer(code: Str, details: Str) -> Line {
 // "size 9:" doesn't.
 fn another_label(title: Str, code: Str) -> Text? {
   (before, some(_)) = title.cut_last(':') else return none
-  before.split(':').list()
+  before.split(':')
+    .list()
     .map(part => Text(unicode.split_suffix_where(part.trim(), is_code_char).1))
     .first_where(word => is_code(word) and word[0].is_digit() == code[0].is_digit())
 }
