@@ -263,6 +263,17 @@ pub fn Swap.replace_lists(edit self, lists: Lists) {
   // An edit never puts a withdrawn garment back on offer.
   claim every code in old @withdrawn { @withdrawn.has(code) or not lists.garments.has(code) }
 
+  // That holds under another code too, unless the member has two alike and this is the other.
+  claim every code in old @withdrawn {
+    if (old @lists).garments.get(code) is some(was) and not (old @lists).agrees_on(lists, code) {
+      every other, now in lists.garments {
+        (now.owner, now.title) != (was.owner, was.title)
+          or @withdrawn.has(other)
+          or (old @lists).agrees_on(lists, other)
+      }
+    }
+  }
+
   // Nor does it add a circle or a withdrawal.
   claim every number, _ in @circles { (old @circles).has(number) }
   claim every code in @withdrawn { (old @withdrawn).has(code) and lists.garments.has(code) }
