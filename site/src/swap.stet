@@ -254,6 +254,12 @@ pub fn Swap.would_keep(self, circle: Circle, lists: Lists) -> Bool {
   lists.allows(circle.codes) and circle.codes.all(code => @lists.agrees_on(lists, code))
 }
 
+// A withdrawal stays with its code, and also follows its garment if that's given another.
+pub fn Swap.stays_withdrawn(self, code: Str, lists: Lists) -> Bool {
+  lists.garments.has(code)
+    and (@withdrawn.has(code) or @withdrawn.any(was => @lists.is_recoded(lists, was, code)))
+}
+
 pub fn Swap.replace_lists(edit self, lists: Lists) {
   claim identical(@lists, lists)
   claim every number, circle in old @circles {
@@ -274,13 +280,22 @@ pub fn Swap.replace_lists(edit self, lists: Lists) {
     }
   }
 
-  // Nor does it add a circle or a withdrawal.
+  // Nor does it add a circle, or withdraw anything else.
   claim every number, _ in @circles { (old @circles).has(number) }
-  claim every code in @withdrawn { (old @withdrawn).has(code) and lists.garments.has(code) }
+  claim every code in @withdrawn {
+    lists.garments.get(code) is some(now) and any earlier in old @withdrawn {
+      earlier == code
+        or ((old @lists).garments.get(earlier) is some(was)
+          and (was.owner, was.title) == (now.owner, now.title)
+          and not (old @lists).agrees_on(lists, earlier)
+          and not (old @lists).agrees_on(lists, code))
+    }
+  }
 
   var circles = copy @circles
   circles.retain((_, circle) => @would_keep(circle, lists))
+  withdrawn = Set.of(lists.garments.keys().filter(code => @stays_withdrawn(code, lists)))
   @circles = circles
-  @withdrawn.retain(code => lists.garments.has(code))
+  @withdrawn = withdrawn
   @lists = lists
 }

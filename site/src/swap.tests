@@ -58,6 +58,19 @@ test "new lists dissolve just the circles that they change" {
   expect outline(swap) == ["2: A2 B2 locked"]
 }
 
+test "a withdrawal doesn't spread to a garment just like it" {
+  var lists = lists_of("A1 A2")
+  lists.garments["A2"].title = "Coat A1"
+  var swap = Swap(lists)
+  swap.withdraw("A1")
+  lists.garments["A3"] = copy lists.garments["A1"]
+  swap.replace_lists(lists)
+  expect swap.open_codes() == ["A2", "A3"]
+  lists.garments.swap_remove("A1")
+  swap.replace_lists(lists)
+  expect swap.withdrawn.is_empty()
+}
+
 test "a saved swap reads back, unless it has been changed to break a rule" {
   saved = json.encode(with_two_locked())
   expect json.try_decode<Swap>(saved) == with_two_locked()
