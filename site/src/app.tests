@@ -113,6 +113,18 @@ test "Undo brings back a dissolved loop with its lock, and skips a search that c
   expect tab.is_visible("Redid locking Loop 3.") and locked(tab) == ["Loop 3"]
 }
 
+test "a number that Undo has taken back isn't given to another loop" {
+  tab = open_tab("/")
+  tab.click("Withdraw B1")
+  search_again(tab)
+  expect tab.texts(css("#loop-7 .code")) == ["A1", "N1", "K2", "C1"]
+  tab.click("Undo")
+  tab.click("Undo")
+  tab.type("Longest loop", "Up to 5 people a loop")
+  wait_for_search(tab)
+  expect loops(tab).last() == "C2 E2 G2 J2 M1" and tab.texts(css(".loop h3")).last() == "Loop 8"
+}
+
 test "Undo can't erase another tab's work" {
   tab = open_tab("/")
   tab.click("Lock Loop 1")
