@@ -1,4 +1,6 @@
+import random
 import test_tabs { css, open_tab }
+import ./drawn { pick }
 import ./page_helpers { figures, locked, loops, search_again, wait_for_search }
 
 with test_tabs
@@ -123,6 +125,29 @@ test "a number that Undo has taken back isn't given to another loop" {
   tab.type("Longest loop", "Up to 5 people a loop")
   wait_for_search(tab)
   expect loops(tab).last() == "C2 E2 G2 J2 M1" and tab.texts(css(".loop h3")).last() == "Loop 8"
+}
+
+test "a number means one loop throughout a swap, whatever is done and undone" {
+  set_time_limit(240s)
+  var rng = random.new(each(0..4)), meanings = Map<Text, Text>()
+  tab = open_tab("/")
+  for _ in 0..20 {
+    match rng.below(5) {
+      0 => {
+        tab.click("Withdraw {pick(tab.texts(css(".loop .code")), edit rng)}")
+        search_again(tab)
+      }
+      1 => {
+        tab.type("Longest loop", "Up to {3 + rng.below(4)} people a loop")
+        wait_for_search(tab)
+      }
+      2 => tab.press("ctrl+shift+z")
+      else => for _ in 0..2 { tab.press("ctrl+z") }
+    }
+
+    names = tab.texts(css(".loop h3"))
+    for place, codes in loops(tab) { expect meanings.get_or_insert(names[place], codes) == codes }
+  }
 }
 
 test "Undo can't erase another tab's work" {
