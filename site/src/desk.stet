@@ -94,7 +94,7 @@ pub fn redo() {
 
 fn go_back_to(saved: Saved) {
   search_again.stop()
-  @store.set(saved)
+  @store.set(Saved { ..saved, swap: saved.swap.in_place_of(@swap) })
 }
 
 pub fn clear(consent: Consent) -> Bool {

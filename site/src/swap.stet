@@ -51,6 +51,15 @@ pub fn Swap.new(take lists: Lists = Lists {}) -> Swap {
   Swap { lists }
 }
 
+// Returns this version of the swap for Undo or Redo to put in place of `current`. The numbers that
+// have been given out since stay used, as they may be on messages.
+pub fn Swap.in_place_of(self, current: Swap) -> Swap {
+  claim identical(result, Swap { ..self, next_number: result.next_number })
+  claim result.next_number >= current.next_number
+
+  Swap { ..self, next_number: max(@next_number, current.next_number) }
+}
+
 pub fn Swap.circle_with(self, code: Str) -> Int? {
   @circles.keys().first_where(number => @circles[number].codes.has(code))
 }
