@@ -1,4 +1,4 @@
-import test_tabs { css, open_tab }
+import test_tabs { BrowserTab, css, open_tab }
 import ./page_helpers { figures, locked, loops, open_swap, paste_lists, wait_for_search }
 
 with test_tabs
@@ -173,6 +173,36 @@ test "a no comes with a reminder if the edits have a line that can't be read" {
   tab.click("More for Loop 2")
   tab.click("Quinn said no")
   expect tab.is_visible(reminder) == not ending.is_empty()
+}
+
+// Undo takes back the search that follows a no, if it changed anything, and then the no.
+fn undo_the_no(tab: BrowserTab) {
+  while not loops(tab).has("P2 Q2") { tab.click("Undo") }
+}
+
+fn add_rae(tab: BrowserTab) {
+  tab.click("Lists")
+  paste_lists(tab, "{tab.value(field)}\nMember: Rae")
+  tab.click("Loops")
+}
+
+fn say_no(tab: BrowserTab) {
+  tab.click("More for Loop 2")
+  tab.click("Quinn said no")
+  wait_for_search(tab)
+}
+
+test "edits don't bring back a trade whose no was undone and redone" {
+  set_time_limit(120s)
+  tab = open_swap(two_pairs)
+  say_no(tab)
+  undo_the_no(tab)
+  add_rae(tab)
+  tab.click("Redo")
+  tab.click("Lists")
+  tab.click("Find loops")
+  wait_for_search(tab)
+  expect loops(tab) == ["P1 Q1"]
 }
 
 test "a spreadsheet's unused columns are named, and one that's unclear can't be used" {
