@@ -205,6 +205,28 @@ test "edits don't bring back a trade whose no was undone and redone" {
   expect loops(tab) == ["P1 Q1"]
 }
 
+test "whenever edits are begun, they keep up with a no, or the page says that they don't" {
+  set_time_limit(240s)
+  reminder = "Your edits to the lists still leave out P2 for Q2. Add it there too."
+  steps = ["No", "Undo", "Redo"][..each(1..=3)]
+  edited_before = each(0..steps.size)
+  tab = open_swap(two_pairs)
+  for index, step in steps {
+    if index == edited_before { add_rae(tab) }
+    match step {
+      "No" => say_no(tab)
+      "Undo" => undo_the_no(tab)
+      else => tab.click("Redo")
+    }
+  }
+
+  is_told = tab.is_visible(reminder)
+  tab.click("Lists")
+  expect tab.value(field).contains("Rae") and not tab.value(field).contains("accepts P2")
+  if steps.last() == "Undo" { expect is_told }
+  if steps.last() == "No" { expect not is_told }
+}
+
 test "a spreadsheet's unused columns are named, and one that's unclear can't be used" {
   set_time_limit(120s)
   rows = "ID,Member,Address,City,Code,Garment,Accepts\n1,Pia,2 Pier,Hull,2,Coat,1\n2,Quinn,1 Quay,York,1,Hat,2"
