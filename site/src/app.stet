@@ -35,8 +35,8 @@ view Page() {
 
   fn press(key: KeyEvent) {
     match @listener.press(key, commands) {
-      some(:undo) => desk.undo()
-      some(:redo) => desk.redo()
+      some(:undo) => draft.undo()
+      some(:redo) => draft.redo()
       none => {}
     }
   }
@@ -95,7 +95,7 @@ view Masthead() {
         aria-label="Undo"
         data-tip="Undo"
         disabled={not desk.can_undo}
-        on.click={desk.undo()}
+        on.click={draft.undo()}
       >
         <Icon name={icons.undo_2}/>
       </button>
@@ -104,7 +104,7 @@ view Masthead() {
         aria-label="Redo"
         data-tip="Redo"
         disabled={not desk.can_redo}
-        on.click={desk.redo()}
+        on.click={draft.redo()}
       >
         <Icon name={icons.redo_2}/>
       </button>

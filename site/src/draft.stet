@@ -74,13 +74,33 @@ pub fn decline(parcel: Parcel) {
     return toasts.show("That loop is locked now, so unlock it first.", kind: :error)
   }
 
-  if @is_changed { set_text(without_wish(@text, code, in_return)) }
   toasts.show("{sender} no longer accepts {in_return} for {code}.")
+  follow_no(code, in_return)
+}
+
+fn follow_no(code: Str, unwanted: Str) {
+  if @is_changed { set_text(without_wish(@text, code, unwanted)) }
 
   // The wish would come back with the mending, if it's on a line that can't be read.
   if @reading.error_count() > 0 {
-    toasts.show("When you mend the lists, check that {code} doesn't accept {in_return}.")
+    toasts.show("When you mend the lists, check that {code} doesn't accept {unwanted}.")
   }
+}
+
+// Undo doesn't add a wish to the edits, since she may have taken it out of them herself.
+pub fn undo() {
+  before = copy desk.swap.lists
+  desk.undo()
+  (code, wanted) = desk.swap.lists.no_leading_to(before) else return
+  if @is_changed and not @reading.lists.would_trade(code, wanted) {
+    toasts.show("Your edits to the lists still leave out {wanted} for {code}. Add it there too.")
+  }
+}
+
+pub fn redo() {
+  before = copy desk.swap.lists
+  desk.redo()
+  if before.no_leading_to(desk.swap.lists) is some((code, unwanted)) { follow_no(code, unwanted) }
 }
 
 pub action start_new_swap() {

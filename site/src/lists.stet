@@ -85,6 +85,18 @@ pub spec fn lacks_just_wish(after: Lists, before: Lists, code: Str, unwanted: St
     }
 }
 
+// Returns the garment and its lost wish, if `later` is just these lists after a no.
+pub fn Lists.no_leading_to(self, later: Lists) -> (Text, Text)? {
+  for code, garment in @garments {
+    unwanted = garment.accepts.first_where(it => not later.would_trade(code, it)) else continue
+    var declined = copy self
+    declined.remove_wish(code, unwanted)
+    return if declined == later { (code, unwanted) } else { none }
+  }
+
+  none
+}
+
 // Whether a code still means the same garment, from the same member, in another version of the
 // lists.
 pub fn Lists.agrees_on(self, other: Lists, code: Str) -> Bool {
