@@ -27,22 +27,62 @@ def leave_room(page, room):
 
 
 def lists_after_reload(page):
-    page.run("document.body.className = 'stale'")
+    page.call("Page.enable")
     page.call("Page.reload")
-    page.click("body:not(.stale) [role=tab]")
+    while page.receive().get("method") != "Page.frameNavigated":
+        pass
+    page.click("[role=tab]")
     return page.run(f"{page.find('#lists')}.value")
 
 
+def do_nothing(page):
+    pass
+
+
+def say_no(page):
+    page.click("[aria-label='More for Loop 1']")
+    page.click("[role=menuitem]:last-of-type")
+    page.find(".cards .empty")
+
+
+def begin_an_edit(page):
+    page.click("[role=tab]")
+    page.fill("#lists", LISTS + "\n")
+    page.find("aside .ghost")
+
+
+def retype(page):
+    begin_an_edit(page)
+    page.fill("#lists", LISTS)
+    page.find("aside:not(:has(.ghost)) .primary")
+
+
+def discard_an_edit(page):
+    begin_an_edit(page)
+    page.click("aside .ghost")
+    page.click("dialog[open] .danger")
+    page.find("aside:not(:has(.ghost)) .primary")
+
+
 def main():
-    with open_site() as page:
-        page.click(".welcome button")
-        page.fill("#lists", LISTS)
-        page.find(".primary:enabled")
-        leave_room(page, 0)
-        page.click(".primary")
-        page.find(".loop")
-        assert "couldn't be saved" in page.run("document.body.innerText")
-        assert lists_after_reload(page) == LISTS, "the lists are lost"
+    # The swap has the whole of the lists in it, so only the last of these is room enough.
+    for room in [0, 1000, 10_000]:
+        for next_step in [do_nothing, say_no, retype, discard_an_edit]:
+            with open_site() as page:
+                page.click(".welcome button")
+                page.fill("#lists", LISTS)
+                page.find(".primary:enabled")
+                leave_room(page, room)
+                page.click(".primary")
+                page.find(".loop")
+                shown = page.run("document.body.innerText")
+                assert ("couldn't be saved" in shown) == (room < len(LISTS))
+                next_step(page)
+
+                # A no makes the lists longer, so it can't be saved where there's no room at all.
+                has_no = next_step is say_no and room > 0
+                expected = LISTS.replace("accepts P1", "accepts nothing") if has_no else LISTS
+                assert lists_after_reload(page) == expected, (room, next_step.__name__)
 
 
 if __name__ == "__main__":
