@@ -35,6 +35,7 @@ pub live longest = @store.value.longest
 pub live needs_search = @store.value.needs_search
 pub live is_example = @swap.lists.text == example_swap.lists.text
 pub live is_unreadable = @store.is_unreadable
+pub live is_saved = not @store.has_failed
 pub live can_undo = @history.can_undo()
 pub live can_redo = @history.can_redo()
 

@@ -20,11 +20,14 @@ pub live text = @edits.value.text else desk.swap.lists.text
 pub live is_changed = @text != desk.swap.lists.text
 pub live reading = read_lists(@text)
 
-fn save(next: Edits) { @edits.set(next) }
+// Lists that are in use needn't be kept here too, unless the swap couldn't be saved.
+fn save(typed: Str) {
+  is_kept_in_swap = typed == desk.swap.lists.text and desk.is_saved
+  @edits.set(if is_kept_in_swap { Edits {} } else { Edits { text: typed } })
+}
 
 pub fn set_text(typed: Str) {
-  if typed == @text { return }
-  save(if typed == desk.swap.lists.text { Edits {} } else { Edits { text: typed } })
+  if typed != @text { save(typed) }
 }
 
 pub action discard() {
@@ -35,7 +38,7 @@ pub action discard() {
     accept: "Discard",
     is_destructive: true,
   ) {
-    save(Edits {})
+    save(desk.swap.lists.text)
   }
 }
 
@@ -62,7 +65,7 @@ pub action find_loops() {
   }
 
   if not desk.use_lists(lists, consent) { return }
-  save(Edits {})
+  save(desk.swap.lists.text)
   screens.show(:loops)
 }
 
@@ -119,6 +122,6 @@ pub action start_new_swap() {
   }
 
   if not desk.clear(consent) { return }
-  save(Edits {})
+  save(desk.swap.lists.text)
   screens.show(:lists)
 }
