@@ -2,6 +2,20 @@
 
 A web page for the organizer of a clothing swap. It finds short loops of trades, in which Ada's coat goes to Ben, Ben's boots to Carmen and Carmen's dress to Ada, and prints the mailing slips. There's no server, so names and addresses stay in the browser. It's written in Stet, whose pages are experimental, and it has been tried only in Chromium.
 
+## Questions for the owner
+
+The brief doesn't settle these. Each says what the page does today.
+
+1. **Should a search spare proposed loops while their members are being asked?** Only locked loops are safe from it, and one runs after each no and each change to the lists. With 200 garments, one no led to 21 of 59 loops being replaced. The page says that they've gone. Sparing them would leave fewer trades.
+2. **Should a no outlast new lists?** It's recorded only in the lists' text, so pasting the original spreadsheet again brings back the refused trade, with no warning.
+3. **Should a code stay withdrawn once it means another garment?** It does, even in lists that are pasted over the example or last month's, and the Lists screen says "Still withdrawn". Freeing it could offer a withdrawn garment whose line was only reworded.
+4. **Should a new address in a locked loop need a yes?** It doesn't, and nothing says that the slips which were printed are out of date.
+5. **Should the lists have a stricter form?** These mistakes look like good input, so they aren't noticed:
+   - A missing "Member:" line gives someone's garments to the member above, unless an address gives it away.
+   - All that's before the last mark is the description, so "Coat; never; accepts B1" accepts B1.
+   - In a spreadsheet's row that leaves off its last cells, an unquoted comma shifts the rest along. Stray quotes round just a line break join two very short rows.
+6. **Should a swap be kept anywhere but the browser?** There's no backup to download. One that can't be read is set aside in storage, where the page can't get it back.
+
 ## Using it
 
 A first visit shows a made-up swap to try.
@@ -16,7 +30,7 @@ A first visit shows a made-up swap to try.
 3. **Garments.** See where each garment stands, withdraw it, or put it back.
 4. **Slips.** Print a slip for each garment in a locked loop.
 
-Work is saved as you go. Undo reaches back 100 changes, until the page is reloaded or another tab changes the swap.
+Work is saved as you go. Undo reaches back 100 changes, until the page is reloaded or another tab changes the swap. It doesn't cover edits to the lists that aren't in use yet, so it can't bring those back after *Discard edits* or *New swap*.
 
 ## The rules
 
@@ -27,10 +41,11 @@ These are **proved**, in site/src/lists.stet, swap.stet and parcels.stet, for an
 - Everyone sends exactly as many parcels as they receive.
 - A withdrawal dissolves its whole loop and leaves every other loop as it was. A withdrawn garment is in no loop or parcel.
 - A search is offered just the garments that are neither locked nor withdrawn. Taking in its results leaves every locked loop alone, and takes each loop that keeps these rules and shares no garment with a locked loop or another result.
-- A no removes that one wish and no other, and leaves every locked loop alone. Only the loop with that trade is dissolved.
+- A no removes that one wish and no other, and leaves every locked loop alone. It dissolves only the loop with that trade, though the search that follows may replace other proposed loops.
 - Locking, unlocking, proposing and putting back change nothing else.
-- New lists dissolve just the loops that they change, as described below. They add no loop or withdrawal, and put no withdrawn garment back on offer.
-- A loop's number isn't given to another loop, short of Undo or a new swap.
+- New lists dissolve just the loops that they change, as described below, and add none. A search follows them too.
+- In new lists, a withdrawn code stays withdrawn, and so does a withdrawn garment that has only changed its code. Nothing else is withdrawn.
+- Within a swap, a loop's number isn't given to another loop. That Undo and Redo keep to this is only tested.
 - There's a parcel to mail for every garment in a locked loop, and for no other.
 
 **A locked loop is dissolved only after a yes.** That's **checked on every change**, in desk.stet, against the loops that the organizer was asked about. So a loop that another tab locks while the question is open survives, and the change is refused. It's proved that this check lets no other locked loop go, and, in app.stet, that no button can name a loop to it without a yes. The compiler checks that nothing else saves the swap, apart from Undo and Redo, which don't ask. That the question's words name the right loops is only tested, and claims about a page rest on Stet's experimental model of one.
@@ -40,20 +55,20 @@ A saved swap is **checked as it's loaded**, and refused if a loop has an unaccep
 These are **only tested**:
 
 - Reading the pasted text. Drawn lists and spreadsheets have to read back as they were written, and drawn lines that are run together or qualify "accepts" have to be refused.
-- That after a no, the lists' text says the same as the wishes that are in use.
+- That after a no, the lists' text says the same as the wishes that are in use, and that unused edits lose the wish too.
 - That the search finds loops, and good ones, within the longest allowed.
 - The reasons given for an unmatched garment.
-- Saving and Undo.
+- Saving, also when storage is nearly full, and Undo.
 - All that the page draws, and which change each button makes. The slips are compared with drawn lists after locks, noes and withdrawals in two tabs.
 
 ## Choices that the brief left open
 
 - **What the search favors.** First, as many members as possible get a trade, counting those in locked loops. Then it prefers more loops, then shorter ones, and then the trades that it has already proposed. "No trade yet" means in this swap, since earlier months aren't kept.
-- **The search may miss the best answer.** It matches an exhaustive search on the 200 small swaps in its tests, but can fall a little short on large ones, where searching again may help. A thousand garments took from 2 to 8 seconds, by the longest loop allowed.
+- **The search may miss the best answer.** It matches an exhaustive search on the 200 small swaps in its tests, but can fall short on large ones, where searching again may help. In a swap where all of 900 members could have traded, it left out 32. A thousand garments took from 2 to 10 seconds, by the longest loop allowed.
 - **A loop has two to six members,** each once. The limit starts at four.
-- **Editing the lists** keeps a loop unless one of its garments has gone, has a new owner or description, or no longer accepts what it was getting. The page asks before that dissolves a locked loop. A withdrawn garment stays withdrawn for as long as its code is listed.
-- **A line that could be misread** has to be mended before the lists are used. That includes two lines run together, an address between a member's garments, and "accepts" after anything but a punctuation mark or a garment's name, as in "Coat; never accepts B1". All that's before the mark is the description. A missing "Member:" line can be noticed only by where an address falls. A wish for an unlisted garment is left out, with a warning.
-- **A spreadsheet's columns** may also be called Name or Owner, ID, Item or Description, and Wants, but the usual name wins, so Code beats ID. Columns such as Address 2, City, State, Zip and Country join the address. Any other column that holds something is left out, with a warning. Two columns for one thing, a row with too many cells, or rows joined by stray quotes have to be mended.
+- **Editing the lists** keeps a loop unless one of its garments has gone, has a new owner or description, or no longer accepts what it was getting. The page asks before that dissolves a locked loop. A garment stays withdrawn if it keeps its code, or its owner and description. One that's taken off the lists and added again later is on offer.
+- **A line that could be misread** has to be mended before the lists are used. That includes two lines run together, two garments on one line, an address between a member's garments, and "accepts" after anything but a punctuation mark or a garment's name, as in "Coat; never accepts B1". A wish for an unlisted garment is left out, with a warning.
+- **A spreadsheet's columns** may also be called Name or Owner, ID, Item or Description, and Wants, but the usual name wins, so Code beats ID. Columns such as Address 2, City, State, Zip and Country join the address. Any other column that holds something is left out, with a warning. Two columns for one thing, a row with too many cells, or rows joined by stray quotes have to be mended. So does a row with no member, or with no address where two members have that name.
 - **Pictures** are guessed from English words in a description. Anything else gets a tag.
 
 ## Working on it
