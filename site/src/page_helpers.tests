@@ -32,3 +32,35 @@ pub fn paste_lists(tab: BrowserTab, text: Str) {
   tab.type("Members' lists", "")
   tab.paste("Members' lists", text)
 }
+
+// These make one loop of all three. If Ada says no to it, she and Ben make a pair.
+pub const three_members = """
+  Member: Ada
+  Address: 1 Alder Row
+  A1: Coat; accepts B1, C1
+  Member: Ben
+  Address: 2 Birch Lane
+  B1: Boots; accepts A1
+  Member: Carmen
+  Address: 3 Cedar Way
+  C1: Dress; accepts B1
+  """
+
+pub fn after_adas_no() -> BrowserTab {
+  tab = open_swap(three_members)
+  expect loops(tab) == ["A1 B1 C1"]
+  tab.click("More for Loop 1")
+  tab.click("Ada said no")
+  wait_for_search(tab)
+  tab
+}
+
+pub fn paste_again(tab: BrowserTab, text: Str) {
+  tab.click("Lists")
+  paste_lists(tab, text)
+}
+
+pub fn find_loops(tab: BrowserTab) {
+  tab.click("Find loops")
+  wait_for_search(tab)
+}
