@@ -1,0 +1,105 @@
+import json
+import random { Rng }
+import ./drawn { pick, some_of }
+import ./reading { read_lists }
+import ./swap { Swap }
+
+// The organizer's own sheet, which never has a no written into it. It has a description under each
+// code, and no two are alike. A description's first letter is its owner's name.
+data Sheet { titles: Map<Text, Text>, wishes: List<(Text, Text)> }
+
+const all_codes: List<Text> = ["1", "2", "3", "4", "5", "6"]
+const all_titles: List<Text> = ["A coat", "A hat", "A top", "B boots", "B hat", "C dress", "C hat"]
+
+// Garments are added, dropped, reworded and given other codes, and most accept each other.
+fn draw_sheet(earlier: Map<Text, Text>, edit rng: Rng) -> Sheet {
+  var titles = copy earlier
+  for _ in 0..if titles.size < 3 { 8 } else { rng.below(3) } {
+    (code, title) = (pick(all_codes, edit rng), pick(all_titles, edit rng))
+    other = titles.keys().first_where(it => titles[it] == title)
+    displaced = titles.swap_remove(code)
+    if other is some(from) {
+      titles.swap_remove(from)
+      if displaced is some(it) and rng.below(2) == 0 { titles[from] = it }
+    }
+
+    titles[code] = title
+  }
+
+  var wishes = List<(Text, Text)>()
+  for code, title in titles {
+    for wanted in some_of(titles.keys(), titles.size - 1, titles.size, edit rng) {
+      if titles[wanted][0] != title[0] { wishes.push((code, wanted)) }
+    }
+  }
+
+  Sheet { titles, wishes }
+}
+
+fn Sheet.text(self) -> Text {
+  var text = ""
+  for owner in ["A", "B", "C"] {
+    text.add("Member: {owner}\n")
+    for code, title in @titles {
+      if not title.starts_with(owner) { continue }
+      wanted = @wishes.filter(wish => wish.0 == code).map(wish => wish.1)
+      text.add("{code}: {title}; accepts {wanted.first() else "nothing"}")
+      for other in wanted[min(1, wanted.size)..] { text.add(", {other}") }
+      text.add("\n")
+    }
+  }
+
+  text
+}
+
+// A no stays with each code, and follows each garment, for as long as the lists have them.
+fn carried(noes: [(Text, Text)], before: Sheet, after: Sheet) -> List<(Text, Text)> {
+  var kept = List<(Text, Text)>()
+  for given, given_title in after.titles {
+    for received, received_title in after.titles {
+      is_refused = noes.any(no => {
+        (no.0 == given or before.titles[no.0] == given_title)
+          and (no.1 == received or before.titles[no.1] == received_title)
+      })
+
+      if is_refused { kept.push((given, received)) }
+    }
+  }
+
+  kept
+}
+
+fn wishes_in_use(swap: Swap) -> List<(Text, Text)> {
+  var wishes = List<(Text, Text)>()
+  for code, garment in swap.lists.garments {
+    for wanted in garment.accepts { wishes.push((code, wanted)) }
+  }
+
+  wishes.sorted()
+}
+
+test "the wishes in use are those on the sheet, less just the refused ones" (seed: u32) {
+  var rng = random.new(seed)
+  var sheet = draw_sheet(Map(), edit rng), noes = List<(Text, Text)>()
+  var swap = Swap(read_lists(sheet.text()).lists)
+  for _ in 0..12 {
+    wishes = wishes_in_use(swap)
+    match rng.below(5) {
+      0 | 1 if not wishes.is_empty() => {
+        (code, unwanted) = wishes[rng.below(wishes.size)]
+        expect swap.decline(code, unwanted)
+        noes.push((code, unwanted))
+      }
+      2 => swap = json.decode<Swap>(json.encode(swap))
+      else => {
+        pasted = draw_sheet(sheet.titles, edit rng)
+        noes = carried(noes, sheet, pasted)
+        swap.replace_lists(read_lists(pasted.text()).lists)
+        sheet = pasted
+      }
+    }
+
+    expect wishes_in_use(swap) == sheet.wishes.filter(wish => not noes.has(wish)).sorted()
+    expect read_lists(swap.lists.text).lists == swap.lists
+  }
+}
