@@ -5,7 +5,8 @@ import widgets/dialog
 import widgets/toasts
 import ./consent { ask, no_consent }
 import ./desk
-import ./lines { without_wish }
+import ./lines { without_wishes }
+import ./lists { Wish }
 import ./parcels { Parcel }
 import ./reading { read_lists }
 import ./screens
@@ -59,7 +60,7 @@ pub action find_loops() {
     ) else return
   }
 
-  // Another tab may have recorded a no meanwhile, which these lists would undo.
+  // Another tab may have changed the edits meanwhile, and using these lists would lose that.
   if @text != lists.text {
     return toasts.show("The lists have just been changed in another tab. Try again.", kind: :error)
   }
@@ -78,15 +79,15 @@ pub fn decline(parcel: Parcel) {
   }
 
   toasts.show("{sender} no longer accepts {in_return} for {code}.")
-  follow_no(code, in_return)
+  follow_no(Wish { given: code, received: in_return })
 }
 
-fn follow_no(code: Str, unwanted: Str) {
-  if @is_changed { set_text(without_wish(@text, code, unwanted)) }
+fn follow_no(wish: Wish) {
+  if @is_changed { set_text(without_wishes(@text, [wish])) }
 
-  // The wish would come back with the mending, if it's on a line that can't be read.
+  // The wish is still in the edits, if it's on a line that can't be read.
   if @reading.error_count() > 0 {
-    toasts.show("When you mend the lists, check that {code} doesn't accept {unwanted}.")
+    toasts.show("When you mend the lists, check that {wish.given} doesn't accept {wish.received}.")
   }
 }
 
@@ -94,16 +95,16 @@ fn follow_no(code: Str, unwanted: Str) {
 pub fn undo() {
   before = copy desk.swap.lists
   desk.undo()
-  (code, wanted) = desk.swap.lists.no_leading_to(before) else return
-  if @is_changed and not @reading.lists.would_trade(code, wanted) {
-    toasts.show("Your edits to the lists still leave out {wanted} for {code}. Add it there too.")
+  Wish { given, received } = desk.swap.lists.no_leading_to(before) else return
+  if @is_changed and not @reading.lists.would_trade(given, received) {
+    toasts.show("Your edits to the lists still leave out {received} for {given}. Add it there too.")
   }
 }
 
 pub fn redo() {
   before = copy desk.swap.lists
   desk.redo()
-  if before.no_leading_to(desk.swap.lists) is some((code, unwanted)) { follow_no(code, unwanted) }
+  if before.no_leading_to(desk.swap.lists) is some(wish) { follow_no(wish) }
 }
 
 pub action start_new_swap() {

@@ -4,6 +4,7 @@
 //     Address: 14 Alder Row, Portland, OR 97202
 //     A1: Camel wool coat, M; accepts B2, C1
 import unicode
+import ./lists { Wish }
 import ./wardrobe { kind_of }
 
 pub data Offer { code: Text, title: Text, accepts: List<Text> }
@@ -98,12 +99,13 @@ fn ends_description(before: Str) -> Bool {
     or kind_of(last_word) != :other
 }
 
-// Rewrites the lists so that one garment no longer accepts another. Other lines stay as they were
-// typed.
-pub fn without_wish(text: Str, code: Str, unwanted: Str) -> Text {
+// Rewrites the lists without these wishes. Other garments' lines stay as they were typed.
+pub fn without_wishes(text: Str, unwanted: [Wish]) -> Text {
   lines = text.split('\n').list().map(line => match read_line(line) {
-    :offer(offer) if offer.code == code =>
-      write_offer(Offer { ..offer, accepts: offer.accepts.filter(other => other != unwanted) })
+    :offer(offer) if unwanted.any(wish => wish.given == offer.code) => {
+      accepts = offer.accepts.filter(received => not unwanted.has(Wish { given: offer.code, received }))
+      write_offer(Offer { ..offer, accepts })
+    }
     else => Text(line)
   })
 
@@ -127,5 +129,5 @@ fn is_line_break(c: Char) -> Bool { c is '\u{b}' | '\u{c}' | '\u{85}' | '\u{2028
 
 fn is_separator(c: Char) -> Bool { c is ' ' | ',' | ';' | ':' | '.' | '|' }
 
-expect without_wish("a1: Hat accepts b1\nA2:Cap accepts B1\n", "A1", "B1")
+expect without_wishes("a1: Hat accepts b1\nA2:Cap accepts B1\n", [Wish { given: "A1", received: "B1" }])
   == "A1: Hat; accepts nothing\nA2:Cap accepts B1\n"

@@ -3,10 +3,13 @@
 // `loop` is a keyword, so the code calls a loop of trades a circle. A circle is a list of garments'
 // codes, in which each garment goes to the owner of the next, and the last to the owner of the
 // first.
-import ./lines { without_wish }
+import ./lines { without_wishes }
 
 // `accepts` has the codes of the garments that the owner would take in return for this one.
 pub data Garment { owner: Text, title: Text, accepts: List<Text> }
+
+// A trade of one garment for another, from the side of the member who gives the first.
+pub data Wish { given: Text, received: Text }
 
 pub data Lists {
   text: Text = "",  // This is what the organizer pasted, which is kept for her to edit.
@@ -60,38 +63,43 @@ spec fn has_no_owner_twice(codes: [Text], lists: Lists) -> Bool {
   }
 }
 
-// This edits the garment and the text side by side. Reading the text again could change more, since
+// This edits the garments and the text side by side. Reading the text again could change more, since
 // it may have been saved when the page was less strict. That the two still agree is only tested.
-pub fn Lists.remove_wish(edit self, code: Str, unwanted: Str) {
-  claim lacks_just_wish(self, old self, code, unwanted)
+pub fn Lists.remove_wishes(edit self, unwanted: [Wish]) {
+  claim lacks_just(self, old self, unwanted)
+  claim if unwanted.is_empty() { identical(self, old self) }
 
-  @text = without_wish(@text, code, unwanted)
-  if edit @garments.get(code) is some(garment) {
-    garment.accepts.retain(wanted => wanted != unwanted)
+  if unwanted.is_empty() { return }
+  @text = without_wishes(@text, unwanted)
+  for wish in unwanted {
+    if edit @garments.get(wish.given) is some(garment) {
+      garment.accepts.retain(wanted => wanted != wish.received)
+    }
   }
 }
 
-// One wish is gone, and every other wish, garment and address is as it was.
-pub spec fn lacks_just_wish(after: Lists, before: Lists, code: Str, unwanted: Str) -> Bool {
+// These wishes are gone, and every other wish, garment and address is as it was.
+pub spec fn lacks_just(after: Lists, before: Lists, unwanted: [Wish]) -> Bool {
   identical(after.addresses, before.addresses)
-    and (every other, _ in after.garments { before.garments.has(other) })
-    and every other, was in before.garments {
-      after.garments.get(other) is some(now)
+    and (every given, _ in after.garments { before.garments.has(given) })
+    and every given, was in before.garments {
+      after.garments.get(given) is some(now)
         and (now.owner, now.title) == (was.owner, was.title)
-        and every wanted: Text {
-          now.accepts.has(wanted)
-            == (was.accepts.has(wanted) and (other, wanted) != (code, unwanted))
+        and every received: Text {
+          now.accepts.has(received)
+            == (was.accepts.has(received) and not unwanted.has(Wish { given, received }))
         }
     }
 }
 
-// Returns the garment and its lost wish, if `later` is just these lists after a no.
-pub fn Lists.no_leading_to(self, later: Lists) -> (Text, Text)? {
-  for code, garment in @garments {
-    unwanted = garment.accepts.first_where(it => not later.would_trade(code, it)) else continue
+// Returns the lost wish, if `later` is just these lists after a no.
+pub fn Lists.no_leading_to(self, later: Lists) -> Wish? {
+  for given, garment in @garments {
+    received = garment.accepts.first_where(it => not later.would_trade(given, it)) else continue
+    wish = Wish { given, received }
     var declined = copy self
-    declined.remove_wish(code, unwanted)
-    return if declined == later { (code, unwanted) } else { none }
+    declined.remove_wishes([wish])
+    return if declined == later { wish } else { none }
   }
 
   none

@@ -32,6 +32,11 @@ pub fn to_mail(swap: Swap) -> List<Parcel> {
   claim has_no_garment_twice(result)
   claim every parcel in result { not swap.withdrawn.has(parcel.code) }
 
+  // Nobody mails a garment in return for one that they've refused for it.
+  claim every parcel in result {
+    every no in swap.noes { (parcel.code, parcel.in_return) != (no.wish.given, no.wish.received) }
+  }
+
   // All that's locked is mailed, and nothing else is.
   claim every _, circle in swap.circles {
     if circle.is_locked {

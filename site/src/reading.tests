@@ -1,5 +1,6 @@
 import random
 import ./drawn { addresses_meant, draw_members, garments_meant, pick, write_lines, write_text }
+import ./lists { Wish }
 
 fn problems_in(text: Str) -> List<Text> {
   read_lists(text).problems.map(it => "{it.severity.name} {it.line_number}: {it.message}")
@@ -107,7 +108,7 @@ test "after a no, the text differs in one line and still says what the lists do"
   for code, garment in garments_meant(members) {
     for unwanted in garment.accepts {
       before = copy lists.text
-      lists.remove_wish(code, unwanted)
+      lists.remove_wishes([Wish { given: code, received: unwanted }])
       reading = read_lists(lists.text)
       expect reading.lists == lists and reading.error_count() == 0
       expect before.lines().count(line => not lists.text.lines().has(line)) == 1

@@ -1,7 +1,8 @@
 // One month's swap, and every change that can be made to it. Other files can read a Swap but can't
 // write its fields, so the claims on the type hold whatever the search or the page does.
 import json { Json }
-import ./lists { Lists, lacks_just_wish, previous_place }
+import ./lists { Lists, Wish, lacks_just, previous_place }
+import ./noes { No, is_about }
 
 pub data Circle { codes: List<Text>, is_locked: Bool = false }
 
@@ -16,6 +17,7 @@ pub type Swap {
   pub readonly lists: Lists = Lists {},
   pub readonly circles: Map<Int, Circle> = Map(),  // The keys are the numbers on cards and slips.
   pub readonly withdrawn: Set<Text> = Set(),
+  pub readonly noes: Set<No> = Set(),
   next_number: Int = 1,
 }
   // A member gives up a garment only in return for one that they accepted for it.
@@ -31,6 +33,8 @@ pub type Swap {
   claim every _, circle in @circles {
     every code in circle.codes { not @withdrawn.has(code) }
   }
+  // A trade that a member has refused isn't among their wishes, so it's in no circle.
+  claim every no in @noes { not @lists.would_trade(no.wish.given, no.wish.received) }
   claim every number, _ in @circles { number < @next_number }
   // A number that's on a message or a slip never comes to mean another circle.
   claim every method { keeps_numbers(old self, self) }
@@ -47,6 +51,7 @@ spec fn keeps_numbers(before: Swap, after: Swap) -> Bool {
 
 pub fn Swap.new(take lists: Lists = Lists {}) -> Swap {
   claim identical(result.lists, lists) and result.circles.is_empty() and result.withdrawn.is_empty()
+  claim result.noes.is_empty()
 
   Swap { lists }
 }
@@ -92,6 +97,7 @@ pub fn Swap.propose(edit self, codes: [Text]) -> Bool {
   claim every number, circle in old @circles { @circles.get(number) == circle }
   claim every number, _ in @circles { (old @circles).has(number) or number == old @next_number }
   claim identical(@lists, old @lists) and identical(@withdrawn, old @withdrawn)
+  claim identical(@noes, old @noes)
 
   if not @has_room_for(codes) { return false }
   @circles[@next_number] = Circle { codes }
@@ -103,6 +109,7 @@ pub fn Swap.propose(edit self, codes: [Text]) -> Bool {
 // number.
 pub fn Swap.set_proposals(edit self, proposals: [List<Text>]) {
   claim identical(@lists, old @lists) and identical(@withdrawn, old @withdrawn)
+  claim identical(@noes, old @noes)
 
   // A search leaves every locked circle alone, and locks none.
   claim every number, circle in old @circles {
@@ -180,7 +187,7 @@ pub fn Swap.withdraw(edit self, code: Str) {
     @withdrawn.has(other) == (other == code or (old @withdrawn).has(other))
   }
 
-  claim identical(@lists, old @lists)
+  claim identical(@lists, old @lists) and identical(@noes, old @noes)
 
   // The garment's whole circle goes, and every other circle stays as it was.
   claim every number, circle in old @circles {
@@ -200,6 +207,7 @@ pub fn Swap.put_back(edit self, code: Str) {
   }
 
   claim identical(@lists, old @lists) and identical(@circles, old @circles)
+  claim identical(@noes, old @noes)
 
   @withdrawn.swap_remove(code)
 }
@@ -212,7 +220,14 @@ pub fn Swap.decline(edit self, code: Str, unwanted: Str) -> Bool {
 
   claim if not result { identical(self, old self) }
 
-  claim if result { lacks_just_wish(@lists, old @lists, code, unwanted) }
+  spec refused = Wish { given: code, received: unwanted }
+  claim if result { lacks_just(@lists, old @lists, [refused]) }
+  claim if result {
+    every no: No {
+      @noes.has(no) == (no == No { wish: refused } or (old @noes).has(no))
+    }
+  }
+
   claim identical(@withdrawn, old @withdrawn)
 
   // Only the circle with that trade goes, and never a locked one.
@@ -236,18 +251,20 @@ pub fn Swap.decline(edit self, code: Str, unwanted: Str) -> Bool {
     return false
   }
 
+  wish = Wish { given: code, received: unwanted }
   @circles.retain((_, circle) => not circle.trades(code, unwanted))
-  @lists.remove_wish(code, unwanted)
+  @lists.remove_wishes([wish])
+  @noes.add(No { wish })
   prove every _, circle in @circles { @lists.allows(circle.codes) } by {
-    outlasts_wish(circle, old @lists, @lists, code, unwanted)
+    outlasts_wishes(circle, old @lists, @lists, [refused])
   }
 
   true
 }
 
-proof fn outlasts_wish(circle: Circle, before: Lists, after: Lists, code: Str, unwanted: Str) {
-  require before.allows(circle.codes) and not circle.trades(code, unwanted)
-  require lacks_just_wish(after, before, code, unwanted)
+proof fn outlasts_wishes(circle: Circle, before: Lists, after: Lists, unwanted: [Wish]) {
+  require before.allows(circle.codes) and lacks_just(after, before, unwanted)
+  require every wish in unwanted { not circle.trades(wish.given, wish.received) }
   claim after.allows(circle.codes)
 }
 
@@ -269,8 +286,44 @@ pub fn Swap.stays_withdrawn(self, code: Str, lists: Lists) -> Bool {
     and (@withdrawn.has(code) or @withdrawn.any(was => @lists.is_recoded(lists, was, code)))
 }
 
+// Returns what the noes would refuse in these lists, whether or not anyone lists it there.
+fn Swap.refused_in(self, lists: Lists) -> Set<Wish> {
+  claim every wish: Wish {
+    result.has(wish) == any no in @noes { is_about(no, wish, @lists, lists) }
+  }
+
+  Set.of(@noes.keys().flat_map(no => no.wishes_in(@lists, lists)))
+}
+
+// Returns the wishes that would be left out of these lists.
+pub fn Swap.left_out_of(self, lists: Lists) -> List<Wish> {
+  claim every wish: Wish {
+    result.has(wish)
+      == (lists.would_trade(wish.given, wish.received)
+        and any no in @noes { is_about(no, wish, @lists, lists) })
+  }
+
+  @refused_in(lists).keys().filter(wish => lists.would_trade(wish.given, wish.received))
+}
+
 pub fn Swap.replace_lists(edit self, lists: Lists) {
-  claim identical(@lists, lists)
+  claim lacks_just(@lists, lists, (old self).left_out_of(lists))
+  claim if (old self).left_out_of(lists).is_empty() { identical(@lists, lists) }
+
+  // A no goes on for as long as the lists have both of its garments, and nothing else is refused.
+  claim every wish: Wish {
+    @noes.has(No { wish }) == any no in old @noes { is_about(no, wish, old @lists, lists) }
+  }
+
+  // No circle has a trade that was refused, whatever its garments' codes are now.
+  claim every no in old @noes {
+    every wish: Wish {
+      if is_about(no, wish, old @lists, lists) {
+        every _, circle in @circles { not circle.trades(wish.given, wish.received) }
+      }
+    }
+  }
+
   claim every number, circle in old @circles {
     @circles.get(number) == if (old self).would_keep(circle, lists) { some(circle) } else { none }
   }
@@ -304,7 +357,11 @@ pub fn Swap.replace_lists(edit self, lists: Lists) {
   var circles = copy @circles
   circles.retain((_, circle) => @would_keep(circle, lists))
   withdrawn = Set.of(lists.garments.keys().filter(code => @stays_withdrawn(code, lists)))
+  noes = Set.of(@refused_in(lists).map(wish => No { wish }))
+  var allowed = copy lists
+  allowed.remove_wishes(@left_out_of(lists))
   @circles = circles
   @withdrawn = withdrawn
-  @lists = lists
+  @noes = noes
+  @lists = allowed
 }

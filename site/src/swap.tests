@@ -86,3 +86,23 @@ test "a no dissolves only the circle with that trade, and is refused while that'
   expect swap.decline("A1", "C1")
   expect swap.lists.garments["A1"].accepts == ["D1"] and outline(swap) == ["2: A2 B2 locked"]
 }
+
+test "a no doesn't spread to a garment just like it, and is forgotten once a garment has gone" {
+  var lists = lists_of("A1>B1 A2>B1 B1>A1,A2")
+  lists.garments["A2"].title = "Coat A1"
+  var swap = Swap(lists)
+  expect swap.decline("A1", "B1")
+  swap.replace_lists(lists)
+  expect not swap.lists.would_trade("A1", "B1") and swap.lists.would_trade("A2", "B1")
+  var shorter = copy lists
+  shorter.garments.swap_remove(each("A1", "B1"))
+  swap.replace_lists(shorter)
+  swap.replace_lists(lists)
+  expect swap.lists == lists
+}
+
+test "a swap that was saved before noes were kept still opens" {
+  saved = json.encode(with_two_locked())
+  earlier = saved.replace(`"noes":[],`, "")
+  expect earlier != saved and json.try_decode<Swap>(earlier) == with_two_locked()
+}
