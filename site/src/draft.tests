@@ -1,8 +1,9 @@
-import test_tabs { css }
+import test_tabs { BrowserTab, css }
 import ./page_helpers { after_adas_no, find_loops, loops, paste_again, three_members }
 
 with test_tabs
 
+const field = "Members' lists"
 const with_dev = "{three_members}\nMember: Dev\nAddress: 4 Dale Road\nD1: Hat; accepts C1"
 
 const rows_with_dev = """
@@ -13,6 +14,10 @@ const rows_with_dev = """
   Dev,4 Dale Road,D1,Hat,C1
   """
 
+const notice = "Ada refused C1 for A1, so that wish is left out."
+
+fn notices(tab: BrowserTab) -> List<Text> { tab.texts(css(".refusals p")) }
+
 test "a no outlasts a reload, and lists or a spreadsheet that still have the wish" {
   set_time_limit(120s)
   tab = after_adas_no()
@@ -20,6 +25,58 @@ test "a no outlasts a reload, and lists or a spreadsheet that still have the wis
   pasted = each(with_dev, rows_with_dev)
   paste_again(tab, pasted)
   if pasted == rows_with_dev { tab.click("Turn the rows into lists") }
+  expect notices(tab) == [notice]
   find_loops(tab)
   expect loops(tab) == ["A1 B1"] and tab.texts(css(".loop h3")) == ["Loop 2"]
+}
+
+test "a no follows garments that have only changed their codes" {
+  set_time_limit(120s)
+  tab = after_adas_no()
+  paste_again(tab, three_members.replace("A1", "A7").replace("C1", "C7"))
+  expect notices(tab) == ["Ada refused C7 for A7, so that wish is left out."]
+  find_loops(tab)
+  expect loops(tab) == ["A7 B1"]
+  tab.click("Lists")
+  expect notices(tab).is_empty() and tab.value(field).contains("A7: Coat; accepts B1\n")
+  paste_again(tab, three_members)
+  expect notices(tab) == [notice]
+}
+
+test "a no doesn't touch a member's wish to give another garment for the same one" {
+  set_time_limit(120s)
+  tab = after_adas_no()
+  with_scarf = three_members
+    .replace("Member: Ben", "A2: Scarf; accepts C1\nMember: Ben")
+    .replace("accepts A1", "accepts A1, A2")
+  paste_again(tab, with_scarf)
+  expect notices(tab) == [notice]
+  find_loops(tab)
+  expect loops(tab) == ["A2 B1 C1"]
+  expect tab.texts(css(".loop li small")) == ["Ada → Ben", "Ben → Carmen", "Carmen → Ada"]
+}
+
+test "Undo takes a no back, and Redo records it again" {
+  set_time_limit(120s)
+  tab = after_adas_no()
+  tab.click("Undo")  // This takes back the search that followed the no.
+  tab.click("Undo")
+  is_redone = each(false, true)
+  if is_redone { tab.click("Redo") }
+  paste_again(tab, with_dev)
+  expect notices(tab).size == Int(is_redone)
+  find_loops(tab)
+  expect loops(tab) == [if is_redone { "A1 B1" } else { "A1 B1 C1" }]
+  if not is_redone { expect tab.texts(css(".loop h3")) == ["Loop 1"] }
+}
+
+test "a new swap has no noes" {
+  set_time_limit(120s)
+  tab = after_adas_no()
+  tab.click("New swap")
+  tab.click("Clear and start")
+  paste_again(tab, three_members)
+  expect notices(tab).is_empty()
+  find_loops(tab)
+  expect loops(tab) == ["A1 B1 C1"]
 }

@@ -3,6 +3,7 @@ import extra/code_view { CodeField, Mark }
 import ./desk
 import ./draft
 import ./example { example_swap }
+import ./lists { Lists }
 import ./reading { Problem }
 import ./spreadsheet { Sheet, read_sheet }
 
@@ -97,6 +98,7 @@ view Verdict() {
     if not @withdrawn.is_empty() {
       <p class="muted">"Still withdrawn: {@withdrawn.join(", ")}."</p>
     }
+    <Refusals lists={@lists}/>
     <div class="row">
       <button
         class="primary"
@@ -114,6 +116,21 @@ view Verdict() {
     </div>
     if not draft.reading.problems.is_empty() { <Problems problems={draft.reading.problems}/> }
   </section>
+}
+
+view Refusals(lists: Lists) {
+  live wishes = desk.swap.left_out_of(lists)
+
+  if not @wishes.is_empty() {
+    <ul class="refusals" aria-label="Refused wishes">
+      for wish in @wishes key (wish.given, wish.received) {
+        member = lists.garments[wish.given].owner
+        <li>
+          <p>"{member} refused {wish.received} for {wish.given}, so that wish is left out."</p>
+        </li>
+      }
+    </ul>
+  }
 }
 
 view Problems(problems: [Problem]) {
