@@ -6,7 +6,7 @@ import extra/undo { History }
 import widgets/toasts
 import ./consent { Consent, ask, no_consent }
 import ./example { example_swap }
-import ./lists { Lists }
+import ./lists { Lists, Wish }
 import ./market { CircleSize }
 import ./search { search }
 import ./summary { loop_names }
@@ -127,6 +127,11 @@ pub fn decline(code: Str, unwanted: Str) -> Bool {
   if @swap.lists.would_trade(code, unwanted) { return false }
   search_again()
   true
+}
+
+// The wish has its codes in `lists`, which needn't be in use yet.
+pub fn take_back_no(wish: Wish, lists: Lists) {
+  change("taking back a no", saved => saved.swap.take_back_no(wish, lists))
 }
 
 pub fn lock(number: Int) {

@@ -1,5 +1,7 @@
 import test_tabs { BrowserTab, css }
-import ./page_helpers { after_adas_no, find_loops, loops, paste_again, three_members }
+import ./page_helpers {
+  after_adas_no, find_loops, loops, paste_again, three_members, wait_for_search,
+}
 
 with test_tabs
 
@@ -79,4 +81,61 @@ test "a new swap has no noes" {
   expect notices(tab).is_empty()
   find_loops(tab)
   expect loops(tab) == ["A1 B1 C1"]
+}
+
+const take_back = "Take the no back: C1 for A1"
+
+test "a no that's taken back lets the wish count again, for good" {
+  set_time_limit(120s)
+  tab = after_adas_no()
+  (coat, dress) = each(("A1", "C1"), ("A7", "C7"))
+  pasted = three_members.replace("A1", coat).replace("C1", dress)
+  paste_again(tab, pasted)
+  tab.click("Take the no back: {dress} for {coat}")
+  expect notices(tab).is_empty()
+  find_loops(tab)
+  expect loops(tab) == ["{coat} B1 {dress}"]
+  paste_again(tab, three_members)
+  expect notices(tab).is_empty()
+}
+
+test "taking a no back can be undone, and adds no wish to lists that lack it" {
+  set_time_limit(120s)
+  tab = after_adas_no()
+  paste_again(tab, three_members)
+  tab.click(take_back)
+  tab.click("Undo")
+  expect tab.is_visible("Undid taking back a no.") and notices(tab) == [notice]
+  tab.click(take_back)
+  tab.click("Discard edits")
+  tab.click("Discard")
+  expect tab.value(field).contains("A1: Coat; accepts B1\n")
+  find_loops(tab)
+  expect loops(tab) == ["A1 B1"]
+}
+
+test "a double click takes back one no, and leaves the next" {
+  set_time_limit(120s)
+  tab = after_adas_no()
+  tab.click("More for Loop 2")
+  tab.click("Ben said no")
+  wait_for_search(tab)
+  paste_again(tab, three_members)
+  tab.double_click(take_back)
+  expect notices(tab) == ["Ben refused A1 for B1, so that wish is left out."]
+}
+
+test "freeing a wish that only has a refused garment's old code doesn't free that garment" {
+  set_time_limit(120s)
+  tab = after_adas_no()
+  shuffled =
+    three_members.replace("A1", "A7").replace("Member: Ben", "A1: Scarf; accepts C1\nMember: Ben")
+  paste_again(tab, shuffled)
+  expect notices(tab).size == 2
+  tab.click(take_back)
+  expect notices(tab) == ["Ada refused C1 for A7, so that wish is left out."]
+  find_loops(tab)
+  expect loops(tab) == ["A7 B1"]
+  tab.click("Lists")
+  expect tab.value(field).contains("A1: Scarf; accepts C1\n")
 }

@@ -127,6 +127,13 @@ view Refusals(lists: Lists) {
         member = lists.garments[wish.given].owner
         <li>
           <p>"{member} refused {wish.received} for {wish.given}, so that wish is left out."</p>
+          <button
+            class="link"
+            aria-label="Take the no back: {wish.received} for {wish.given}"
+            on.click={desk.take_back_no(wish, lists)}
+          >
+            "Take the no back"
+          </button>
         </li>
       }
     </ul>

@@ -1,6 +1,7 @@
 import json
 import random { Rng }
 import ./drawn { pick, some_of }
+import ./lists { Wish }
 import ./reading { read_lists }
 import ./swap { Swap }
 
@@ -93,13 +94,41 @@ test "the wishes in use are those on the sheet, less just the refused ones" (see
       2 => swap = json.decode<Swap>(json.encode(swap))
       else => {
         pasted = draw_sheet(sheet.titles, edit rng)
+        lists = read_lists(pasted.text()).lists
         noes = carried(noes, sheet, pasted)
-        swap.replace_lists(read_lists(pasted.text()).lists)
+        noticed = swap.left_out_of(lists).map(wish => (wish.given, wish.received))
+        expect noticed.sorted() == pasted.wishes.filter(wish => noes.has(wish)).sorted()
+        swap.replace_lists(lists)
         sheet = pasted
       }
     }
 
     expect wishes_in_use(swap) == sheet.wishes.filter(wish => not noes.has(wish)).sorted()
     expect read_lists(swap.lists.text).lists == swap.lists
+  }
+}
+
+test "taking back a no frees its wish, and no other trade that was refused" (seed: u32) {
+  var rng = random.new(seed)
+  sheet = draw_sheet(Map(), edit rng)
+  var swap = Swap(read_lists(sheet.text()).lists)
+  noes = sheet.wishes.filter(_ => rng.below(2) == 0)
+  for (code, unwanted) in noes { expect swap.decline(code, unwanted) }
+  pasted = draw_sheet(sheet.titles, edit rng)
+  lists = read_lists(pasted.text()).lists
+  refused = noes.map(no => (sheet.titles[no.0], sheet.titles[no.1]))
+  for freed in swap.left_out_of(lists) {
+    var after = copy swap
+    after.take_back_no(freed, lists)
+    after.replace_lists(lists)
+    for (given, received) in pasted.wishes {
+      counts = after.lists.would_trade(given, received)
+      if freed == Wish { given, received }
+          or not carried(noes, sheet, pasted).has((given, received)) {
+        expect counts
+      } else if refused.has((pasted.titles[given], pasted.titles[received])) {
+        expect not counts
+      }
+    }
   }
 }

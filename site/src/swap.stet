@@ -2,7 +2,7 @@
 // write its fields, so the claims on the type hold whatever the search or the page does.
 import json { Json }
 import ./lists { Lists, Wish, lacks_just, previous_place }
-import ./noes { No, is_about }
+import ./noes { No, is_about, is_same_trade }
 
 pub data Circle { codes: List<Text>, is_locked: Bool = false }
 
@@ -304,6 +304,37 @@ pub fn Swap.left_out_of(self, lists: Lists) -> List<Wish> {
   }
 
   @refused_in(lists).keys().filter(wish => lists.would_trade(wish.given, wish.received))
+}
+
+// Lets a wish count again, once these lists are used. If it only has the old codes of garments
+// that were refused, the no still holds for those garments.
+pub fn Swap.take_back_no(edit self, wish: Wish, lists: Lists) {
+  claim every no in @noes { not is_about(no, wish, @lists, lists) }
+
+  // It adds no wish to the lists in use, and no no. Other noes stay as they were.
+  claim identical(self, Swap { ..old self, noes: @noes })
+  claim every no in @noes {
+    any earlier in old @noes { no == earlier or no == earlier.without_old_codes() }
+  }
+
+  claim every no in old @noes { is_about(no, wish, @lists, lists) or @noes.has(no) }
+
+  // A trade of other garments stays refused, however the codes have been shuffled.
+  claim every no in old @noes {
+    every other: Wish {
+      if is_about(no, other, @lists, lists)
+          and is_same_trade(no.wish, @lists, other, lists)
+          and not is_same_trade(wish, lists, other, lists) {
+        any kept in @noes { is_about(kept, other, @lists, lists) }
+      }
+    }
+  }
+
+  narrowed = @noes.map(no => {
+    if no.wishes_in(@lists, lists).has(wish) { no.without_old_codes() } else { no }
+  })
+
+  @noes = Set.of(narrowed.filter(no => not no.wishes_in(@lists, lists).has(wish)))
 }
 
 pub fn Swap.replace_lists(edit self, lists: Lists) {
