@@ -103,7 +103,8 @@ fn ends_description(before: Str) -> Bool {
 pub fn without_wishes(text: Str, unwanted: [Wish]) -> Text {
   lines = text.split('\n').list().map(line => match read_line(line) {
     :offer(offer) if unwanted.any(wish => wish.given == offer.code) => {
-      accepts = offer.accepts.filter(received => not unwanted.has(Wish { given: offer.code, received }))
+      accepts =
+        offer.accepts.filter(received => not unwanted.has(Wish { given: offer.code, received }))
       write_offer(Offer { ..offer, accepts })
     }
     else => Text(line)
@@ -129,5 +130,6 @@ fn is_line_break(c: Char) -> Bool { c is '\u{b}' | '\u{c}' | '\u{85}' | '\u{2028
 
 fn is_separator(c: Char) -> Bool { c is ' ' | ',' | ';' | ':' | '.' | '|' }
 
-expect without_wishes("a1: Hat accepts b1\nA2:Cap accepts B1\n", [Wish { given: "A1", received: "B1" }])
-  == "A1: Hat; accepts nothing\nA2:Cap accepts B1\n"
+expect without_wishes("a1: Hat accepts b1\nA2:Cap accepts B1\n", [
+  Wish { given: "A1", received: "B1" },
+]) == "A1: Hat; accepts nothing\nA2:Cap accepts B1\n"

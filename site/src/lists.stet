@@ -63,8 +63,9 @@ spec fn has_no_owner_twice(codes: [Text], lists: Lists) -> Bool {
   }
 }
 
-// This edits the garments and the text side by side. Reading the text again could change more, since
-// it may have been saved when the page was less strict. That the two still agree is only tested.
+// This edits the garments and the text side by side. Reading the text again could change more,
+// since it may have been saved when the page was less strict. That the two still agree is only
+// tested.
 pub fn Lists.remove_wishes(edit self, unwanted: [Wish]) {
   claim lacks_just(self, old self, unwanted)
   claim if unwanted.is_empty() { identical(self, old self) }

@@ -34,7 +34,9 @@ pub fn to_mail(swap: Swap) -> List<Parcel> {
 
   // Nobody mails a garment in return for one that they've refused for it.
   claim every parcel in result {
-    every no in swap.noes { (parcel.code, parcel.in_return) != (no.wish.given, no.wish.received) }
+    every no in swap.noes {
+      (parcel.code, parcel.in_return) != (no.wish.given, no.wish.received)
+    }
   }
 
   // All that's locked is mailed, and nothing else is.
