@@ -2,8 +2,11 @@
 import widgets/dialog
 import ./swap { Circle, Swap }
 
-// These are the circles as they were when she was asked. Another tab may change them meanwhile.
-pub type Consent { pub readonly circles: Map<Int, Circle> }
+// A change to an address on one locked circle's slips. `to` is empty if the address is removed.
+pub data Move { circle_number: Int, member: Text, from: Text, to: Text }
+
+// These are as they were when she was asked. Another tab may change them meanwhile.
+pub type Consent { pub readonly circles: Map<Int, Circle>, pub readonly moves: List<Move> = [] }
 
 pub const no_consent = Consent { circles: Map() }
 

@@ -4,7 +4,7 @@ import storage
 import worker
 import extra/undo { History }
 import widgets/toasts
-import ./consent { Consent, ask, no_consent }
+import ./consent { Consent, Move, ask, no_consent }
 import ./example { example_swap }
 import ./lists { Lists, Wish }
 import ./market { CircleSize }
@@ -46,6 +46,18 @@ fn Saved.attempt(edit self, consent: Consent, make_change: pure fn(edit Saved)) 
   claim every number, circle in old @swap.circles {
     if circle.is_locked and consent.circles.get(number) != circle {
       @swap.circles.get(number) is some(kept) and kept.codes == circle.codes
+    }
+  }
+
+  // An address that may be on a printed slip changes only as she agreed, for that very loop.
+  claim every circle_number, circle in old @swap.circles {
+    if circle.is_locked and @swap.circles.has(circle_number) {
+      every code in circle.codes {
+        member = (old @swap).lists.owner_of(code) else ""
+        from = (old @swap).lists.addresses.get(member) else ""
+        to = @swap.lists.addresses.get(member) else ""
+        from.is_empty() or to == from or consent.moves.has(Move { circle_number, member, from, to })
+      }
     }
   }
 
