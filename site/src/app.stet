@@ -5,6 +5,7 @@ import widgets/shortcuts
 import widgets/tabs
 import widgets/toasts
 import widgets/tooltips
+import ./consent { ask_about_moves }
 import ./desk
 import ./draft
 import ./garments_screen { GarmentsScreen }
@@ -16,6 +17,11 @@ import ./slips_screen { SlipsScreen }
 // Whichever button leads to it, a change may name locked loops to dissolve only after a yes.
 claim before desk.change(consent: consent) {
   consent.circles.is_empty() or dialog.confirm returned true
+}
+
+// It may change their addresses only after a yes to that question, and not just to the other.
+claim before desk.change(consent: consent) {
+  consent.moves.is_empty() or ask_about_moves returned some(_)
 }
 
 // The swap is saved only by such a change, or by Undo and Redo. The rest save just the draft.

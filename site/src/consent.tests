@@ -1,5 +1,5 @@
-import test_tabs { BrowserTab, css }
-import ./page_helpers { open_swap, paste_again, three_members }
+import test_tabs { BrowserTab, css, open_tab }
+import ./page_helpers { after_adas_no, find_loops, locked, open_swap, paste_again, three_members }
 
 with test_tabs
 
@@ -27,4 +27,108 @@ test "an address in a locked loop stays as it was after a cancel, and the edit i
   tab.click("Cancel")
   expect tab.value("Members' lists") == ben_moved
   expect bens_slips(tab) == ["2 Birch Lane", "2 Birch Lane"]
+}
+
+const go_on = "Use the new addresses"
+const preamble = "The loops stay locked, but any slips that you've printed for them will be wrong."
+
+fn question(tab: BrowserTab) -> Text { tab.texts(css("dialog p")).join(" ") }
+
+test "after a yes to a new address or to none, the loop stays locked and its slips have it" {
+  set_time_limit(120s)
+  (address, shown) = each(("9 New Street", "“9 New Street”"), ("", "no address"))
+  tab = with_locked_loop()
+  line: Text = if address.is_empty() { "" } else { "Address: {address}" }
+  paste_again(tab, three_members.replace("Address: 2 Birch Lane", line))
+  tab.click("Find loops")
+  expect question(tab)
+    == "{preamble} Ben: from “2 Birch Lane” to {shown}. Print the slips again for Loop 1."
+
+  tab.click(go_on)
+  expect locked(tab) == ["Loop 1"] and bens_slips(tab) == [address, address]
+}
+
+test "nothing is asked about a member who's in no locked loop" {
+  set_time_limit(120s)
+  tab = after_adas_no()
+  tab.click("Lock Loop 2")
+  paste_again(tab, three_members.replace("3 Cedar Way", "8 Far Road"))
+  find_loops(tab)
+  tab.click("Unlock Loop 2")
+  paste_again(tab, ben_moved)
+  find_loops(tab)
+  tab.click("Lock Loop 2")
+  expect bens_slips(tab) == ["9 New Street", "9 New Street"]
+}
+
+// Ben has a pair with each of the others, which are Loops 1, 2 and 3.
+const three_pairs = """
+  Member: Ada
+  Address: 1 Alder Row
+  Address: York
+  A1: Coat; accepts B1
+  Member: Ben
+  Address: 2 Birch Lane
+  B1: Boots; accepts A1
+  B2: Hat; accepts C1
+  B3: Scarf; accepts D1
+  Member: Carmen
+  Address: 3 Cedar Way
+  C1: Dress; accepts B2
+  Member: Dev
+  Address: 4 Dale Road
+  D1: Cap; accepts B3
+  """
+
+test "new lists that dissolve a loop and change addresses need a yes to both" {
+  set_time_limit(240s)
+  tab = open_swap(three_pairs)
+  for number in 1..=3 { tab.click("Lock Loop {number}") }
+  saved = tab.stored(:unsent, "swap")
+  edited = three_pairs
+    .replace("\nAddress: York", ", York")
+    .replace("2 Birch Lane", "9 New Street")
+    .replace("4 Dale Road\nD1: Cap", "5 Dale Road\nD1: Cape")
+  paste_again(tab, edited)
+  tab.click("Find loops")
+  expect tab.has_text(css("dialog"), "agreed in Loop 3.")
+  yeses = each(0..=2)
+  if yeses >= 1 {
+    tab.double_click("Use the new lists")  // Its second half mustn't answer the next question.
+    expect question(tab)
+      == [
+        preamble,
+        "Ada: from “1 Alder Row / York” to “1 Alder Row, York”. Print the slips again for Loop 1.",
+        "Ben: from “2 Birch Lane” to “9 New Street”. Print the slips again for Loop 1, Loop 2.",
+      ].join(" ")
+  }
+
+  if yeses == 2 {
+    tab.click(go_on)
+    expect locked(tab) == ["Loop 1", "Loop 2"]
+    expect bens_slips(tab) == ["9 New Street", "9 New Street"]
+  } else {
+    tab.click("Cancel")
+    expect tab.stored(:unsent, "swap") == saved and tab.value("Members' lists") == edited
+  }
+}
+
+test "a yes to an address doesn't cover a loop that another tab locks meanwhile" {
+  set_time_limit(120s)
+  tab = open_swap(three_pairs)
+  tab.click("Lock Loop 1")
+  paste_again(tab, three_pairs.replace("2 Birch Lane", "9 New Street"))
+  tab.click("Find loops")
+  other = open_tab("/")
+  other.click("Lock Loop 2")
+  tab.click(go_on)
+  expect tab.is_visible(
+    "That would change a locked loop's slips in a way that you weren't asked about, so nothing was changed."
+  )
+
+  expect bens_slips(other) == ["2 Birch Lane", "2 Birch Lane"]
+  tab.click("Find loops")
+  expect question(tab).ends_with("again for Loop 1, Loop 2.")
+  tab.click(go_on)
+  expect bens_slips(other) == ["9 New Street", "9 New Street"]
 }

@@ -39,9 +39,10 @@ pub live is_saved = not @store.has_failed
 pub live can_undo = @history.can_undo()
 pub live can_redo = @history.can_redo()
 
-type Outcome = changed(before: Saved) | unchanged | refused
+type Outcome = changed(before: Saved) | unchanged | refused(reason: Text)
 
-// Makes a change, but takes it back if it has dissolved a locked loop without her consent.
+// Makes a change, but takes it back if it has dissolved a locked loop, or changed an address in
+// one, without her consent.
 fn Saved.attempt(edit self, consent: Consent, make_change: pure fn(edit Saved)) -> Outcome {
   claim every number, circle in old @swap.circles {
     if circle.is_locked and consent.circles.get(number) != circle {
@@ -61,12 +62,19 @@ fn Saved.attempt(edit self, consent: Consent, make_change: pure fn(edit Saved)) 
     }
   }
 
-  claim if result is :refused { identical(self, old self) }
+  claim if result is :refused(_) { identical(self, old self) }
 
   var changed = copy self
   make_change(edit changed)
   if changed == self { return :unchanged }
-  if not consent.covers(@swap, changed.swap) { return :refused }
+  if not consent.covers(@swap, changed.swap) {
+    return :refused("That would dissolve a loop that has just been locked")
+  }
+
+  if not consent.covers_moves(@swap, changed.swap) {
+    return :refused("That would change a locked loop's slips in a way that you weren't asked about")
+  }
+
   :changed(replace(edit self, changed))
 }
 
@@ -83,11 +91,8 @@ fn change(
   })
 
   if outcome is :changed(before) { @history.record(before) }
-  if outcome is not :refused { return true }
-  toasts.show(
-    "That would dissolve a loop that has just been locked, so nothing was changed.",
-    kind: :error,
-  )
+  :refused(reason) = outcome else return true
+  toasts.show("{reason}, so nothing was changed.", kind: :error)
   false
 }
 

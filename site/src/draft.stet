@@ -3,7 +3,7 @@ import json { Json }
 import storage
 import widgets/dialog
 import widgets/toasts
-import ./consent { ask, no_consent }
+import ./consent { ask, ask_about_moves, moves_between, no_consent }
 import ./desk
 import ./lines { without_wishes }
 import ./lists { Wish }
@@ -59,6 +59,11 @@ pub action find_loops() {
       "Use the new lists",
     ) else return
   }
+
+  var after = copy desk.swap
+  after.replace_lists(lists)
+  moves = moves_between(desk.swap, after)
+  if not moves.is_empty() { consent = await ask_about_moves(consent, moves) else return }
 
   // Another tab may have changed the edits meanwhile, and using these lists would lose that.
   if @text != lists.text {

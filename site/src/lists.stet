@@ -38,6 +38,9 @@ pub fn Lists.would_trade(self, given: Str, received: Str) -> Bool {
 
 pub fn Lists.owner_of(self, code: Str) -> Text? { @garments.get(code)?.owner }
 
+// This is empty if the member has no address.
+pub fn Lists.address_of(self, member: Str) -> Text { @addresses.get(member) else "" }
+
 // A circle is allowed if everyone in it gets something that they accept, and nobody is in it twice.
 pub fn Lists.allows(self, codes: [Text]) -> Bool {
   // The swap's claims rest on this function, so this says what it means without its helpers.
