@@ -1,6 +1,7 @@
 // The organizer's leave to dissolve locked loops, or to change the addresses on their slips. No
 // other file can make a Consent that names either.
 import widgets/dialog
+import ./lists { Lists }
 import ./swap { Circle, Swap }
 
 // A change to an address on one locked circle's slips. `to` is empty if the address is removed.
@@ -61,31 +62,57 @@ fn quoted(address: Str) -> Text {
 // Returns how addresses change in the circles that are locked in `before` and are still in `after`.
 // Adding an address that was missing isn't a move, since no slip has a wrong one.
 pub fn moves_between(before: Swap, after: Swap) -> List<Move> {
-  claim every move: Move {
-    result.has(move)
-      == (before.circles.get(move.circle_number) is some(circle)
-        and circle.is_locked
-        and after.circles.has(move.circle_number)
-        and (any code in circle.codes { before.lists.owner_of(code) == move.member })
-        and move.from == before.lists.address_of(move.member)
-        and move.to == after.lists.address_of(move.member)
-        and not move.from.is_empty()
-        and move.to != move.from)
+  claim every move: Move { result.has(move) == is_move(move, before, after) }
+
+  var moves = List<Move>()
+  for number, circle in before.circles {
+    invariant every move: Move {
+      moves.has(move) == (is_move(move, before, after) and not _rest.has(move.circle_number))
+    }
+
+    if circle.is_locked and after.circles.has(number) {
+      moves.append(moves_in(number, circle.codes, before.lists, after.lists))
+    }
   }
 
-  before.circles.keys()
-    .filter(number => before.circles[number].is_locked and after.circles.has(number))
-    .flat_map(circle_number => {
-      before.circles[circle_number].codes
-        .filter_map(code => before.lists.owner_of(code))
-        .map(member => Move {
-          circle_number,
-          member,
-          from: before.lists.address_of(member),
-          to: after.lists.address_of(member),
-        })
-    })
-    .filter(move => not move.from.is_empty() and move.to != move.from)
+  moves
+}
+
+fn moves_in(circle_number: Int, codes: [Text], before: Lists, after: Lists) -> List<Move> {
+  require before.allows(codes)
+  claim every move: Move {
+    result.has(move)
+      == (move.circle_number == circle_number and is_move_in(move, codes, before, after))
+  }
+
+  var moves = List<Move>()
+  for done, code in codes {
+    invariant every move: Move {
+      moves.has(move)
+        == (move.circle_number == circle_number and is_move_in(move, codes[..done], before, after))
+    }
+
+    member = before.garments[code].owner
+    (from, to) = (before.address_of(member), after.address_of(member))
+    if not from.is_empty() and to != from { moves.push(Move { circle_number, member, from, to }) }
+  }
+
+  moves
+}
+
+spec fn is_move(move: Move, before: Swap, after: Swap) -> Bool {
+  before.circles.get(move.circle_number) is some(circle)
+    and circle.is_locked
+    and after.circles.has(move.circle_number)
+    and is_move_in(move, circle.codes, before.lists, after.lists)
+}
+
+spec fn is_move_in(move: Move, codes: [Text], before: Lists, after: Lists) -> Bool {
+  (any code in codes { before.owner_of(code) == move.member })
+    and move.from == before.address_of(move.member)
+    and move.to == after.address_of(move.member)
+    and not move.from.is_empty()
+    and move.to != move.from
 }
 
 // Whether she agreed to each change of address on the slips of a circle that stays.

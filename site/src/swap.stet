@@ -141,7 +141,15 @@ pub fn Swap.set_proposals(edit self, proposals: [List<Text>]) {
   claim every _, circle in @circles { circle.is_locked or proposals.has(circle.codes) }
 
   @circles.retain((_, circle) => circle.is_locked or proposals.has(circle.codes))
-  for codes in proposals { _ = @propose(codes) }
+  for done, codes in proposals {
+    invariant every earlier in proposals[..done] {
+      if is_on_offer(earlier, @lists, @withdrawn) {
+        any _, circle in @circles { overlap(earlier, circle.codes) }
+      }
+    }
+
+    _ = @propose(codes)
+  }
 
   // If nothing contests a proposal, the circle that it overlaps can only be itself.
   prove every codes in proposals {
@@ -346,6 +354,8 @@ pub fn Swap.replace_lists(edit self, lists: Lists) {
     @noes.has(No { wish }) == any no in old @noes { is_about(no, wish, old @lists, lists) }
   }
 
+  claim every no in @noes { no.keeps_old_codes }
+
   // No circle has a trade that was refused, whatever its garments' codes are now.
   claim every no in old @noes {
     every wish: Wish {
@@ -391,8 +401,24 @@ pub fn Swap.replace_lists(edit self, lists: Lists) {
   noes = Set.of(@refused_in(lists).map(wish => No { wish }))
   var allowed = copy lists
   allowed.remove_wishes(@left_out_of(lists))
+  prove every _, circle in circles { allowed.allows(circle.codes) } by {
+    outlasts_noes(circle, self, lists, allowed)
+  }
+
   @circles = circles
   @withdrawn = withdrawn
   @noes = noes
   @lists = allowed
+}
+
+// A circle that stays has the same garments under the same codes, so no earlier no comes to be
+// about it.
+proof fn outlasts_noes(circle: Circle, swap: Swap, lists: Lists, allowed: Lists) {
+  require swap.lists.allows(circle.codes) and swap.would_keep(circle, lists)
+  require lacks_just(allowed, lists, swap.left_out_of(lists))
+  claim allowed.allows(circle.codes)
+
+  prove every wish in swap.left_out_of(lists) { not circle.trades(wish.given, wish.received) }
+
+  outlasts_wishes(circle, lists, allowed, swap.left_out_of(lists))
 }
