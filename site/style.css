@@ -39,8 +39,8 @@ h1, h2, h3 { font-family: var(--font-heading) }
 .panel { padding: 1rem 1.1rem; border: 1px solid var(--border); border-radius: 14px; background: var(--paper) }
 .panel h2 { margin: 0; font-size: 1.25rem }
 
-/* A question can have a paragraph for each member. */
-dialog p { white-space: pre-line; overflow-wrap: anywhere }
+/* A question can have a paragraph for each member. They scroll, so its title and buttons stay in view. */
+dialog p { max-height: 55dvh; overflow-y: auto; white-space: pre-line; overflow-wrap: anywhere }
 
 @media print {
   .screen-only, .toasts { display: none !important }
