@@ -1,10 +1,10 @@
 #!/usr/bin/env python3
 """Takes a swap of 1,000 garments through the built site in Chromium, with its real worker, and
-checks the slips against the lists that were pasted."""
+checks the slips against the lists that were pasted, before and after they're pasted again."""
 import collections, contextlib, functools, http.server, json, os, random, re, shutil
 import subprocess, tempfile, threading, time
 
-GARMENTS, MEMBERS, WISHES, LOCKS = 1000, 400, 10, 10
+GARMENTS, MEMBERS, WISHES, LOCKS, NOES = 1000, 400, 10, 10, 15
 
 
 class Page:
@@ -100,6 +100,44 @@ def check_slips(page, owners, wishes):
         assert owners[sent] == sender == goes_to[received] and received in wishes[sent]
 
 
+def say_no(page):
+    """Has a proposed loop's first member say no, and returns what they'd have given and got."""
+    card = ".loop:not(.locked)"
+    page.click(f"{card} [aria-label^='More for']")
+    name, *codes = page.run(f"""{{
+      const card = {page.find(f"{card}:has([role=menuitem])")};
+      const texts = [...card.querySelectorAll("h3, .code")].map(it => it.textContent);
+      card.querySelectorAll("[role=menuitem]")[1].click();
+      texts
+    }}""")
+    page.find(f".cards:not(:has([aria-label='{name}']))")
+    return codes[0], codes[-1]
+
+
+def noticed(page):
+    return {tuple(re.findall(r"[GH]\d+", text)[::-1]) for text in page.texts(".refusals p")}
+
+
+def paste_again(page, lists, noes, locked_members):
+    page.click("[role=tab]")
+    with timed("Pasting with every code changed"):
+        page.fill("#lists", lists.replace("G", "H"))
+        page.find(".refusals [aria-label*='for H']")
+    # Every garment is a blue coat, so a no follows all of those that its two members have.
+    assert noticed(page) >= {(a.replace("G", "H"), b.replace("G", "H")) for a, b in noes}
+    with timed("Pasting with every address changed"):
+        page.fill("#lists", lists.replace("Long Road", "New Road"))
+        page.find(".refusals [aria-label*='for G']")
+    assert noticed(page) == noes
+    with timed("Asking"):
+        page.click(".primary")
+        question = page.texts("dialog[open] p")[0]
+    assert sorted(re.findall(r"(Member \d+): from", question)) == sorted(locked_members)
+    with timed("Using the lists"):
+        page.click("dialog[open] .danger")
+        page.find(".loop")
+
+
 def main():
     rng = random.Random(1)
     owners = {f"G{number}": f"Member {rng.randrange(MEMBERS)}" for number in range(GARMENTS)}
@@ -119,6 +157,15 @@ def main():
                 page.find(f"#loop-{number}.locked")
         page.click("[role=tab]:last-of-type")
         check_slips(page, owners, wishes)
+
+        locked_members = set(page.texts(".from strong"))
+        page.click("[role=tab]:nth-of-type(2)")
+        with timed(f"Recording {NOES} noes"):
+            noes = {say_no(page) for _ in range(NOES)}
+        paste_again(page, write_lists(owners, wishes), noes, locked_members)
+        page.click("[role=tab]:last-of-type")
+        check_slips(page, owners, wishes)
+        assert set(page.texts(".address")) == {"1 New Road"}
 
 
 if __name__ == "__main__":
