@@ -5,7 +5,7 @@ import widgets/shortcuts
 import widgets/tabs
 import widgets/toasts
 import widgets/tooltips
-import ./consent { ask_about_moves }
+import ./consent { ask, ask_about_moves }
 import ./desk
 import ./draft
 import ./garments_screen { GarmentsScreen }
@@ -19,9 +19,10 @@ claim before desk.change(consent: consent) {
   consent.circles.is_empty() or dialog.confirm returned true
 }
 
-// It may change their addresses only after a yes to that question, and not just to the other.
+// Dissolving loops and changing their addresses each need a yes to their own question.
 claim before desk.change(consent: consent) {
-  consent.moves.is_empty() or ask_about_moves returned some(_)
+  (consent.circles.is_empty() or ask returned some(_))
+    and (consent.moves.is_empty() or ask_about_moves returned some(_))
 }
 
 // The swap is saved only by such a change, or by Undo and Redo. The rest save just the draft.

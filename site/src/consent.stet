@@ -14,6 +14,7 @@ pub const no_consent = Consent { circles: Map() }
 
 // Asks a question about the circles with these numbers. Returns none unless she says yes.
 pub fn ask(swap: Swap, numbers: [Int], title: Str, detail: Str, accept: Str) -> Consent? {
+  claim result is none or dialog.confirm returned true
   claim if result is some(consent) {
     every number, circle in consent.circles {
       numbers.has(number) and swap.circles.get(number) == circle

@@ -220,8 +220,8 @@ pub fn Swap.put_back(edit self, code: Str) {
   @withdrawn.swap_remove(code)
 }
 
-// Records that the owner of `code` won't take `unwanted` for it after all. Returns false if that
-// trade is in a locked circle.
+// Records that the owner of `code` won't take `unwanted` for it after all, in these lists or later
+// ones. Returns false if that trade is in a locked circle.
 pub fn Swap.decline(edit self, code: Str, unwanted: Str) -> Bool {
   claim result
     == not any _, circle in old @circles { circle.is_locked and circle.trades(code, unwanted) }
@@ -319,7 +319,7 @@ pub fn Swap.left_out_of(self, lists: Lists) -> List<Wish> {
 pub fn Swap.take_back_no(edit self, wish: Wish, lists: Lists) {
   claim every no in @noes { not is_about(no, wish, @lists, lists) }
 
-  // It adds no wish to the lists in use, and no no. Other noes stay as they were.
+  // It adds no wish to the lists in use, and refuses nothing new. Other noes stay as they were.
   claim identical(self, Swap { ..old self, noes: @noes })
   claim every no in @noes {
     any earlier in old @noes { no == earlier or no == earlier.without_old_codes() }
