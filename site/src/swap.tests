@@ -106,3 +106,10 @@ test "a swap that was saved before noes were kept still opens" {
   earlier = saved.replace(`"noes":[],`, "")
   expect earlier != saved and json.try_decode<Swap>(earlier) == with_two_locked()
 }
+
+test "a saved swap is refused if a loop has a refused trade" {
+  no = `"noes":[{"wish":{"given":"A1","received":"C1"}}]`
+  saved = json.encode(with_two_locked())
+  expect json.try_decode<Swap>(saved.replace(`"noes":[]`, no)) is none
+  expect json.try_decode<Swap>(saved.replace(`"noes":[]`, no.replace("C1", "B1"))) is not none
+}
