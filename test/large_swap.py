@@ -102,14 +102,19 @@ def check_slips(page, owners, wishes):
 
 def say_no(page):
     """Has a proposed loop's first member say no, and returns what they'd have given and got."""
-    card = ".loop:not(.locked)"
-    page.click(f"{card} [aria-label^='More for']")
-    name, *codes = page.run(f"""{{
-      const card = {page.find(f"{card}:has([role=menuitem])")};
-      const texts = [...card.querySelectorAll("h3, .code")].map(it => it.textContent);
-      card.querySelectorAll("[role=menuitem]")[1].click();
-      texts
-    }}""")
+    # A search may replace the loop at any moment, so each try finds its card afresh.
+    for _ in range(100):
+        texts = page.run("""{
+          const card = document.querySelector(".loop:not(.locked)");
+          const texts = [...card.querySelectorAll("h3, .code")].map(it => it.textContent);
+          const item = card.querySelectorAll("[role=menuitem]")[1];
+          (item ?? card.querySelector("[aria-label^='More for']")).click();
+          item && texts
+        }""")
+        if texts:
+            break
+        time.sleep(0.1)
+    name, *codes = texts
     page.find(f".cards:not(:has([aria-label='{name}']))")
     return codes[0], codes[-1]
 
@@ -160,6 +165,7 @@ def main():
 
         locked_members = set(page.texts(".from strong"))
         page.click("[role=tab]:nth-of-type(2)")
+        page.find(".loop")
         with timed(f"Recording {NOES} noes"):
             noes = {say_no(page) for _ in range(NOES)}
         paste_again(page, write_lists(owners, wishes), noes, locked_members)
