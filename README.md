@@ -2,20 +2,6 @@
 
 A web page for the organizer of a clothing swap. It finds short loops of trades, in which Ada's coat goes to Ben, Ben's boots to Carmen and Carmen's dress to Ada, and prints the mailing slips. There's no server, so names and addresses stay in the browser. It's written in Stet, whose pages are experimental, and it has been tried only in Chromium.
 
-## Questions for the owner
-
-The brief doesn't settle these. Each says what the page does today.
-
-1. **Should a search spare proposed loops while their members are being asked?** Only locked loops are safe from it, and one runs after each no and each change to the lists. With 200 garments, one no led to 21 of 59 loops being replaced. The page says that they've gone. Sparing them would leave fewer trades.
-2. **Should a no outlast new lists?** It's recorded only in the lists' text, so pasting the original spreadsheet again brings back the refused trade, with no warning.
-3. **Should a code stay withdrawn once it means another garment?** It does, even in lists that are pasted over the example or last month's, and the Lists screen says "Still withdrawn". Freeing it could offer a withdrawn garment whose line was only reworded.
-4. **Should a new address in a locked loop need a yes?** It doesn't, and nothing says that the slips which were printed are out of date.
-5. **Should the lists have a stricter form?** These mistakes look like good input, so they aren't noticed:
-   - A missing "Member:" line gives someone's garments to the member above, unless an address gives it away.
-   - All that's before the last mark is the description, so "Coat; never; accepts B1" accepts B1.
-   - In a spreadsheet's row that leaves off its last cells, an unquoted comma shifts the rest along. Stray quotes round just a line break join two very short rows.
-6. **Should a swap be kept anywhere but the browser?** There's no backup to download. One that can't be read is set aside in storage, where the page can't get it back.
-
 ## Using it
 
 A first visit shows a made-up swap to try.
@@ -26,15 +12,17 @@ A first visit shows a made-up swap to try.
        Address: 14 Alder Row, Portland
        A1: Camel wool coat, M; accepts B1, C2
 
-2. **Loops.** Copy a loop's message from its menu, and lock the loop once its members confirm. If one says no, record that there, and the wish comes off their list. The scissors withdraw a garment, and *Search again* looks for new loops around the locked ones. Beside the loops are the members with no trade, and what might get them one.
+   You can paste the lists again at any time. If they hold a wish that its member has refused, the page says so and leaves it out, unless you choose *Take the no back* beside that notice. If they change or remove an address in a loop that stays locked, it asks first, and names the loops whose slips need printing again.
+
+2. **Loops.** Copy a loop's message from its menu, and lock the loop once its members confirm. If one says no, record that there, and the wish comes off their list for the rest of the swap. The scissors withdraw a garment, and *Search again* looks for new loops around the locked ones. Beside the loops are the members with no trade, and what might get them one.
 3. **Garments.** See where each garment stands, withdraw it, or put it back.
 4. **Slips.** Print a slip for each garment in a locked loop.
 
-Work is saved as you go. Undo reaches back 100 changes, until the page is reloaded or another tab changes the swap. It doesn't cover edits to the lists that aren't in use yet, so it can't bring those back after *Discard edits* or *New swap*.
+Work is saved as you go. Undo reaches back 100 changes, until the page is reloaded or another tab changes the swap. The search that follows a no or new lists is a change of its own, so it's undone first. Undo doesn't cover edits to the lists that aren't in use yet, so it can't bring those back after *Discard edits* or *New swap*.
 
 ## The rules
 
-These are **proved**, in site/src/lists.stet, swap.stet and parcels.stet, for any lists and whatever the search suggests. The proofs begin with the lists as they were read, and end with the parcels that the slips are drawn from.
+These are **proved**, in site/src/lists.stet, noes.stet, swap.stet and parcels.stet, for any lists and whatever the search suggests. The proofs begin with the lists as they were read, and end with the parcels that the slips are drawn from.
 
 - A member gives up a garment only in return for one that they accepted for it.
 - Every garment is in at most one loop, and in at most one parcel.
@@ -42,31 +30,47 @@ These are **proved**, in site/src/lists.stet, swap.stet and parcels.stet, for an
 - A withdrawal dissolves its whole loop and leaves every other loop as it was. A withdrawn garment is in no loop or parcel.
 - A search is offered just the garments that are neither locked nor withdrawn. Taking in its results leaves every locked loop alone, and takes each loop that keeps these rules and shares no garment with a locked loop or another result.
 - A no removes that one wish and no other, and leaves every locked loop alone. It dissolves only the loop with that trade, though the search that follows may replace other proposed loops.
+- While a no stands, no loop or parcel has that trade. Of the changes to a swap, only taking it back or new lists that lack one of its garments can end it. That it outlasts a reload, and what Undo, Redo and *New swap* do to it, are only tested.
+- In new lists, a no stays with its codes, and also follows a garment that has only changed its code. The wishes that it's about are left out, and no others.
+- Taking a no back lets that wish count in the pasted lists. It adds no wish and changes no loop, and a refused trade of other garments stays refused.
 - Locking, unlocking, proposing and putting back change nothing else.
 - New lists dissolve just the loops that they change, as described below, and add none. A search follows them too.
 - In new lists, a withdrawn code stays withdrawn, and so does a withdrawn garment that has only changed its code. Nothing else is withdrawn.
 - Within a swap, a loop's number isn't given to another loop. That Undo and Redo keep to this is only tested.
 - There's a parcel to mail for every garment in a locked loop, and for no other.
 
-**A locked loop is dissolved only after a yes.** That's **checked on every change**, in desk.stet, against the loops that the organizer was asked about. So a loop that another tab locks while the question is open survives, and the change is refused. It's proved that this check lets no other locked loop go, and, in app.stet, that no button can name a loop to it without a yes. The compiler checks that nothing else saves the swap, apart from Undo and Redo, which don't ask. That the question's words name the right loops is only tested, and claims about a page rest on Stet's experimental model of one.
+**A locked loop is dissolved, or an address on its slips changed or removed, only after a yes.** That's **checked on every change**, in desk.stet, against the loops and addresses that the organizer was asked about. So a loop that another tab locks while the question is open stays as it is, and the change is refused. It's proved that this check lets no other locked loop go and no other such address change, and, in app.stet, that no button can name either to it without a yes to that question. Adding an address that was missing needs no yes. The compiler checks that nothing else saves the swap, apart from Undo and Redo, which don't ask. That the questions' words name the right loops, members and addresses is only tested, and claims about a page rest on Stet's experimental model of one.
 
-A saved swap is **checked as it's loaded**, and refused if a loop has an unaccepted trade, another loop's garment or a withdrawn one.
+A saved swap is **checked as it's loaded**, and refused if a loop has an unaccepted or refused trade, another loop's garment or a withdrawn one.
 
 These are **only tested**:
 
 - Reading the pasted text. Drawn lists and spreadsheets have to read back as they were written, and drawn lines that are run together or qualify "accepts" have to be refused.
-- That after a no, the lists' text says the same as the wishes that are in use, and that unused edits lose the wish too.
+- That after a no, or new lists that hold a refused wish, the lists' text says the same as the wishes that are in use. Also that unused edits lose the wish at a no.
 - That the search finds loops, and good ones, within the longest allowed.
 - The reasons given for an unmatched garment.
 - Saving, also when storage is nearly full, and Undo.
 - All that the page draws, and which change each button makes. The slips are compared with drawn lists after locks, noes and withdrawals in two tabs.
 
+## Limits
+
+- **A no is forgotten** once lists are in use that lack either of its garments, even if that garment is added again later. A garment whose code and description both change counts as gone.
+- **A withdrawn code stays withdrawn** when it comes to mean another garment, even in lists that are pasted over the example or last month's. The Lists screen says "Still withdrawn". A no stays with its codes in the same way, so its notice may name a trade that nobody refused. Taking that back leaves the no in force for the garments that were refused.
+- **A search may replace any loop that's only proposed,** even while its members are being asked, and one runs after each no and each change to the lists. With 200 garments, one no led to 21 of 59 loops being replaced. The page says which have gone.
+- **The search may miss the best answer.** It matches an exhaustive search on the 200 small swaps in its tests, but can fall short on large ones, where searching again may help. In a swap where all of 900 members could have traded, it left out 32. A thousand garments took from 2 to 10 seconds, by the longest loop allowed.
+- **Some mistakes in the lists look like good input,** so they aren't noticed:
+  - A missing "Member:" line gives someone's garments to the member above, unless an address gives it away.
+  - All that's before the last mark is the description, so "Coat; never; accepts B1" accepts B1.
+  - In a spreadsheet's row that leaves off its last cells, an unquoted comma shifts the rest along. Stray quotes round just a line break join two very short rows.
+- **A swap is kept only in the browser.** There's no backup to download. One that can't be read is set aside in storage, where the page can't get it back.
+
 ## Choices that the brief left open
 
 - **What the search favors.** First, as many members as possible get a trade, counting those in locked loops. Then it prefers more loops, then shorter ones, and then the trades that it has already proposed. "No trade yet" means in this swap, since earlier months aren't kept.
-- **The search may miss the best answer.** It matches an exhaustive search on the 200 small swaps in its tests, but can fall short on large ones, where searching again may help. In a swap where all of 900 members could have traded, it left out 32. A thousand garments took from 2 to 10 seconds, by the longest loop allowed.
 - **A loop has two to six members,** each once. The limit starts at four.
 - **Editing the lists** keeps a loop unless one of its garments has gone, has a new owner or description, or no longer accepts what it was getting. The page asks before that dissolves a locked loop. A garment stays withdrawn if it keeps its code, or its owner and description. One that's taken off the lists and added again later is on offer.
+- **A refused wish comes out of the lists' text** when they're used. To take the no back later, paste or type the wish again, and its notice returns. Taking it back is saved at once, even if the edits are then discarded.
+- **Any difference in an address counts as a change,** even a comma in place of a line break, which the question shows as "/". If new lists would also dissolve a locked loop, that's asked first.
 - **A line that could be misread** has to be mended before the lists are used. That includes two lines run together, two garments on one line, an address between a member's garments, and "accepts" after anything but a punctuation mark or a garment's name, as in "Coat; never accepts B1". A wish for an unlisted garment is left out, with a warning.
 - **A spreadsheet's columns** may also be called Name or Owner, ID, Item or Description, and Wants, but the usual name wins, so Code beats ID. Columns such as Address 2, City, State, Zip and Country join the address. Any other column that holds something is left out, with a warning. Two columns for one thing, a row with too many cells, or rows joined by stray quotes have to be mended. So does a row with no member, or with no address where two members have that name.
 - **Pictures** are guessed from English words in a description. Anything else gets a tag.
@@ -82,7 +86,7 @@ In site/src, a loop is called a circle, since `loop` is a keyword.
 
 | Files | Their job |
 |-|-|
-| lists, swap, parcels, consent | The rules |
+| lists, noes, swap, parcels, consent | The rules |
 | lines, reading, spreadsheet | Reading what's pasted |
 | market, plan, search | Finding loops |
 | summary, standing, wardrobe | Working out what to show |
