@@ -14,9 +14,13 @@ A first visit shows a made-up swap to try.
 
    You can paste the lists again at any time. If they hold a wish that its member has refused, the page says so and leaves it out, unless you choose *Take the no back* beside that notice. If they change or remove an address in a loop that stays locked, it asks first, and names the loops whose slips need printing again.
 
-2. **Loops.** Copy a loop's message from its menu, and lock the loop once its members confirm. If one says no, record that there, and the wish comes off their list for the rest of the swap. The scissors withdraw a garment, and *Search again* looks for new loops around the locked ones. Beside the loops are the members with no trade, and what might get them one.
-3. **Garments.** See where each garment stands, withdraw it, or put it back.
-4. **Slips.** Print a slip for each garment in a locked loop.
+2. **Loops.** A loop is Proposed, Asked or Locked. Copying its message from its menu marks it as asked, or you can mark one or all yourself. Click a member's name on the card when they say yes, and again to take that back. The last yes locks the loop. You can also lock it by hand, and the page asks first if it's asked and lacks a yes. Unlocking returns it to Asked, with its yeses, or to Proposed if it was never asked.
+
+   If a member says no, record that in the menu, and the wish comes off their list for the rest of the swap. *Call it off* dissolves an asked loop and removes no wish. The scissors withdraw a garment, and *Search again* looks for new loops around the asked and locked ones. Beside the loops are the members with no trade, and what might get them one.
+3. **Waiting for.** See who owes an answer in an asked loop, and copy one reminder for each of them.
+4. **To tell.** Each asked or locked loop that has been dissolved is here, oldest first, until you mark it as told. Its message says that it's off, and not why.
+5. **Garments.** See where each garment stands, withdraw it, or put it back.
+6. **Slips.** Print a slip for each garment in a locked loop.
 
 Work is saved as you go. Undo reaches back 100 changes, until the page is reloaded or another tab changes the swap. The search that follows a no or new lists is a change of its own, so it's undone first. Undo doesn't cover edits to the lists that aren't in use yet, so it can't bring those back after *Discard edits* or *New swap*.
 
@@ -56,7 +60,7 @@ These are **only tested**:
 
 - **A no is forgotten** once lists are in use that lack either of its garments, even if that garment is added again later. A garment whose code and description both change counts as gone.
 - **A withdrawn code stays withdrawn** when it comes to mean another garment, even in lists that are pasted over the example or last month's. The Lists screen says "Still withdrawn". A no stays with its codes in the same way, so its notice may name a trade that nobody refused. Taking that back leaves the no in force for the garments that were refused.
-- **A search may replace any loop that's only proposed,** even while its members are being asked, and one runs after each no and each change to the lists. With 200 garments, one no led to 21 of 59 loops being replaced. The page says which have gone.
+- **A search may replace any loop that's only proposed,** and one runs after each no and each change to the lists. The page says which have gone, but they don't go on To tell, so mark a loop as asked when you write to its members. Searches work around asked loops, which can leave a few more members with no trade.
 - **The search may miss the best answer.** It matches an exhaustive search on the 200 small swaps in its tests, but can fall short on large ones, where searching again may help. In a swap where all of 900 members could have traded, it left out 32. A thousand garments took from 2 to 10 seconds, by the longest loop allowed.
 - **Some mistakes in the lists look like good input,** so they aren't noticed:
   - A missing "Member:" line gives someone's garments to the member above, unless an address gives it away.
@@ -66,9 +70,9 @@ These are **only tested**:
 
 ## Choices that the brief left open
 
-- **What the search favors.** First, as many members as possible get a trade, counting those in locked loops. Then it prefers more loops, then shorter ones, and then the trades that it has already proposed. "No trade yet" means in this swap, since earlier months aren't kept.
+- **What the search favors.** First, as many members as possible get a trade, counting those in asked and locked loops. Then it prefers more loops, then shorter ones, and then the trades that it has already proposed. "No trade yet" means in this swap, since earlier months aren't kept.
 - **A loop has two to six members,** each once. The limit starts at four.
-- **Editing the lists** keeps a loop unless one of its garments has gone, has a new owner or description, or no longer accepts what it was getting. The page asks before that dissolves a locked loop. A garment stays withdrawn if it keeps its code, or its owner and description. One that's taken off the lists and added again later is on offer.
+- **Editing the lists** keeps a loop unless one of its garments has gone, has a new owner or description, or no longer accepts what it was getting. The page asks before that dissolves an asked or a locked loop, and a loop that's kept keeps its yeses. A garment stays withdrawn if it keeps its code, or its owner and description. One that's taken off the lists and added again later is on offer.
 - **A refused wish comes out of the lists' text** when they're used. To take the no back later, paste or type the wish again, and its notice returns. Taking it back is saved at once, even if the edits are then discarded.
 - **Any difference in an address counts as a change,** even a comma in place of a line break, which the question shows as "/". If new lists would also dissolve a locked loop, that's asked first.
 - **A line that could be misread** has to be mended before the lists are used. That includes two lines run together, two garments on one line, an address between a member's garments, and "accepts" after anything but a punctuation mark or a garment's name, as in "Coat; never accepts B1". A wish for an unlisted garment is left out, with a warning.
