@@ -10,6 +10,7 @@
   --cloth: light-dark(#f5ecdc, #e6dac6);
   --wood: light-dark(#d9b684, #8d7048);
   --proposed: light-dark(#b4492f, #f0957c);
+  --asked: light-dark(#34599c, #9dbaf2);
   --locked: light-dark(#1f6b5c, #74cdb8);
 }
 

@@ -5,6 +5,8 @@
   gap: 0.75rem;
 }
 
+.loop.asked { --thread: var(--asked) }
+
 .loop.locked {
   --thread: var(--locked);
   border-color: var(--locked);

@@ -3,6 +3,7 @@ import icons { Icon }
 import widgets/menus { Menu, MenuItem }
 import widgets/toasts
 import ./clicks { is_repeat }
+import ./copying { copy_message }
 import ./desk
 import ./draft
 import ./lists { Lists }
@@ -15,15 +16,14 @@ pub view Card(number: Int, circle: Circle, lists: Lists) {
 
   <article
     class="loop panel"
+    class.asked={circle.stage() == :asked}
     class.locked={circle.is_locked}
     id="loop-{number}"
     aria-label="Loop {number}"
   >
     <header>
       <h3>"Loop {number}"</h3>
-      <span class="state">
-        if circle.is_locked { "Locked" } else { "Proposed" }
-      </span>
+      <span class="state">{circle.stage().label}</span>
     </header>
     <Ring garments={circle.codes.map(code => lists.garments[code])} is_locked={circle.is_locked}/>
     <ol>
@@ -32,10 +32,15 @@ pub view Card(number: Int, circle: Circle, lists: Lists) {
       }
     </ol>
     <footer>
+      if circle.stage() == :proposed {
+        <button aria-label="Mark as asked: Loop {number}" on.click={desk.mark_asked([number])}>
+          "Mark as asked"
+        </button>
+      }
       <LockButton number={number} is_locked={circle.is_locked}/>
       <Menu class="icon" aria-label="More for Loop {number}">
         view label() { <Icon name={icons.ellipsis}/> }
-        <MenuItem on.click={copy_message(message_for(number, @parcels, lists))}>
+        <MenuItem on.click={copy_invitation(number, message_for(number, @parcels, lists))}>
           "Copy a message for its members"
         </MenuItem>
         if not circle.is_locked {
@@ -97,12 +102,14 @@ fn message_for(number: Int, parcels: [Parcel], lists: Lists) -> Text {
     """
 }
 
-action copy_message(message: Text) {
-  restart if running
+action copy_invitation(number: Int, message: Text) {
+  overlap if running
 
-  if await Clipboard.write(message) {
-    toasts.show("The message is copied.", kind: :success)
-  } else {
-    toasts.show("This browser wouldn't copy the message.", kind: :error)
+  if not await copy_message(message) { return }
+  desk.mark_asked([number])
+
+  // A search may have ended while the browser was copying.
+  if not desk.swap.circles.has(number) {
+    toasts.show("Loop {number} has just gone, so don't send its message.", kind: :error)
   }
 }

@@ -151,6 +151,10 @@ pub fn take_back_no(wish: Wish, lists: Lists) {
   change("taking back a no", saved => saved.swap.take_back_no(wish, lists))
 }
 
+pub fn mark_asked(numbers: [Int]) {
+  change("marking {loop_names(numbers)} as asked", saved => saved.swap.mark_asked(numbers))
+}
+
 pub fn lock(number: Int) {
   change("locking Loop {number}", saved => saved.swap.set_locked(number, true))
 }
@@ -158,7 +162,7 @@ pub fn lock(number: Int) {
 pub fn unlock(number: Int) {
   change("unlocking Loop {number}", saved => {
     saved.swap.set_locked(number, false)
-    saved.needs_search = true
+    if saved.swap.circles.get(number)?.was_asked == false { saved.needs_search = true }
   })
 }
 

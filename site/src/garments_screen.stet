@@ -12,6 +12,7 @@ pub Entry is fields.Fields
 
 table status_of(standing: Standing) -> Str {
   :locked(_)   => "Locked"
+  :asked(_)    => "Asked"
   :proposed(_) => "Proposed"
   :withdrawn   => "Withdrawn"
   else         => "Unmatched"

@@ -10,7 +10,9 @@ fn status(tab: BrowserTab, code: Str) -> Text {
 test "the table says where each garment is, or why it has no loop" {
   tab = open_tab("/")
   tab.click("Lock Loop 3")
+  tab.click("Mark as asked: Loop 2")
   tab.click("Garments")
+  expect status(tab, "H1") == "Asked: Loop 2"
   expect status(tab, "A1") == "Locked: Loop 3"
   expect status(tab, "A2") == "Proposed: Loop 1"
   expect status(tab, "B2") == "Unmatched: Nobody accepts it"

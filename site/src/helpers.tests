@@ -21,7 +21,8 @@ pub fn lists_of(shorthand: Str) -> Lists {
 // Describes each circle, as in "2: A1 B1 locked".
 pub fn outline(swap: Swap) -> List<Text> {
   swap.circles.map((number, circle) => {
-    "{number}: {circle.codes.join(" ")}{if circle.is_locked { " locked" } else { "" }}"
+    stage: Text = if circle.is_held() { " {circle.stage().name}" } else { "" }
+    "{number}: {circle.codes.join(" ")}{stage}"
   })
 }
 

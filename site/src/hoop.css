@@ -2,6 +2,7 @@
 .frame { fill: var(--linen); stroke: var(--wood); stroke-width: 8 }
 
 .threads { fill: none; stroke: var(--proposed); stroke-width: 1.4; stroke-dasharray: 4 3; transition: opacity 200ms }
+.threads.asked { stroke: var(--asked) }
 .threads.locked { stroke: var(--locked); stroke-width: 2; stroke-dasharray: none }
 .threads.faint { opacity: 0.12 }
 .crowded .threads, .crowded .pin circle { stroke-width: 0.4 }

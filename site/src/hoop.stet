@@ -26,6 +26,7 @@ pub view Hoop(swap: Swap, chosen: Text?, on.choose: Text) {
       parcels = parcels_of(swap.lists, number, circle.codes)
       <g
         class="threads"
+        class.asked={circle.stage() == :asked}
         class.locked={circle.is_locked}
         class.faint={chosen is some(name) and not parcels.any(parcel => parcel.sender == name)}
       >

@@ -7,7 +7,7 @@ import ./desk
 import ./hoop { Hoop }
 import ./market { max_circle_size }
 import ./screens
-import ./summary { locked_numbers, members_without_trade, numbers_with, traded_codes }
+import ./summary { locked_numbers, members_without_trade, numbers_at, numbers_with, traded_codes }
 import ./waiting { Waiting }
 
 var query = ""
@@ -73,7 +73,7 @@ view Overview() {
       chosen={@chosen}
       on.choose={@query = if @query == value { "" } else { value }}
     />
-    <p class="legend muted">"Solid threads are locked. Hollow pins have no trade."</p>
+    <p class="legend muted">"Blue threads are asked, and solid ones are locked. Hollow pins have no trade."</p>
   </section>
 }
 
@@ -120,6 +120,8 @@ view Figure(label: Str, part: Int, whole: Int) {
 }
 
 view SearchControls() {
+  live proposed = numbers_at(desk.swap, :proposed)
+
   <div class="row">
     <MemberFinder/>
     <select aria-label="Longest loop" value={desk.longest} on.change={desk.set_longest(value)}>
@@ -129,6 +131,9 @@ view SearchControls() {
         </option>
       }
     </select>
+    <button disabled={@proposed.is_empty()} on.click={desk.mark_asked(@proposed)}>
+      "Mark all as asked"
+    </button>
     <button class="primary" aria-busy={desk.search_again.running} on.click={desk.search_again()}>
       <Icon name={icons.refresh_cw}/>
       if desk.search_again.running { "Searching…" } else { "Search again" }

@@ -7,6 +7,13 @@ pub fn loops(tab: BrowserTab) -> List<Text> {
 
 pub fn locked(tab: BrowserTab) -> List<Text> { tab.texts(css(".loop.locked h3")) }
 
+// Returns each card's heading, as in "Loop 1 Asked".
+pub fn stages(tab: BrowserTab) -> List<Text> {
+  tab.texts(css(".loop h3")).map(name => {
+    "{name} {tab.texts(css("[aria-label='{name}'] .state")).join(" ")}"
+  })
+}
+
 pub fn figures(tab: BrowserTab) -> List<Text> { tab.texts(css(".figures dd")) }
 
 pub fn search_again(tab: BrowserTab) {
@@ -45,6 +52,15 @@ pub const three_members = """
   Address: 3 Cedar Way
   C1: Dress; accepts B1
   """
+
+// With these, two pairs are better than the loop of three.
+pub const with_two_pairs = three_members.replace("Dress; accepts B1", "Dress; accepts B1, D1")
+  + "\nMember: Dev\nD1: Hat; accepts C1"
+
+pub fn choose(tab: BrowserTab, number: Int, item: Str) {
+  tab.click("More for Loop {number}")
+  tab.click(item)
+}
 
 pub fn after_adas_no() -> BrowserTab {
   tab = open_swap(three_members)

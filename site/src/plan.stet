@@ -6,7 +6,7 @@ pub data Score {
   members: Int = 0,   // Most of all, members should have at least one trade.
   circles: Int = 0,   // Then two short circles are better than one long one.
   brevity: Int = 0,   // This is minus the number of garments, so a short circle beats a longer one.
-  familiar: Int = 0,  // On a tie, keep the trades that members may already have been asked about.
+  familiar: Int = 0,  // On a tie, keep the trades that the organizer has already seen.
 }
 
 pub Score is Ordered
@@ -20,7 +20,7 @@ pub type Plan {
   trade_counts: List<Int>,
 }
 
-// `trade_counts` says how many locked trades each member has.
+// `trade_counts` says how many asked or locked trades each member has.
 pub fn Plan.new(
   take owners: List<Size>,
   take trade_counts: List<Int>,

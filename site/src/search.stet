@@ -1,4 +1,4 @@
-// Chooses circles among the garments that are neither locked nor withdrawn. Finding the very best
+// Chooses circles among the garments that aren't asked, locked or withdrawn. Finding the very best
 // choice is NP-hard, so this improves a plan by trial and error. It's trusted with none of the
 // swap's rules, since `Swap.set_proposals` takes only the circles that keep them.
 import ./market { CircleSize, Market, Scout }
@@ -34,7 +34,7 @@ fn first_plan(swap: Swap, market: Market, longest: CircleSize) -> Plan {
   var trade_counts = Map.of(swap.lists.addresses.keys(), name => (name, 0))
   var proposals = List<List<Size>>()
   for _, circle in swap.circles {
-    if circle.is_locked {
+    if circle.is_held() {
       for code in circle.codes { trade_counts[swap.lists.garments[code].owner] += 1 }
     } else if circle.codes.size <= longest {
       proposals.push(circle.codes.filter_map(code => market.codes.find(code)))

@@ -44,6 +44,16 @@ test "a lower limit drops a long proposal, but not a long locked circle" {
   expect outline(swap) == ["2: A2 B2 C2 locked"]
 }
 
+test "a search works around an asked circle of any size, and counts its members as trading" (
+  seed: u8,
+) {
+  var swap = Swap(lists_of("A1>B1,C1 B1>A1 C1>B1 C2>E2 D2>C2,E2 E2>D2"))
+  expect swap.propose(codes("C2 D2 E2"))
+  swap.mark_asked([1])
+  swap.set_proposals(search(swap, each(2, 4), seed))
+  expect outline(swap) == ["1: C2 D2 E2 asked", "2: A1 B1"]
+}
+
 test "five members who accept nearly everything don't keep the search busy" {
   set_time_limit(120s)
   var swap = Swap(random_lists(1, 5, 200, 150))

@@ -5,6 +5,7 @@ import ./swap { Swap }
 
 pub type Standing =
   | locked(number: Int)
+  | asked(number: Int)
   | proposed(number: Int)
   | withdrawn
   | accepts_nothing
@@ -14,7 +15,7 @@ pub type Standing =
 
 pub fn Standing.explain(self) -> Text {
   match self {
-    :locked(number) | :proposed(number) => "Loop {number}"
+    :locked(number) | :asked(number) | :proposed(number) => "Loop {number}"
     :withdrawn => ""
     :accepts_nothing => "Accepts nothing that's on offer"
     :unwanted => "Nobody accepts it"
@@ -28,7 +29,11 @@ pub fn standings(swap: Swap) -> Map<Text, Standing> {
   for code in swap.withdrawn { found[code] = :withdrawn }
   for number, circle in swap.circles {
     for code in circle.codes {
-      found[code] = if circle.is_locked { :locked(number) } else { :proposed(number) }
+      found[code] = match circle.stage() {
+        :proposed => :proposed(number)
+        :asked => :asked(number)
+        :locked => :locked(number)
+      }
     }
   }
 
@@ -66,6 +71,6 @@ pub fn offers_for(code: Str, lists: Lists, standing_of: Map<Text, Standing>) -> 
   lists.garments.keys().filter(other => {
     lists.would_trade(other, code)
       and not lists.would_trade(code, other)
-      and not (standing_of[other] is :locked(_) | :proposed(_) | :withdrawn)
+      and not (standing_of[other] is :locked(_) | :asked(_) | :proposed(_) | :withdrawn)
   })
 }

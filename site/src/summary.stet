@@ -1,6 +1,6 @@
 // The figures that say how a swap is going.
 import ./lists { Lists }
-import ./swap { Swap }
+import ./swap { Stage, Swap }
 
 const max_names = 10
 
@@ -13,9 +13,11 @@ pub fn traded_codes(swap: Swap) -> List<Text> {
   swap.circles.values().flat_map(circle => circle.codes)
 }
 
-pub fn locked_numbers(swap: Swap) -> List<Int> {
-  swap.circles.keys().filter(number => swap.circles[number].is_locked)
+pub fn numbers_at(swap: Swap, stage: Stage) -> List<Int> {
+  swap.circles.keys().filter(number => swap.circles[number].stage() == stage)
 }
+
+pub fn locked_numbers(swap: Swap) -> List<Int> { numbers_at(swap, :locked) }
 
 pub fn numbers_with(swap: Swap, member: Str) -> List<Int> {
   swap.circles.keys().filter(number => {

@@ -4,7 +4,28 @@ import json { Json }
 import ./lists { Lists, Wish, lacks_just, previous_place }
 import ./noes { No, is_about, is_same_trade }
 
-pub data Circle { codes: List<Text>, is_locked: Bool = false }
+pub data Circle {
+  codes: List<Text>,
+  is_locked: Bool = false,
+  was_asked: Bool = false,  // This outlasts a lock, so that unlocking goes back to it.
+}
+
+pub table Stage | label: Str {
+  proposed      | "Proposed"
+  asked         | "Asked"
+  locked        | "Locked"
+}
+
+pub fn Circle.stage(self) -> Stage {
+  if @is_locked { :locked } else if @was_asked { :asked } else { :proposed }
+}
+
+// Whether its members are counting on it, so that a search has to work around it.
+pub fn Circle.is_held(self) -> Bool {
+  claim result == (@stage() is :asked | :locked)
+
+  @is_locked or @was_asked
+}
 
 // Whether the owner of `given` gets `received` for it in this circle.
 fn Circle.trades(self, given: Str, received: Str) -> Bool {
@@ -75,12 +96,12 @@ pub fn Swap.open_codes(self) -> List<Text> {
     result.has(code)
       == (@lists.garments.has(code)
         and not @withdrawn.has(code)
-        and every _, circle in @circles { not (circle.is_locked and circle.codes.has(code)) })
+        and every _, circle in @circles { not (circle.is_held() and circle.codes.has(code)) })
   }
 
-  locked =
-    Set.of(@circles.values().filter(circle => circle.is_locked).flat_map(circle => circle.codes))
-  @lists.garments.keys().filter(code => not locked.has(code) and not @withdrawn.has(code))
+  held =
+    Set.of(@circles.values().filter(circle => circle.is_held()).flat_map(circle => circle.codes))
+  @lists.garments.keys().filter(code => not held.has(code) and not @withdrawn.has(code))
 }
 
 pub fn Swap.has_room_for(self, codes: [Text]) -> Bool {
@@ -89,7 +110,7 @@ pub fn Swap.has_room_for(self, codes: [Text]) -> Bool {
     and @circles.all((_, circle) => are_apart(codes, circle.codes))
 }
 
-// Adds an unlocked circle under a new number. Returns false if that would break a rule.
+// Adds a proposed circle under a new number. Returns false if that would break a rule.
 pub fn Swap.propose(edit self, codes: [Text]) -> Bool {
   claim result == old @has_room_for(codes)
   claim if result { @circles.get(old @next_number) == Circle { codes } }
@@ -105,19 +126,19 @@ pub fn Swap.propose(edit self, codes: [Text]) -> Bool {
   true
 }
 
-// Takes a search's circles in place of the unlocked ones. One that was already there keeps its
+// Takes a search's circles in place of the proposed ones. One that was already there keeps its
 // number.
 pub fn Swap.set_proposals(edit self, proposals: [List<Text>]) {
   claim identical(@lists, old @lists) and identical(@withdrawn, old @withdrawn)
   claim identical(@noes, old @noes)
 
-  // A search leaves every locked circle alone, and locks none.
+  // A search leaves every asked or locked circle alone, and neither asks nor locks any.
   claim every number, circle in old @circles {
-    if circle.is_locked { @circles.get(number) == circle }
+    if circle.is_held() { @circles.get(number) == circle }
   }
 
   claim every number, circle in @circles {
-    if circle.is_locked { (old @circles).get(number) == circle }
+    if circle.is_held() { (old @circles).get(number) == circle }
   }
 
   // Each proposal is taken, unless it breaks a rule or shares a garment with a circle that's there.
@@ -138,9 +159,9 @@ pub fn Swap.set_proposals(edit self, proposals: [List<Text>]) {
     if proposals.has(circle.codes) { @circles.get(number) == circle }
   }
 
-  claim every _, circle in @circles { circle.is_locked or proposals.has(circle.codes) }
+  claim every _, circle in @circles { circle.is_held() or proposals.has(circle.codes) }
 
-  @circles.retain((_, circle) => circle.is_locked or proposals.has(circle.codes))
+  @circles.retain((_, circle) => circle.is_held() or proposals.has(circle.codes))
   for done, codes in proposals {
     invariant every earlier in proposals[..done] {
       if is_on_offer(earlier, @lists, @withdrawn) {
@@ -169,14 +190,34 @@ spec fn is_on_offer(codes: [Text], lists: Lists, withdrawn: Set<Text>) -> Bool {
   lists.allows(codes) and every code in codes { not withdrawn.has(code) }
 }
 
-// No locked circle and no other proposal has any of these garments.
+// No asked or locked circle and no other proposal has any of these garments.
 spec fn is_uncontested(codes: [Text], proposals: [List<Text>], circles: Map<Int, Circle>) -> Bool {
   (every other in proposals { other == codes or not overlap(codes, other) })
-    and every _, circle in circles { not (circle.is_locked and overlap(codes, circle.codes)) }
+    and every _, circle in circles { not (circle.is_held() and overlap(codes, circle.codes)) }
 }
 
 spec fn overlap(codes: [Text], others: [Text]) -> Bool {
   any code in codes { others.has(code) }
+}
+
+// Marks those of these circles that are only proposed.
+pub fn Swap.mark_asked(edit self, numbers: [Int]) {
+  claim identical(self, Swap { ..old self, circles: @circles })
+  claim every number, _ in @circles { (old @circles).has(number) }
+  claim every number, circle in old @circles {
+    @circles.get(number)
+      == if numbers.has(number) and circle.stage() == :proposed {
+        Circle { ..circle, was_asked: true }
+      } else {
+        circle
+      }
+  }
+
+  for number in numbers {
+    if edit @circles.get(number) is some(circle) and not circle.is_locked {
+      circle.was_asked = true
+    }
+  }
 }
 
 pub fn Swap.set_locked(edit self, number: Int, is_locked: Bool) {
