@@ -13,6 +13,7 @@ import ./lists_screen { ListsScreen }
 import ./loops_screen { LoopsScreen }
 import ./screens { Screen }
 import ./slips_screen { SlipsScreen }
+import ./to_tell_screen { ToTellScreen }
 
 // Whichever button leads to it, a change may name locked loops to dissolve only after a yes.
 claim before desk.change(consent: consent) {
@@ -64,7 +65,7 @@ view Page() {
       selected={screens.current}
       on.select={screens.show(value)}
     >
-      view label(screen) { {screen.label} }
+      view label(screen) { <TabLabel screen={screen}/> }
     </tabs.Tabs>
     <main>
       <tabs.Panel id="screens" class="stack">
@@ -82,6 +83,7 @@ view Page() {
         match screens.current {
           :lists => <ListsScreen/>
           :loops => <LoopsScreen/>
+          :to_tell => <ToTellScreen/>
           :garments => <GarmentsScreen/>
           :slips => <SlipsScreen/>
         }
@@ -91,6 +93,16 @@ view Page() {
     <toasts.ToastList/>
     <tooltips.Tooltips/>
   </div>
+}
+
+view TabLabel(screen: Screen) {
+  {screen.label}
+  if screen == :to_tell { <Count count={desk.swap.to_tell.size}/> }
+}
+
+view Count(count: Int) {
+  " "
+  <span class="badge" class.primary={count > 0}>"{count}"</span>
 }
 
 view Masthead() {

@@ -48,6 +48,9 @@ pub view Card(number: Int, circle: Circle, lists: Lists) {
             <MenuItem on.click={draft.decline(parcel)}>"{parcel.sender} said no"</MenuItem>
           }
         }
+        if circle.stage() == :asked {
+          <MenuItem on.click={desk.call_off(number)}>"Call it off"</MenuItem>
+        }
       </Menu>
     </footer>
   </article>

@@ -166,6 +166,19 @@ pub fn unlock(number: Int) {
   })
 }
 
+pub fn call_off(number: Int) {
+  change("calling off Loop {number}", saved => {
+    saved.swap.call_off(number)
+    saved.needs_search = true
+  })
+
+  if not @swap.circles.has(number) { toasts.show("Loop {number} is called off.") }
+}
+
+pub fn mark_told(number: Int) {
+  change("marking Loop {number} as told", saved => saved.swap.mark_told(number))
+}
+
 pub action withdraw(code: Text) {
   skip if running
 

@@ -62,6 +62,23 @@ pub fn choose(tab: BrowserTab, number: Int, item: Str) {
   tab.click(item)
 }
 
+// Opens a screen whose tab has a count after its name, and returns the count.
+pub fn open_counted(tab: BrowserTab, name: Str) -> Int {
+  label = tab.texts(css("[role=tab]")).first_where(it => it.starts_with(name))
+    else panic("there's such a tab")
+  tab.click(label)
+  label[name.size..].trim().to_int() else panic("the tab has a count")
+}
+
+// Returns each loop with its reason, as in "Loop 1: Ada said no.", and goes back to the loops.
+pub fn to_tell(tab: BrowserTab) -> List<Text> {
+  count = open_counted(tab, "To tell")
+  (names, reasons) = (tab.texts(css("#to-tell h3")), tab.texts(css("#to-tell .reason")))
+  expect count == names.size
+  tab.click("Loops")
+  List.filled_by(names.size, place => "{names[place]}: {reasons[place]}")
+}
+
 pub fn after_adas_no() -> BrowserTab {
   tab = open_swap(three_members)
   expect loops(tab) == ["A1 B1 C1"]

@@ -2,6 +2,7 @@
 pub table Screen | label: Str {
   lists          | "Lists"
   loops          | "Loops"
+  to_tell | "To tell"
   garments       | "Garments"
   slips          | "Slips"
 }

@@ -1,6 +1,7 @@
 // One month's swap, and every change that can be made to it. Other files can read a Swap but can't
 // write its fields, so the claims on the type hold whatever the search or the page does.
 import json { Json }
+import ./dissolved { Dissolved, Reason, dissolved_between, is_loss }
 import ./lists { Lists, Wish, lacks_just, previous_place }
 import ./noes { No, is_about, is_same_trade }
 
@@ -39,6 +40,7 @@ pub type Swap {
   pub readonly circles: Map<Int, Circle> = Map(),  // The keys are the numbers on cards and slips.
   pub readonly withdrawn: Set<Text> = Set(),
   pub readonly noes: Set<No> = Set(),
+  pub readonly to_tell: List<Dissolved> = [],  // The oldest is first.
   next_number: Int = 1,
 }
   // A member gives up a garment only in return for one that they accepted for it.
@@ -59,6 +61,9 @@ pub type Swap {
   claim every number, _ in @circles { number < @next_number }
   // A number that's on a message or a slip never comes to mean another circle.
   claim every method { keeps_numbers(old self, self) }
+  // Nobody is left counting on a circle that has gone, and To tell loses nothing by itself.
+  claim every method { tells_of_losses(old self, self) }
+  claim every method except [mark_told] { adds_only_losses(old self, self) }
 
 pub Swap is Json
 
@@ -70,9 +75,29 @@ spec fn keeps_numbers(before: Swap, after: Swap) -> Bool {
   }
 }
 
+spec fn tells_of_losses(before: Swap, after: Swap) -> Bool {
+  every number, circle in before.circles {
+    if circle.is_held() and not after.circles.has(number) {
+      any entry in after.to_tell[before.to_tell.size..] { entry.number == number }
+    }
+  }
+}
+
+spec fn adds_only_losses(before: Swap, after: Swap) -> Bool {
+  after.to_tell.size >= before.to_tell.size
+    and after.to_tell[..before.to_tell.size] == before.to_tell
+    and every entry in after.to_tell[before.to_tell.size..] {
+      is_loss(entry, before.circles, after.circles, before.lists)
+    }
+}
+
+spec fn gives_reason(before: Swap, after: Swap, reason: Reason) -> Bool {
+  every place in before.to_tell.size..after.to_tell.size { after.to_tell[place].reason == reason }
+}
+
 pub fn Swap.new(take lists: Lists = Lists {}) -> Swap {
   claim identical(result.lists, lists) and result.circles.is_empty() and result.withdrawn.is_empty()
-  claim result.noes.is_empty()
+  claim result.noes.is_empty() and result.to_tell.is_empty()
 
   Swap { lists }
 }
@@ -231,12 +256,35 @@ pub fn Swap.set_locked(edit self, number: Int, is_locked: Bool) {
   if edit @circles.get(number) is some(circle) { circle.is_locked = is_locked }
 }
 
+// Dissolves a circle if it's asked, and leaves its members' wishes as they are.
+pub fn Swap.call_off(edit self, number: Int) {
+  claim identical(self, Swap { ..old self, circles: @circles, to_tell: @to_tell })
+  claim gives_reason(old self, self, :called_off)
+  claim every other, _ in @circles { (old @circles).has(other) }
+  claim every other, circle in old @circles {
+    @circles.get(other)
+      == if other == number and circle.stage() == :asked { none } else { some(circle) }
+  }
+
+  before = copy @circles
+  @circles.retain((other, circle) => other != number or circle.stage() != :asked)
+  @to_tell.append(dissolved_between(before, @circles, @lists, :called_off))
+}
+
+pub fn Swap.mark_told(edit self, number: Int) {
+  claim identical(self, Swap { ..old self, to_tell: @to_tell })
+  claim @to_tell == (old @to_tell).filter(entry => entry.number != number)
+
+  @to_tell.retain(entry => entry.number != number)
+}
+
 pub fn Swap.withdraw(edit self, code: Str) {
   claim every other: Text {
     @withdrawn.has(other) == (other == code or (old @withdrawn).has(other))
   }
 
   claim identical(@lists, old @lists) and identical(@noes, old @noes)
+  claim gives_reason(old self, self, :withdrawal(code))
 
   // The garment's whole circle goes, and every other circle stays as it was.
   claim every number, circle in old @circles {
@@ -245,7 +293,9 @@ pub fn Swap.withdraw(edit self, code: Str) {
 
   claim every number, _ in @circles { (old @circles).has(number) }
 
+  before = copy @circles
   @circles.retain((_, circle) => not circle.codes.has(code))
+  @to_tell.append(dissolved_between(before, @circles, @lists, :withdrawal(code)))
   @withdrawn.add(code)
 }
 
@@ -278,6 +328,7 @@ pub fn Swap.decline(edit self, code: Str, unwanted: Str) -> Bool {
   }
 
   claim identical(@withdrawn, old @withdrawn)
+  claim gives_reason(old self, self, :no(code))
 
   // Only the circle with that trade goes, and never a locked one.
   claim every number, circle in old @circles {
@@ -301,7 +352,9 @@ pub fn Swap.decline(edit self, code: Str, unwanted: Str) -> Bool {
   }
 
   wish = Wish { given: code, received: unwanted }
+  before = copy @circles
   @circles.retain((_, circle) => not circle.trades(code, unwanted))
+  @to_tell.append(dissolved_between(before, @circles, @lists, :no(code)))
   @lists.remove_wishes([wish])
   @noes.add(No { wish })
   prove every _, circle in @circles { @lists.allows(circle.codes) } by {
@@ -389,6 +442,7 @@ pub fn Swap.take_back_no(edit self, wish: Wish, lists: Lists) {
 pub fn Swap.replace_lists(edit self, lists: Lists) {
   claim lacks_just(@lists, lists, (old self).left_out_of(lists))
   claim if (old self).left_out_of(lists).is_empty() { identical(@lists, lists) }
+  claim gives_reason(old self, self, :new_lists)
 
   // A no goes on for as long as the lists have both of its garments, and nothing else is refused.
   claim every wish: Wish {
@@ -446,6 +500,7 @@ pub fn Swap.replace_lists(edit self, lists: Lists) {
     outlasts_noes(circle, self, lists, allowed)
   }
 
+  @to_tell.append(dissolved_between(@circles, circles, @lists, :new_lists))
   @circles = circles
   @withdrawn = withdrawn
   @noes = noes

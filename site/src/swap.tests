@@ -113,3 +113,11 @@ test "a saved swap is refused if a loop has a refused trade" {
   expect json.try_decode<Swap>(saved.replace(`"noes":[]`, no)) is none
   expect json.try_decode<Swap>(saved.replace(`"noes":[]`, no.replace("C1", "B1"))) is not none
 }
+
+test "only an asked circle can be called off" {
+  var swap = with_two_locked()
+  swap.set_locked(2, false)
+  before = copy swap
+  swap.call_off(each(1, 2, 3))
+  expect swap == before
+}

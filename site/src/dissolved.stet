@@ -1,0 +1,60 @@
+// What's kept of an asked or locked circle that has been dissolved, until its members are told.
+import ./lists { Lists }
+import ./swap { Circle }
+
+// With a no, the code is that of the garment whose owner said it.
+pub type Reason = no(code: Text) | withdrawal(code: Text) | new_lists | called_off
+
+pub data Offer { code: Text, title: Text, owner: Text }
+
+// The offers are as they were at the time, since later lists may change or drop them.
+pub data Dissolved { number: Int, offers: List<Offer>, reason: Reason }
+
+// Returns the asked and locked circles that are in `before` and not in `after`.
+pub fn dissolved_between(
+  before: Map<Int, Circle>,
+  after: Map<Int, Circle>,
+  lists: Lists,
+  reason: Reason,
+) -> List<Dissolved> {
+  claim every number, circle in before {
+    if circle.is_held() and not after.has(number) {
+      any entry in result { entry.number == number }
+    }
+  }
+
+  claim every entry in result { entry.reason == reason and is_loss(entry, before, after, lists) }
+
+  before.keys()
+    .filter(number => before[number].is_held() and not after.has(number))
+    .map(number => Dissolved { number, offers: offers_of(before[number].codes, lists), reason })
+}
+
+fn offers_of(codes: [Text], lists: Lists) -> List<Offer> {
+  claim are_offers_of(result, codes, lists)
+
+  codes.map(code => {
+    Offer { code, title: lists.garments[code].title, owner: lists.garments[code].owner }
+  })
+}
+
+// The entry is about an asked or locked circle that has gone, and has its garments as they were.
+pub spec fn is_loss(
+  entry: Dissolved,
+  before: Map<Int, Circle>,
+  after: Map<Int, Circle>,
+  lists: Lists,
+) -> Bool {
+  before.get(entry.number) is some(circle)
+    and circle.is_held()
+    and not after.has(entry.number)
+    and are_offers_of(entry.offers, circle.codes, lists)
+}
+
+spec fn are_offers_of(offers: [Offer], codes: [Text], lists: Lists) -> Bool {
+  offers.size == codes.size and every place, offer in offers {
+    offer.code == codes[place]
+      and lists.garments.get(offer.code) is some(garment)
+      and (offer.title, offer.owner) == (garment.title, garment.owner)
+  }
+}
