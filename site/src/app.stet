@@ -15,7 +15,7 @@ import ./screens { Screen }
 import ./slips_screen { SlipsScreen }
 import ./to_tell_screen { ToTellScreen }
 
-// Whichever button leads to it, a change may name locked loops to dissolve only after a yes.
+// Whichever button leads to it, a change may name loops to dissolve only after a yes.
 claim before desk.change(consent: consent) {
   consent.circles.is_empty() or dialog.confirm returned true
 }

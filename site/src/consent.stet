@@ -1,4 +1,4 @@
-// The organizer's leave to dissolve locked loops, or to change the addresses on their slips. No
+// The organizer's leave to dissolve asked or locked loops, or to change the addresses on slips. No
 // other file can make a Consent that names either.
 import widgets/dialog
 import ./lists { Lists }
@@ -127,5 +127,15 @@ pub fn Consent.covers(self, before: Swap, after: Swap) -> Bool {
     not circle.is_locked
       or after.circles.get(number)?.codes == circle.codes
       or @circles.get(number) == circle
+  })
+}
+
+// The same for asked circles, but a no, a withdrawal or calling one off needs no question.
+pub fn Consent.covers_asked(self, before: Swap, after: Swap) -> Bool {
+  before.circles.all((number, circle) => {
+    circle.stage() != :asked
+      or after.circles.get(number)?.codes == circle.codes
+      or @circles.get(number) == circle
+      or after.to_tell.any(entry => entry.number == number and entry.reason != :new_lists)
   })
 }

@@ -1,5 +1,8 @@
 import test_tabs { BrowserTab, css, open_tab }
-import ./page_helpers { after_adas_no, find_loops, locked, open_swap, paste_again, three_members }
+import ./page_helpers {
+  after_adas_no, find_loops, locked, open_swap, paste_again, stages, three_members, to_tell,
+  wait_for_search,
+}
 
 with test_tabs
 
@@ -131,4 +134,46 @@ test "a yes to an address doesn't cover a loop that another tab locks meanwhile"
   expect question(tab).ends_with("again for Loop 1, Loop 2.")
   tab.click(go_on)
   expect bens_slips(other) == ["9 New Street", "9 New Street"]
+}
+
+test "new lists name the asked and locked loops that they'd dissolve in one question" {
+  set_time_limit(120s)
+  tab = open_swap(three_pairs)
+  tab.click("Lock Loop 2")
+  tab.click("Mark all as asked")
+  paste_again(tab, three_pairs.replace("Boots", "Clogs").replace("Hat", "Fez"))
+  tab.click("Find loops")
+  expect tab.texts(css("dialog h2")) == ["Dissolve 1 locked loop and 1 asked loop?"]
+  expect question(tab).contains("agreed in Loop 2.") and question(tab).contains("asked in Loop 1.")
+  tab.click("Use the new lists")
+  wait_for_search(tab)
+  expect stages(tab) == ["Loop 3 Asked", "Loop 4 Proposed", "Loop 5 Proposed"]
+  expect to_tell(tab) == ["Loop 1: New lists changed it.", "Loop 2: New lists changed it."]
+  tab.click("New swap")
+  expect question(tab).ends_with("It also empties To tell.")
+}
+
+test "a yes to new lists doesn't cover a loop that another tab asks or locks meanwhile" {
+  set_time_limit(120s)
+  tab = open_swap(three_pairs)
+  tab.click("Mark as asked: Loop 1")
+  paste_again(tab, three_pairs.replace("Boots", "Clogs").replace("Hat", "Fez"))
+  tab.click("Find loops")
+  other = open_tab("/")
+  (step, what) = each(("Mark as asked: Loop 2", "asked or answered"), ("Lock Loop 1", "locked"))
+  other.click(step)
+  before = stages(other)
+  tab.click("Use the new lists")
+  expect tab.is_visible(
+    "That would dissolve a loop that has just been {what}, so nothing was changed."
+  )
+  expect stages(other) == before and to_tell(other).is_empty()
+}
+
+test "leaving the example asks first if a loop is asked" {
+  tab = open_tab("/")
+  tab.click("Mark as asked: Loop 3")
+  tab.click("Paste your own lists")
+  tab.click("Clear and start")
+  expect tab.is_disabled("Find loops")
 }

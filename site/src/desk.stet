@@ -41,12 +41,21 @@ pub live can_redo = @history.can_redo()
 
 type Outcome = changed(before: Saved) | unchanged | refused(reason: Text)
 
-// Makes a change, but takes it back if it has dissolved a locked loop, or changed an address in
-// one, without her consent.
+// Makes a change, but takes it back if it has dissolved a loop, or changed an address on a slip,
+// without the consent that that needs.
 fn Saved.attempt(edit self, consent: Consent, make_change: pure fn(edit Saved)) -> Outcome {
   claim every number, circle in old @swap.circles {
     if circle.is_locked and consent.circles.get(number) != circle {
       @swap.circles.get(number) is some(kept) and kept.codes == circle.codes
+    }
+  }
+
+  // Unless she agreed, an asked loop goes only by a no, a withdrawal or being called off.
+  claim every number, circle in old @swap.circles {
+    if circle.stage() == :asked and consent.circles.get(number) != circle {
+      @swap.circles.get(number)?.codes == circle.codes or any entry in @swap.to_tell {
+        entry.number == number and entry.reason is :no(_) | :withdrawal(_) | :called_off
+      }
     }
   }
 
@@ -69,6 +78,10 @@ fn Saved.attempt(edit self, consent: Consent, make_change: pure fn(edit Saved)) 
   if changed == self { return :unchanged }
   if not consent.covers(@swap, changed.swap) {
     return :refused("That would dissolve a loop that has just been locked")
+  }
+
+  if not consent.covers_asked(@swap, changed.swap) {
+    return :refused("That would dissolve a loop that has just been asked or answered")
   }
 
   if not consent.covers_moves(@swap, changed.swap) {

@@ -10,7 +10,7 @@ import ./lists { Wish }
 import ./parcels { Parcel }
 import ./reading { read_lists }
 import ./screens
-import ./summary { locked_numbers, loop_names, locks_broken_by }
+import ./summary { all_loop_names, broken_by, locked_numbers, numbers_at }
 
 data Edits { text: Text? = none }
 Edits is Json
@@ -48,16 +48,11 @@ pub action find_loops() {
 
   if @reading.error_count() > 0 { return }
   lists = copy @reading.lists
-  broken = locks_broken_by(desk.swap, lists)
+  (locked, asked) = (broken_by(desk.swap, lists, :locked), broken_by(desk.swap, lists, :asked))
   var consent = no_consent
-  if not broken.is_empty() {
-    consent = await ask(
-      copy desk.swap,
-      broken,
-      "Dissolve {broken.size.with_noun("locked loop", "locked loops")}?",
-      "These lists change what was agreed in {loop_names(broken)}. Tell those members not to mail anything, and throw away their slips.",
-      "Use the new lists",
-    ) else return
+  if not (locked.is_empty() and asked.is_empty()) {
+    (title, detail) = dissolving_question(locked, asked)
+    consent = await ask(copy desk.swap, locked + asked, title, detail, "Use the new lists") else return
   }
 
   var after = copy desk.swap
@@ -73,6 +68,26 @@ pub action find_loops() {
   if not desk.use_lists(lists, consent) { return }
   save(desk.swap.lists.text)
   screens.show(:loops)
+}
+
+// Returns its title and its text, which names every loop however many there are.
+fn dissolving_question(locked: [Int], asked: [Int]) -> (Text, Text) {
+  var counts = List<Text>(), paragraphs = List<Text>()
+  if not locked.is_empty() {
+    counts.push(locked.size.with_noun("locked loop", "locked loops"))
+    paragraphs.push(
+      "These lists change what was agreed in {all_loop_names(locked)}. Tell those members not to mail anything, and throw away their slips."
+    )
+  }
+
+  if not asked.is_empty() {
+    counts.push(asked.size.with_noun("asked loop", "asked loops"))
+    paragraphs.push(
+      "These lists change what was asked in {all_loop_names(asked)}. Any yeses from those members will be lost, and you'll need to tell them."
+    )
+  }
+
+  ("Dissolve {counts.join(" and ")}?", paragraphs.join("\n\n"))
 }
 
 // A member who says no to a trade no longer accepts it. Taking it off their list dissolves the
@@ -115,14 +130,15 @@ pub fn redo() {
 pub action start_new_swap() {
   skip if running
 
-  locked = locked_numbers(desk.swap)
+  held = locked_numbers(desk.swap) + numbers_at(desk.swap, :asked)
   var consent = no_consent
-  if @is_changed or not locked.is_empty() or not (desk.is_example or @text.is_empty()) {
+  if @is_changed or not held.is_empty() or not (desk.is_example or @text.is_empty()) {
+    untold = if desk.swap.to_tell.is_empty() { "" } else { " It also empties To tell." }
     consent = await ask(
       copy desk.swap,
-      locked,
+      held,
       "Start a new swap?",
-      "This clears the lists and every loop, so print your slips first.",
+      "This clears the lists and every loop, so print your slips first.{untold}",
       "Clear and start",
     ) else return
   }

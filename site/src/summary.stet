@@ -25,12 +25,14 @@ pub fn numbers_with(swap: Swap, member: Str) -> List<Int> {
   })
 }
 
-pub fn locks_broken_by(swap: Swap, lists: Lists) -> List<Int> {
-  locked_numbers(swap).filter(number => not swap.would_keep(swap.circles[number], lists))
+pub fn broken_by(swap: Swap, lists: Lists, stage: Stage) -> List<Int> {
+  numbers_at(swap, stage).filter(number => not swap.would_keep(swap.circles[number], lists))
 }
+
+pub fn all_loop_names(numbers: [Int]) -> Text { numbers.map(number => "Loop {number}").join(", ") }
 
 pub fn loop_names(numbers: [Int]) -> Text {
   shown = min(numbers.size, max_names)
-  names = numbers[..shown].map(number => "Loop {number}").join(", ")
+  names = all_loop_names(numbers[..shown])
   if shown == numbers.size { names } else { "{names} and {numbers.size - shown} more" }
 }
