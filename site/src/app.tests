@@ -1,7 +1,9 @@
 import random
 import test_tabs { css, open_tab }
 import ./drawn { pick }
-import ./page_helpers { figures, locked, loops, search_again, wait_for_search }
+import ./page_helpers {
+  figures, locked, loops, search_again, stages, to_tell, wait_for_search, yeses,
+}
 
 with test_tabs
 
@@ -201,4 +203,27 @@ test "every screen fits a phone" {
     tab.click(screen)
     expect not tab.overflows_horizontally(css("html"))
   }
+}
+
+test "a swap that was saved before loops were asked opens with nothing asked and nobody to tell" {
+  garments = [
+    `"A1":{"owner":"Ada","title":"Coat","accepts":["B1"]}`,
+    `"A2":{"owner":"Ada","title":"Hat","accepts":["B2"]}`,
+    `"B1":{"owner":"Ben","title":"Boots","accepts":["A1"]}`,
+    `"B2":{"owner":"Ben","title":"Scarf","accepts":["A2"]}`,
+  ]
+  earlier = [
+    `{"swap":{"lists":{"text":"","addresses":{"Ada":"","Ben":""},"garments":{`,
+    garments.join(","),
+    `}},"circles":[[1,{"codes":["A1","B1"],"is_locked":true}],`,
+    `[2,{"codes":["A2","B2"],"is_locked":false}]],"withdrawn":[],"noes":[],"next_number":3},`,
+    `"longest":4,"needs_search":false,"latest_change":"locking Loop 1"}`,
+  ]
+
+  tab = open_tab("/")
+  tab.store(:unsent, "swap", earlier.join(""))
+  tab.reload()
+  expect stages(tab) == ["Loop 1 Locked", "Loop 2 Proposed"] and to_tell(tab).is_empty()
+  tab.click("Unlock Loop 1")
+  expect stages(tab).first() == "Loop 1 Proposed" and yeses(tab, 1) == "0 of 2"
 }

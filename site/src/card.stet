@@ -31,6 +31,9 @@ pub view Card(number: Int, circle: Circle, lists: Lists) {
         <Trade parcel={parcel} title={lists.garments[parcel.code].title}/>
       }
     </ol>
+    if circle.was_asked or not circle.is_locked {
+      <Yeses number={number} circle={circle} parcels={@parcels}/>
+    }
     <footer>
       if circle.stage() == :proposed {
         <button aria-label="Mark as asked: Loop {number}" on.click={desk.mark_asked([number])}>
@@ -72,6 +75,30 @@ view Trade(parcel: Parcel, title: Str) {
       <Icon name={icons.scissors}/>
     </button>
   </li>
+}
+
+view Yeses(number: Int, circle: Circle, parcels: [Parcel]) {
+  live count = circle.codes.size - circle.unanswered().size
+
+  <div class="yeses" role="group" aria-label="Yeses to Loop {number}">
+    <p class="muted">"Said yes: " <b class="tally">"{@count} of {circle.codes.size}"</b></p>
+    for parcel in parcels key parcel.code {
+      has_said_yes = circle.yeses.has(parcel.code)
+      <button
+        class="small"
+        aria-label="{parcel.sender} said yes to Loop {number}"
+        aria-pressed={has_said_yes}
+        disabled={circle.is_locked}
+        on.click={
+          if is_repeat(event) { return }
+          if has_said_yes { desk.take_back_yes(parcel) } else { desk.record_yes(parcel) }
+        }
+      >
+        <Icon name={if has_said_yes { icons.circle_check } else { icons.circle }}/>
+        {parcel.sender}
+      </button>
+    }
+  </div>
 }
 
 view LockButton(number: Int, is_locked: Bool) {

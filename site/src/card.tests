@@ -1,7 +1,7 @@
-import test_tabs { css, open_tab }
+import test_tabs { BrowserTab, css, open_tab }
 import ./page_helpers {
-  choose, figures, find_loops, locked, loops, open_swap, paste_again, stages, three_members,
-  wait_for_search, with_two_pairs,
+  choose, figures, find_loops, locked, loops, open_swap, paste_again, press_yes, search_again,
+  to_tell, yeses, stages, three_members, wait_for_search, with_two_pairs,
 }
 
 with test_tabs
@@ -93,4 +93,106 @@ test "a double click that marks a loop as asked doesn't lock it" {
   tab = open_tab("/")
   tab.double_click("Mark as asked: Loop 1")
   expect stages(tab).first() == "Loop 1 Asked"
+}
+
+fn count_slips(tab: BrowserTab) -> Int {
+  tab.click("Slips")
+  count = tab.count(css(".slip"))
+  tab.click("Loops")
+  count
+}
+
+test "yeses are counted and taken back, the last one locks, and one Undo takes back both" {
+  set_time_limit(120s)
+  tab = open_swap(three_members)
+  press_yes(tab, "Ada")
+  expect stages(tab) == ["Loop 1 Asked"] and yeses(tab, 1) == "1 of 3: Ada"
+  press_yes(tab, "Ada")
+  expect stages(tab) == ["Loop 1 Asked"] and yeses(tab, 1) == "0 of 3"
+  press_yes(tab, "Ada")
+  press_yes(tab, "Ben")
+  tab.reload()
+  expect yeses(tab, 1) == "2 of 3: Ada, Ben" and count_slips(tab) == 0
+  press_yes(tab, "Carmen")
+  expect stages(tab) == ["Loop 1 Locked"] and count_slips(tab) == 3
+  expect tab.is_disabled("Ada said yes to Loop 1")
+  tab.click("Undo")
+  expect stages(tab) == ["Loop 1 Asked"] and yeses(tab, 1) == "2 of 3: Ada, Ben"
+}
+
+test "the keys for Undo still work after a last yes has disabled its button" {
+  tab = open_tab("/")
+  tab.resize(1280, 800)
+  press_yes(tab, "Ada Okafor")
+  press_yes(tab, "Gus Moreau")
+  expect tab.bounding_box(css("#loop-1.locked")).width > 0.0  // This takes a real browser.
+  tab.press("ctrl+z")
+  expect yeses(tab, 1) == "1 of 2: Ada Okafor"
+}
+
+test "a yes doesn't carry over to the loop that follows a no" {
+  set_time_limit(120s)
+  tab = open_swap(three_members)
+  press_yes(tab, "Ben")
+  choose(tab, 1, "Ada said no")
+  wait_for_search(tab)
+  expect loops(tab) == ["A1 B1"] and stages(tab) == ["Loop 2 Proposed"]
+  expect yeses(tab, 2) == "0 of 2" and to_tell(tab) == ["Loop 1: Ada said no."]
+}
+
+test "locking an asked loop by hand names who hasn't answered, and unlocking keeps its yeses" {
+  set_time_limit(120s)
+  tab = open_swap(three_members)
+  tab.click("Lock Loop 1")
+  expect stages(tab) == ["Loop 1 Locked"]
+  tab.click("Unlock Loop 1")
+  expect stages(tab) == ["Loop 1 Proposed"]
+
+  press_yes(tab, "Ada")
+  saved = tab.stored(:unsent, "swap")
+  tab.click("Lock Loop 1")
+  expect tab.texts(css("dialog p")) == ["There's no answer yet from Ben, Carmen."]
+  tab.click("Cancel")
+  expect tab.stored(:unsent, "swap") == saved
+  tab.click("Lock Loop 1")
+  tab.click("Lock it")
+  expect stages(tab) == ["Loop 1 Locked"]
+  tab.click("Unlock Loop 1")
+  expect stages(tab) == ["Loop 1 Asked"] and yeses(tab, 1) == "1 of 3: Ada"
+}
+
+test "a loop with every yes stays unlocked until it's locked by hand or by a last yes anew" {
+  set_time_limit(120s)
+  tab = open_swap(three_members)
+  choose(tab, 1, copy_item)
+  expect stages(tab) == ["Loop 1 Asked"] and yeses(tab, 1) == "0 of 3"
+  for member in ["Ada", "Ben", "Carmen"] { press_yes(tab, member) }
+  tab.click("Unlock Loop 1")
+  expect tab.count(css(".alert.warning")) == 0  // No garment has been freed for a search.
+  search_again(tab)
+  tab.reload()
+  expect stages(tab) == ["Loop 1 Asked"] and yeses(tab, 1) == "3 of 3: Ada, Ben, Carmen"
+  if each(true, false) {
+    tab.click("Lock Loop 1")
+  } else {
+    for _ in 0..2 { press_yes(tab, "Ben") }
+  }
+
+  expect stages(tab) == ["Loop 1 Locked"]
+}
+
+test "a loop isn't locked by hand if another tab takes back a yes while the question is open" {
+  tab = open_tab("/")
+  press_yes(tab, "Ada Okafor")
+  tab.click("Lock Loop 1")
+  press_yes(open_tab("/"), "Ada Okafor")
+  tab.click("Lock it")
+  expect tab.is_visible("Loop 1 has just been changed in another tab, so it wasn't locked.")
+  expect locked(tab).is_empty()
+}
+
+test "a double click records one yes, and doesn't take it back" {
+  tab = open_tab("/")
+  tab.double_click("Ada Okafor said yes to Loop 1")
+  expect yeses(tab, 1) == "1 of 2: Ada Okafor" and yeses(tab, 3) == "0 of 3"
 }

@@ -1,7 +1,7 @@
 import test_tabs { BrowserTab, css, open_tab }
 import ./page_helpers {
-  after_adas_no, find_loops, locked, open_swap, paste_again, stages, three_members, to_tell,
-  wait_for_search,
+  after_adas_no, find_loops, locked, loops, open_counted, open_swap, paste_again, press_yes, yeses,
+  stages, three_members, to_tell, wait_for_search,
 }
 
 with test_tabs
@@ -162,6 +162,7 @@ test "a yes to new lists doesn't cover a loop that another tab asks or locks mea
   other = open_tab("/")
   (step, what) = each(("Mark as asked: Loop 2", "asked or answered"), ("Lock Loop 1", "locked"))
   other.click(step)
+  if what == "locked" { other.click("Lock it") }
   before = stages(other)
   tab.click("Use the new lists")
   expect tab.is_visible(
@@ -176,4 +177,29 @@ test "leaving the example asks first if a loop is asked" {
   tab.click("Paste your own lists")
   tab.click("Clear and start")
   expect tab.is_disabled("Find loops")
+}
+
+test "an asked loop keeps its yeses through a new address, and loses them with a changed garment" {
+  set_time_limit(120s)
+  tab = open_swap(three_members)
+  press_yes(tab, "Ada")
+  paste_again(tab, ben_moved)
+  find_loops(tab)
+  expect stages(tab) == ["Loop 1 Asked"] and yeses(tab, 1) == "1 of 3: Ada"
+
+  paste_again(tab, ben_moved.replace("Boots", "Sandals"))
+  tab.click("Find loops")
+  expect question(tab).contains("asked in Loop 1.")
+  tab.click("Cancel")
+  tab.click("Loops")
+  expect yeses(tab, 1) == "1 of 3: Ada"
+
+  tab.click("Lists")
+  tab.click("Find loops")
+  tab.click("Use the new lists")
+  wait_for_search(tab)
+  expect loops(tab) == ["A1 B1 C1"] and stages(tab) == ["Loop 2 Proposed"]
+  expect yeses(tab, 2) == "0 of 3" and to_tell(tab) == ["Loop 1: New lists changed it."]
+  expect open_counted(tab, "To tell") == 1
+  expect tab.texts(css("#off-1 li")) == ["A1 Ada: Coat", "B1 Ben: Boots", "C1 Carmen: Dress"]
 }

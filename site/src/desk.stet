@@ -3,11 +3,13 @@ import json { Json }
 import storage
 import worker
 import extra/undo { History }
+import widgets/dialog
 import widgets/toasts
 import ./consent { Consent, Move, ask, no_consent }
 import ./example { example_swap }
 import ./lists { Lists, Wish }
 import ./market { CircleSize }
+import ./parcels { Parcel }
 import ./search { search }
 import ./summary { loop_names }
 import ./swap { Swap }
@@ -168,8 +170,43 @@ pub fn mark_asked(numbers: [Int]) {
   change("marking {loop_names(numbers)} as asked", saved => saved.swap.mark_asked(numbers))
 }
 
-pub fn lock(number: Int) {
-  change("locking Loop {number}", saved => saved.swap.set_locked(number, true))
+pub fn record_yes(parcel: Parcel) {
+  Parcel { circle_number, code, sender, .. } = parcel
+  change("{sender}'s yes to Loop {circle_number}", saved => {
+    saved.swap.record_yes(circle_number, code)
+  })
+}
+
+pub fn take_back_yes(parcel: Parcel) {
+  Parcel { circle_number, code, sender, .. } = parcel
+  change("taking back {sender}'s yes to Loop {circle_number}", saved => {
+    saved.swap.take_back_yes(circle_number, code)
+  })
+}
+
+pub action lock(number: Int) {
+  skip if running
+
+  seen = copy @swap.circles.get(number) else return
+  silent = seen.unanswered().map(code => @swap.lists.garments[code].owner)
+  if seen.was_asked and not silent.is_empty() {
+    is_sure = await dialog.confirm(
+      "Lock Loop {number} without every yes?",
+      detail: "There's no answer yet from {silent.join(", ")}.",
+      accept: "Lock it",
+    )
+
+    if not is_sure { return }
+  }
+
+  // Another tab may have changed the loop meanwhile, as by taking back a yes.
+  change("locking Loop {number}", saved => {
+    if saved.swap.circles.get(number) == seen { saved.swap.set_locked(number, true) }
+  })
+
+  if @swap.circles.get(number)?.is_locked != true {
+    toasts.show("Loop {number} has just been changed in another tab, so it wasn't locked.", kind: :error)
+  }
 }
 
 pub fn unlock(number: Int) {

@@ -14,6 +14,18 @@ pub fn stages(tab: BrowserTab) -> List<Text> {
   })
 }
 
+// Returns a card's count and who has said yes, as in "1 of 3: Ada".
+pub fn yeses(tab: BrowserTab, number: Int) -> Text {
+  names = tab.texts(css("#loop-{number} [aria-pressed=true]"))
+  count = tab.texts(css("#loop-{number} .tally")).join(" ")
+  if names.is_empty() { count } else { "{count}: {names.join(", ")}" }
+}
+
+// Records a yes, or takes back one that's there.
+pub fn press_yes(tab: BrowserTab, member: Str, number: Int = 1) {
+  tab.click("{member} said yes to Loop {number}")
+}
+
 pub fn figures(tab: BrowserTab) -> List<Text> { tab.texts(css(".figures dd")) }
 
 pub fn search_again(tab: BrowserTab) {

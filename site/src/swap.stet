@@ -9,6 +9,7 @@ pub data Circle {
   codes: List<Text>,
   is_locked: Bool = false,
   was_asked: Bool = false,  // This outlasts a lock, so that unlocking goes back to it.
+  yeses: Set<Text> = Set(),  // These are the codes of the garments whose owners have said yes.
 }
 
 pub table Stage | label: Str {
@@ -26,6 +27,13 @@ pub fn Circle.is_held(self) -> Bool {
   claim result == (@stage() is :asked | :locked)
 
   @is_locked or @was_asked
+}
+
+// Returns the codes of the garments whose owners haven't said yes.
+pub fn Circle.unanswered(self) -> List<Text> {
+  claim every code: Text { result.has(code) == (@codes.has(code) and not @yeses.has(code)) }
+
+  @codes.filter(code => not @yeses.has(code))
 }
 
 // Whether the owner of `given` gets `received` for it in this circle.
@@ -64,6 +72,9 @@ pub type Swap {
   // Nobody is left counting on a circle that has gone, and To tell loses nothing by itself.
   claim every method { tells_of_losses(old self, self) }
   claim every method except [mark_told] { adds_only_losses(old self, self) }
+  // A circle locks by itself only once all of its members have said yes to that very circle.
+  claim every method except [set_locked] { locks_only_on_every_yes(old self, self) }
+  claim every method except [record_yes] { adds_no_yes(old self, self) }
 
 pub Swap is Json
 
@@ -93,6 +104,22 @@ spec fn adds_only_losses(before: Swap, after: Swap) -> Bool {
 
 spec fn gives_reason(before: Swap, after: Swap, reason: Reason) -> Bool {
   every place in before.to_tell.size..after.to_tell.size { after.to_tell[place].reason == reason }
+}
+
+spec fn locks_only_on_every_yes(before: Swap, after: Swap) -> Bool {
+  every number, circle in after.circles {
+    if circle.is_locked and before.circles.get(number)?.is_locked != true {
+      every code in circle.codes { circle.yeses.has(code) }
+    }
+  }
+}
+
+spec fn adds_no_yes(before: Swap, after: Swap) -> Bool {
+  every number, circle in after.circles {
+    every code in circle.yeses {
+      before.circles.get(number) is some(earlier) and earlier.yeses.has(code)
+    }
+  }
 }
 
 pub fn Swap.new(take lists: Lists = Lists {}) -> Swap {
@@ -243,6 +270,52 @@ pub fn Swap.mark_asked(edit self, numbers: [Int]) {
       circle.was_asked = true
     }
   }
+}
+
+// Records the yes of the owner of `code`, and locks the circle if that was the last. A yes that's
+// there already changes nothing, so it can't lock a circle that has been unlocked.
+pub fn Swap.record_yes(edit self, number: Int, code: Str) {
+  claim changes_one_circle(old self, self, number)
+  claim if (old @circles).get(number) is some(was) {
+    if was.is_locked or was.yeses.has(code) or not was.codes.has(code) {
+      @circles.get(number) == was
+    } else {
+      @circles.get(number) is some(now)
+        and now.was_asked
+        and (every other: Text { now.yeses.has(other) == (other == code or was.yeses.has(other)) })
+        and now.is_locked == every other in was.codes { now.yeses.has(other) }
+    }
+  }
+
+  if edit @circles.get(number) is some(circle) {
+    if circle.is_locked or not circle.unanswered().has(code) { return }
+    circle.was_asked = true
+    circle.yeses.add(code)
+    circle.is_locked = circle.unanswered().is_empty()
+  }
+}
+
+pub fn Swap.take_back_yes(edit self, number: Int, code: Str) {
+  claim changes_one_circle(old self, self, number)
+  claim if (old @circles).get(number) is some(was) {
+    @circles.get(number) is some(now)
+      and (now.is_locked, now.was_asked) == (was.is_locked, was.was_asked)
+      and every other: Text {
+        now.yeses.has(other) == (was.yeses.has(other) and (other != code or was.is_locked))
+      }
+  }
+
+  if edit @circles.get(number) is some(circle) and not circle.is_locked {
+    circle.yeses.swap_remove(code)
+  }
+}
+
+spec fn changes_one_circle(before: Swap, after: Swap, number: Int) -> Bool {
+  identical(after, Swap { ..before, circles: after.circles })
+    and (every other, _ in after.circles { before.circles.has(other) })
+    and every other, circle in before.circles {
+      other == number or after.circles.get(other) == circle
+    }
 }
 
 pub fn Swap.set_locked(edit self, number: Int, is_locked: Bool) {
