@@ -5,6 +5,7 @@ import widgets/shortcuts
 import widgets/tabs
 import widgets/toasts
 import widgets/tooltips
+import ./awaited_screen { AwaitedScreen }
 import ./consent { ask, ask_about_moves }
 import ./desk
 import ./draft
@@ -83,6 +84,7 @@ view Page() {
         match screens.current {
           :lists => <ListsScreen/>
           :loops => <LoopsScreen/>
+          :awaited => <AwaitedScreen/>
           :to_tell => <ToTellScreen/>
           :garments => <GarmentsScreen/>
           :slips => <SlipsScreen/>
@@ -97,6 +99,7 @@ view Page() {
 
 view TabLabel(screen: Screen) {
   {screen.label}
+  if screen == :awaited { <Count count={desk.awaited.size}/> }
   if screen == :to_tell { <Count count={desk.swap.to_tell.size}/> }
 }
 

@@ -199,7 +199,9 @@ test "every screen fits a phone" {
   tab = open_tab("/")
   tab.resize(360, 800)
   tab.click("Lock Loop 6")
-  for screen in ["Lists", "Loops", "Garments", "Slips"] {
+  tab.click("Mark all as asked")
+  tab.click("Withdraw B1")
+  for screen in ["Lists", "Loops", "Waiting for 7", "To tell 1", "Garments", "Slips"] {
     tab.click(screen)
     expect not tab.overflows_horizontally(css("html"))
   }

@@ -1,7 +1,7 @@
 import test_tabs { BrowserTab, css, open_tab }
 import ./page_helpers {
   choose, figures, find_loops, locked, loops, open_swap, paste_again, press_yes, search_again,
-  to_tell, yeses, stages, three_members, wait_for_search, with_two_pairs,
+  to_tell, waiting_for, yeses, stages, three_members, wait_for_search, with_two_pairs,
 }
 
 with test_tabs
@@ -107,6 +107,7 @@ test "yeses are counted and taken back, the last one locks, and one Undo takes b
   tab = open_swap(three_members)
   press_yes(tab, "Ada")
   expect stages(tab) == ["Loop 1 Asked"] and yeses(tab, 1) == "1 of 3: Ada"
+  expect waiting_for(tab) == ["Ben: Loop 1", "Carmen: Loop 1"]
   press_yes(tab, "Ada")
   expect stages(tab) == ["Loop 1 Asked"] and yeses(tab, 1) == "0 of 3"
   press_yes(tab, "Ada")
@@ -114,7 +115,7 @@ test "yeses are counted and taken back, the last one locks, and one Undo takes b
   tab.reload()
   expect yeses(tab, 1) == "2 of 3: Ada, Ben" and count_slips(tab) == 0
   press_yes(tab, "Carmen")
-  expect stages(tab) == ["Loop 1 Locked"] and count_slips(tab) == 3
+  expect stages(tab) == ["Loop 1 Locked"] and count_slips(tab) == 3 and waiting_for(tab).is_empty()
   expect tab.is_disabled("Ada said yes to Loop 1")
   tab.click("Undo")
   expect stages(tab) == ["Loop 1 Asked"] and yeses(tab, 1) == "2 of 3: Ada, Ben"
@@ -138,6 +139,7 @@ test "a yes doesn't carry over to the loop that follows a no" {
   wait_for_search(tab)
   expect loops(tab) == ["A1 B1"] and stages(tab) == ["Loop 2 Proposed"]
   expect yeses(tab, 2) == "0 of 2" and to_tell(tab) == ["Loop 1: Ada said no."]
+  expect waiting_for(tab).is_empty()
 }
 
 test "locking an asked loop by hand names who hasn't answered, and unlocking keeps its yeses" {
@@ -156,7 +158,7 @@ test "locking an asked loop by hand names who hasn't answered, and unlocking kee
   expect tab.stored(:unsent, "swap") == saved
   tab.click("Lock Loop 1")
   tab.click("Lock it")
-  expect stages(tab) == ["Loop 1 Locked"]
+  expect stages(tab) == ["Loop 1 Locked"] and waiting_for(tab).is_empty()
   tab.click("Unlock Loop 1")
   expect stages(tab) == ["Loop 1 Asked"] and yeses(tab, 1) == "1 of 3: Ada"
 }

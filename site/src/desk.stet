@@ -5,6 +5,7 @@ import worker
 import extra/undo { History }
 import widgets/dialog
 import widgets/toasts
+import ./awaited { awaited_members }
 import ./consent { Consent, Move, ask, no_consent }
 import ./example { example_swap }
 import ./lists { Lists, Wish }
@@ -33,6 +34,7 @@ live store = storage.slot(
 )
 
 pub live swap = @store.value.swap
+pub live awaited = awaited_members(@swap)
 pub live longest = @store.value.longest
 pub live needs_search = @store.value.needs_search
 pub live is_example = @swap.lists.text == example_swap.lists.text
@@ -205,7 +207,10 @@ pub action lock(number: Int) {
   })
 
   if @swap.circles.get(number)?.is_locked != true {
-    toasts.show("Loop {number} has just been changed in another tab, so it wasn't locked.", kind: :error)
+    toasts.show(
+      "Loop {number} has just been changed in another tab, so it wasn't locked.",
+      kind: :error,
+    )
   }
 }
 

@@ -23,7 +23,9 @@ pub fn dissolved_between(
     }
   }
 
-  claim every entry in result { entry.reason == reason and is_loss(entry, before, after, lists) }
+  claim every entry in result {
+    entry.reason == reason and is_loss(entry, before, after, lists)
+  }
 
   before.keys()
     .filter(number => before[number].is_held() and not after.has(number))

@@ -52,7 +52,8 @@ pub action find_loops() {
   var consent = no_consent
   if not (locked.is_empty() and asked.is_empty()) {
     (title, detail) = dissolving_question(locked, asked)
-    consent = await ask(copy desk.swap, locked + asked, title, detail, "Use the new lists") else return
+    consent =
+      await ask(copy desk.swap, locked + asked, title, detail, "Use the new lists") else return
   }
 
   var after = copy desk.swap

@@ -73,7 +73,9 @@ view Overview() {
       chosen={@chosen}
       on.choose={@query = if @query == value { "" } else { value }}
     />
-    <p class="legend muted">"Blue threads are asked, and solid ones are locked. Hollow pins have no trade."</p>
+    <p class="legend muted">
+      "Blue threads are asked, and solid ones are locked. Hollow pins have no trade."
+    </p>
   </section>
 }
 

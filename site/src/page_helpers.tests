@@ -82,6 +82,17 @@ pub fn open_counted(tab: BrowserTab, name: Str) -> Int {
   label[name.size..].trim().to_int() else panic("the tab has a count")
 }
 
+// Returns each member with their loops, as in "Ada: Loop 1, Loop 2", and goes back to the loops.
+pub fn waiting_for(tab: BrowserTab) -> List<Text> {
+  count = open_counted(tab, "Waiting for")
+  rows = tab.texts(css("#awaited tr:has([aria-label^='Copy reminder']) td"))
+    .chunks(3)
+    .map(cells => "{cells[0]}: {cells[1]}")
+  expect count == rows.size
+  tab.click("Loops")
+  rows
+}
+
 // Returns each loop with its reason, as in "Loop 1: Ada said no.", and goes back to the loops.
 pub fn to_tell(tab: BrowserTab) -> List<Text> {
   count = open_counted(tab, "To tell")

@@ -2,7 +2,8 @@
 pub table Screen | label: Str {
   lists          | "Lists"
   loops          | "Loops"
-  to_tell | "To tell"
+  awaited        | "Waiting for"
+  to_tell        | "To tell"
   garments       | "Garments"
   slips          | "Slips"
 }

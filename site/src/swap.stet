@@ -8,7 +8,7 @@ import ./noes { No, is_about, is_same_trade }
 pub data Circle {
   codes: List<Text>,
   is_locked: Bool = false,
-  was_asked: Bool = false,  // This outlasts a lock, so that unlocking goes back to it.
+  was_asked: Bool = false,   // This outlasts a lock, so that unlocking goes back to it.
   yeses: Set<Text> = Set(),  // These are the codes of the garments whose owners have said yes.
 }
 
@@ -31,7 +31,9 @@ pub fn Circle.is_held(self) -> Bool {
 
 // Returns the codes of the garments whose owners haven't said yes.
 pub fn Circle.unanswered(self) -> List<Text> {
-  claim every code: Text { result.has(code) == (@codes.has(code) and not @yeses.has(code)) }
+  claim every code: Text {
+    result.has(code) == (@codes.has(code) and not @yeses.has(code))
+  }
 
   @codes.filter(code => not @yeses.has(code))
 }
@@ -282,7 +284,9 @@ pub fn Swap.record_yes(edit self, number: Int, code: Str) {
     } else {
       @circles.get(number) is some(now)
         and now.was_asked
-        and (every other: Text { now.yeses.has(other) == (other == code or was.yeses.has(other)) })
+        and (every other: Text {
+          now.yeses.has(other) == (other == code or was.yeses.has(other))
+        })
         and now.is_locked == every other in was.codes { now.yeses.has(other) }
     }
   }
