@@ -38,6 +38,7 @@ h1, h2, h3 { font-family: var(--font-heading) }
 }
 
 .panel { padding: 1rem 1.1rem; border: 1px solid var(--border); border-radius: 14px; background: var(--paper) }
+.panel tr { --row-background: var(--paper) }
 .panel h2 { margin: 0; font-size: 1.25rem }
 
 /* A question can have a paragraph for each member. They scroll, so its title and buttons stay in view. */

@@ -1,4 +1,3 @@
-.panel :global(tr) { --row-background: var(--paper) }
 .garment { display: flex; align-items: center; gap: 0.6rem }
 .standing { display: grid; line-height: 1.3 }
 .standing b { font-weight: 600 }
