@@ -6,12 +6,13 @@ import ./clicks { is_repeat }
 import ./copying { copy_message }
 import ./desk
 import ./draft
+import ./labels { Label }
 import ./lists { Lists }
 import ./parcels { Parcel, parcels_of }
 import ./ring { Ring }
 import ./swap { Circle }
 
-pub view Card(number: Int, circle: Circle, lists: Lists) {
+pub view Card(number: Int, circle: Circle, lists: Lists, labels: Map<Text, Label>) {
   live parcels = parcels_of(lists, number, circle.codes)
 
   <article
@@ -25,7 +26,7 @@ pub view Card(number: Int, circle: Circle, lists: Lists) {
       <h3>"Loop {number}"</h3>
       <span class="state">{circle.stage().label}</span>
     </header>
-    <Ring garments={circle.codes.map(code => lists.garments[code])} is_locked={circle.is_locked}/>
+    <Ring garments={circle.codes.map(code => lists.garments[code])} labels={labels} is_locked={circle.is_locked}/>
     <ol>
       for parcel in @parcels key parcel.code {
         <Trade parcel={parcel} title={lists.garments[parcel.code].title}/>

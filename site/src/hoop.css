@@ -10,5 +10,5 @@
 .pin { cursor: pointer }
 .pin circle { fill: var(--foreground); stroke: var(--foreground); stroke-width: 1.2 }
 .pin.waiting circle { fill: var(--paper) }
-.pin text { fill: var(--muted-foreground); font-size: 13px }
+.pin text { fill: var(--muted-foreground) }
 .pin:hover text, .pin.chosen text { fill: var(--foreground); font-weight: 700 }

@@ -1,8 +1,9 @@
 // The whole swap as an embroidery hoop, with a pin for each member and a thread for each garment
 // that moves.
+import unicode
 import ./geometry { Point, on_circle }
+import ./labels { Label }
 import ./parcels { Parcel, parcels_of }
-import ./ring { short_name }
 import ./summary { members_without_trade }
 import ./swap { Swap }
 
@@ -10,7 +11,7 @@ const pin_radius = 92.0
 const label_radius = 114.0
 const max_labels = 56  // Any more names than this would overlap.
 
-pub view Hoop(swap: Swap, chosen: Text?, on.choose: Text) {
+pub view Hoop(swap: Swap, labels: Map<Text, Label>, chosen: Text?, on.choose: Text) {
   live angles = angles_of(swap.lists.addresses.keys())
   live waiting = Set.of(members_without_trade(swap))
 
@@ -47,22 +48,24 @@ pub view Hoop(swap: Swap, chosen: Text?, on.choose: Text) {
           transform="translate({on_circle(pin_radius, angle).svg()})"
           r={min(5.0, 220.0 / F64(@angles.size))}
         />
-        if @angles.size <= max_labels { <Label name={name} angle={angle}/> }
+        if @angles.size <= max_labels { <Spoke name={labels[name].text()} angle={angle}/> }
       </g>
     }
   </svg>
 }
 
-// Names run outward like spokes, and those on the left are turned over to stay upright.
-view Label(name: Str, angle: F64) {
+// Names run outward like spokes, and those on the left are turned over to stay upright. A long
+// one is smaller, so that it stays in the panel.
+view Spoke(name: Str, angle: F64) {
   live is_left = angle > 90.0
 
   <text
     transform="translate({on_circle(label_radius, angle).svg()}) rotate({if @is_left { angle - 180.0 } else { angle }})"
     text-anchor={if @is_left { "end" } else { "start" }}
     y="4"
+    font-size={13.0 * min(1.0, 8.0 / F64(unicode.display_width(name)))}
   >
-    {short_name(name)}
+    {name}
   </text>
 }
 

@@ -5,12 +5,14 @@ import widgets/combobox { Combobox }
 import ./card { Card }
 import ./desk
 import ./hoop { Hoop }
+import ./labels { labels_for }
 import ./market { max_circle_size }
 import ./screens
 import ./summary { locked_numbers, members_without_trade, numbers_at, numbers_with, traded_codes }
 import ./waiting { Waiting }
 
 var query = ""
+live labels = labels_for(desk.swap.lists.addresses.keys())
 live chosen = if desk.swap.lists.addresses.has(@query) { some(@query) } else { none }
 
 pub view LoopsScreen() {
@@ -60,7 +62,12 @@ view Cards() {
       </p>
     }
     for number in @numbers {
-      <Card number={number} circle={desk.swap.circles[number]} lists={desk.swap.lists}/>
+      <Card
+        number={number}
+        circle={desk.swap.circles[number]}
+        lists={desk.swap.lists}
+        labels={@labels}
+      />
     }
   </section>
 }
@@ -70,6 +77,7 @@ view Overview() {
     <h2>"The whole swap"</h2>
     <Hoop
       swap={desk.swap}
+      labels={@labels}
       chosen={@chosen}
       on.choose={@query = if @query == value { "" } else { value }}
     />

@@ -1,5 +1,5 @@
 import test_tabs { css, open_tab }
-import ./page_helpers { loops }
+import ./page_helpers { loops, open_swap, three_members }
 
 with test_tabs
 
@@ -41,4 +41,10 @@ test "members with no trade are listed, with an offer that's still open to them"
   tab.click("Withdraw K2")
   tab.click("Loops")
   expect tab.count(css("#waiting .hint")) == 1
+}
+
+test "two members with the same first name differ on a ring and on the hoop" {
+  set_time_limit(120s)
+  tab = open_swap(three_members.replace("Ada", "Ada Okafor").replace("Ben", "Ada Lin"))
+  expect tab.texts(css(each(".stop", ".pin"))) == ["Ada O.", "Ada L.", "Carmen"]
 }

@@ -1,12 +1,13 @@
 // One loop drawn as a ring. Each garment sits by its owner's name, and travels one place clockwise.
-import unicode
 import ./geometry { on_circle }
+import ./labels { Label }
 import ./lists { Garment }
 import ./pictures { Shape }
 
 const radius = 78.0
+const line_height = 15.0
 
-pub view Ring(garments: [Garment], is_locked: Bool) {
+pub view Ring(garments: [Garment], labels: Map<Text, Label>, is_locked: Bool) {
   live step = 360.0 / F64(garments.size)
   live disc = if garments.size <= 4 { 32.0 } else { 25.0 }
 
@@ -18,7 +19,7 @@ pub view Ring(garments: [Garment], is_locked: Bool) {
       // The first trade goes over the top, from left to right.
       angle = (F64(place) - 0.5) * @step - 90.0
       <Thread from={angle + @gap} to={angle + @step - @gap}/>
-      <Stop garment={garment} angle={angle} disc={@disc}/>
+      <Stop garment={garment} name={labels[garment.owner]} angle={angle} disc={@disc}/>
     }
     if is_locked {
       <path class="padlock" d="M-7 -3V-8A7 7 0 0 1 7 -8V-3M-11 -3H11V14H-11ZM0 3V8"/>
@@ -33,16 +34,18 @@ view Thread(from: F64, to: F64) {
   <path class="arrow" d="M-7 -5L0 0L-7 5" transform="translate({@tip}) rotate({to + 87.0})"/>
 }
 
-view Stop(garment: Garment, angle: F64, disc: F64) {
+view Stop(garment: Garment, name: Label, angle: F64, disc: F64) {
   live label = on_circle(disc + 8.0, angle)
+
+  // A second line makes a name grow away from its disc.
+  live lift = if name.tag.is_empty() { 0.0 } else { line_height * (1.0 - on_circle(1.0, angle).y) / 2.0 }
 
   <g class="stop" transform="translate({on_circle(radius, angle).svg()})">
     <circle r={disc}/>
     <g transform="scale({disc / 31.0}) translate(-24 -24)"><Shape title={garment.title}/></g>
-    <text x={@label.x} y={@label.y * 1.1 + 4.0} text-anchor={@label.outward_anchor()}>
-      {short_name(garment.owner)}
+    <text x={@label.x} y={@label.y * 1.1 + 4.0 - @lift} text-anchor={@label.outward_anchor()}>
+      {name.first}
+      if not name.tag.is_empty() { " " <tspan x={@label.x} dy={line_height}>{name.tag}</tspan> }
     </text>
   </g>
 }
-
-pub fn short_name(name: Str) -> Text { unicode.truncate(name.cut(' ').0, 8) }
