@@ -27,7 +27,7 @@ table outline(kind: Kind) -> Str {
   :shoes    => "M5 18Q12 23 18 15L30 24Q44 25 44 31V35H4Z"
   :hat      => "M14 26Q14 11 24 11Q34 11 34 26Q46 28 45 32Q24 42 3 32Q2 28 14 26Z"
   :beanie   => "M10 31Q10 16 22 14A4.5 4.5 0 1 1 26 14Q38 16 38 31H40V40H8V31Z"
-  :scarf    => "M12 8Q24 2 36 8L37 15L33 18L37 38L28 40L25 24L23 44H13L16 18L11 15Z"
+  :scarf    => "M10 8Q23 1 36 8Q40 14 35 20L37 39H25L24 23Q15 23 11 20Q6 14 10 8ZM15 9Q23 15 31 9Q23 6 15 9Z"
   :bag      => "M9 18H39L41 42H7Z"
   :other    => "M24 6L35 16V43H13V16Z"
 }
@@ -45,7 +45,7 @@ table seams(kind: Kind) -> Str {
   :shoes    => "M4 31H44M22 18L19 22M25 20L22 24M28 23L25 26M36 25Q33 27 34 31"
   :hat      => "M14 26Q24 32 34 26M14.5 22Q24 27 33.5 22"
   :beanie   => "M10 31H38M14 31V40M19 31V40M24 31V40M29 31V40M34 31V40M22 14H26"
-  :scarf    => "M12 8Q24 15 36 8M16 18Q24 21 33 18M25 20V24M14 39H23M27 35L36 33"
+  :scarf    => "M9 14Q16 19 24 18M24 23V16Q30 16 34 13L35 20M24.5 30H36M25 34H36.4M26 39V45M29.3 39V45M32.6 39V45M36 39V45"
   :bag      => "M17 23V14Q17 6 24 6Q31 6 31 14V23M8 36H40"
   :other    => "M22 15A2 2 0 1 0 26 15A2 2 0 1 0 22 15M18 27H30M18 32H30M18 37H25"
 }
