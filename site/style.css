@@ -44,6 +44,27 @@ h1, h2, h3 { font-family: var(--font-heading) }
 /* A question can have a paragraph for each member. They scroll, so its title and buttons stay in view. */
 dialog p { max-height: 55dvh; overflow-y: auto; white-space: pre-line; overflow-wrap: anywhere }
 
+/* Notices keep off the lists of members. Those are in the left column, apart from "No trade yet",
+   so under Loops the notices go in one row along the foot of the cards. */
+@media (width >= 60rem) {
+  :root:has(#waiting) .toasts {
+    --toasts-inset: auto auto 1rem 1rem;
+    display: flex;
+    align-items: end;
+    gap: 0.5rem;
+    width: auto;
+    max-width: calc(min(100vw, 50vw + 42rem) - 24.5rem);
+  }
+
+  :root:has(#waiting) .toast { flex: 0 1 21rem; min-width: 0 }
+}
+
+/* One column leaves no room beside it. The row scrolls sideways, and the page can scroll clear of it. */
+@media (width < 60rem) {
+  .toasts:has(.toast) { --toasts-inset: auto 0 0 0; display: flex; align-items: end; gap: 0.5rem; width: auto; max-width: none; padding: 0.5rem; overflow-x: auto }
+  .toast { flex: 0 0 min(21rem, 90%) }
+}
+
 @media print {
   .screen-only, .toasts { display: none !important }
 }

@@ -1,5 +1,5 @@
 import random
-import test_tabs { css, open_tab }
+import test_tabs { BrowserTab, css, open_tab }
 import ./drawn { pick }
 import ./page_helpers {
   figures, locked, loops, search_again, stages, to_tell, wait_for_search, yeses,
@@ -228,4 +228,38 @@ test "a swap that was saved before loops were asked opens with nothing asked and
   expect stages(tab) == ["Loop 1 Locked", "Loop 2 Proposed"] and to_tell(tab).is_empty()
   tab.click("Unlock Loop 1")
   expect stages(tab).first() == "Loop 1 Proposed" and yeses(tab, 1) == "0 of 2"
+}
+
+fn with_three_notices(width: Int) -> BrowserTab {
+  tab = open_tab("/")
+  tab.resize(width, 700)
+  tab.click("Mark all as asked")
+  for code in ["K1", "L2", "E1"] { tab.press_in("Withdraw {code}", "enter") }
+  tab
+}
+
+const member_lists = [
+  ("Loops", "#waiting"), ("Waiting for 6", "#awaited"), ("To tell 3", "#to-tell"),
+]
+
+test "notices keep beside each list of members, however far the page is scrolled" {
+  set_time_limit(120s)
+  tab = with_three_notices(each(960, 1280, 2200))
+  for (screen, selector) in member_lists {
+    tab.click(screen)
+    (list, notices) = (tab.bounding_box(css(selector)), tab.bounding_boxes(css(".toast")))
+    expect notices.size == 3
+    expect notices.all(it => it.x + it.width <= list.x or it.x >= list.x + list.width)
+  }
+}
+
+test "on a phone, notices keep to one row, and each list of members scrolls clear of it" {
+  set_time_limit(120s)
+  tab = with_three_notices(360)
+  for (screen, selector) in member_lists {
+    tab.press_in(screen, "enter")
+    tab.scroll_by(css("html"), 0.0, 10_000.0)
+    (list, notices) = (tab.bounding_box(css(selector)), tab.bounding_boxes(css(".toast")))
+    expect notices.size == 3 and notices.all(it => it.y >= 600.0 and it.y >= list.y + list.height)
+  }
 }

@@ -26,7 +26,11 @@ pub view Card(number: Int, circle: Circle, lists: Lists, labels: Map<Text, Label
       <h3>"Loop {number}"</h3>
       <span class="state">{circle.stage().label}</span>
     </header>
-    <Ring garments={circle.codes.map(code => lists.garments[code])} labels={labels} is_locked={circle.is_locked}/>
+    <Ring
+      garments={circle.codes.map(code => lists.garments[code])}
+      labels={labels}
+      is_locked={circle.is_locked}
+    />
     <ol>
       for parcel in @parcels key parcel.code {
         <Trade parcel={parcel} title={lists.garments[parcel.code].title}/>

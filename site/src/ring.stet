@@ -38,14 +38,20 @@ view Stop(garment: Garment, name: Label, angle: F64, disc: F64) {
   live label = on_circle(disc + 8.0, angle)
 
   // A second line makes a name grow away from its disc.
-  live lift = if name.tag.is_empty() { 0.0 } else { line_height * (1.0 - on_circle(1.0, angle).y) / 2.0 }
+  live lift = if name.tag.is_empty() {
+    0.0
+  } else {
+    line_height * (1.0 - on_circle(1.0, angle).y) / 2.0
+  }
 
   <g class="stop" transform="translate({on_circle(radius, angle).svg()})">
     <circle r={disc}/>
     <g transform="scale({disc / 31.0}) translate(-24 -24)"><Shape title={garment.title}/></g>
     <text x={@label.x} y={@label.y * 1.1 + 4.0 - @lift} text-anchor={@label.outward_anchor()}>
       {name.first}
-      if not name.tag.is_empty() { " " <tspan x={@label.x} dy={line_height}>{name.tag}</tspan> }
+      if not name.tag.is_empty() {
+        " " <tspan x={@label.x} dy={line_height}>{name.tag}</tspan>
+      }
     </text>
   </g>
 }
