@@ -47,7 +47,7 @@ dialog p { max-height: 55dvh; overflow-y: auto; white-space: pre-line; overflow-
 /* Notices keep off the lists of members. Those are in the left column, apart from "No trade yet",
    so under Loops the notices go in one row along the foot of the cards. */
 @media (width >= 60rem) {
-  :root:has(#waiting) .toasts {
+  .toasts.under-cards {
     --toasts-inset: auto auto 1rem 1rem;
     display: flex;
     align-items: end;
@@ -56,7 +56,7 @@ dialog p { max-height: 55dvh; overflow-y: auto; white-space: pre-line; overflow-
     max-width: calc(min(100vw, 50vw + 42rem) - 24.5rem);
   }
 
-  :root:has(#waiting) .toast { flex: 0 1 21rem; min-width: 0 }
+  .under-cards .toast { flex: 0 1 21rem; min-width: 0 }
 }
 
 /* One column leaves no room beside it. The row scrolls sideways, and the page can scroll clear of it. */

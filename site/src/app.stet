@@ -92,7 +92,7 @@ view Page() {
       </tabs.Panel>
     </main>
     <dialog.ConfirmDialog/>
-    <toasts.ToastList/>
+    <toasts.ToastList class.under-cards={screens.current == :loops}/>
     <tooltips.Tooltips/>
   </div>
 }
