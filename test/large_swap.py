@@ -1,10 +1,11 @@
 #!/usr/bin/env python3
 """Takes a swap of 1,000 garments through the built site in Chromium, with its real worker, and
-checks the slips against the lists that were pasted, before and after they're pasted again."""
+checks the slips against the lists that were pasted, before and after they're pasted again. Then it
+asks every loop, and checks Waiting for and To tell."""
 import collections, contextlib, functools, http.server, json, os, random, re, shutil
 import subprocess, tempfile, threading, time
 
-GARMENTS, MEMBERS, WISHES, LOCKS, NOES = 1000, 400, 10, 10, 15
+GARMENTS, MEMBERS, WISHES, LOCKS, NOES, ASKED_NOES = 1000, 400, 10, 10, 15, 3
 
 
 class Page:
@@ -143,6 +144,49 @@ def paste_again(page, lists, noes, locked_members):
         page.find(".loop")
 
 
+def ask_everyone(page, lists, owners):
+    page.click("[role=tab]:nth-of-type(2)")
+    page.find(".loop")
+    page.find("button.primary:not([aria-busy=true])")
+    with timed("Marking all as asked"):
+        page.click(".toolbar select + button")
+        page.find(".cards:not(:has(.loop:not(.asked, .locked)))")
+    with timed("Recording one loop's yeses"):
+        name = page.texts(".asked h3")[0]
+        for _ in page.texts(f'[aria-label="{name}"] .code'):
+            page.click(f"[aria-label='{name}'] [aria-pressed=false]")
+        page.find(f"[aria-label='{name}'].locked")
+    held = set(page.texts(".loop h3"))
+    with timed(f"Recording {ASKED_NOES} noes in asked loops"):
+        for _ in range(ASKED_NOES):
+            say_no(page)
+        page.find("button.primary:not([aria-busy=true])")
+    assert len(held - set(page.texts(".loop h3"))) == ASKED_NOES
+
+    awaited = sorted({owners[code] for code in page.texts(".asked .code")})
+    with timed(f"Showing {len(awaited)} who owe an answer"):
+        page.click("[role=tab]:nth-of-type(3)")
+        shown = page.texts("#awaited td:first-child")
+    assert shown == awaited[:len(shown)]
+    assert page.texts("[role=tab] .badge") == [str(len(awaited)), str(ASKED_NOES)]
+
+    page.click("[role=tab]")
+    page.fill("#lists", lists.replace("Blue", "Red"))
+    page.find(".refusals")
+    with timed("Asking about every loop"):
+        page.click("button.primary")
+        question = page.texts("dialog[open] p")[0]
+    assert len(set(re.findall(r"Loop \d+", question))) == len(held) - ASKED_NOES
+    with timed(f"Dissolving them, and showing {len(held)} to tell"):
+        page.click("dialog[open] .danger")
+        page.find(".cards")
+        page.click("[role=tab]:nth-of-type(4)")
+        assert sorted(page.texts("#to-tell h3")) == sorted(held)
+    with timed("Marking one as told"):
+        page.click("[aria-label^='Mark as told']")
+        page.find(f"#to-tell:not(:has(article:nth-of-type({len(held)})))")
+
+
 def main():
     rng = random.Random(1)
     owners = {f"G{number}": f"Member {rng.randrange(MEMBERS)}" for number in range(GARMENTS)}
@@ -172,6 +216,7 @@ def main():
         page.click("[role=tab]:last-of-type")
         check_slips(page, owners, wishes)
         assert set(page.texts(".address")) == {"1 New Road"}
+        ask_everyone(page, write_lists(owners, wishes), owners)
 
 
 if __name__ == "__main__":
