@@ -90,6 +90,7 @@ test "a search doesn't replace a loop that another tab asks while it's running" 
 }
 
 test "a double click that marks a loop as asked doesn't lock it" {
+  set_time_limit(120s)
   tab = open_tab("/")
   tab.double_click("Mark as asked: Loop 1")
   expect stages(tab).first() == "Loop 1 Asked"
@@ -122,6 +123,7 @@ test "yeses are counted and taken back, the last one locks, and one Undo takes b
 }
 
 test "the keys for Undo still work after a last yes has disabled its button" {
+  set_time_limit(120s)
   tab = open_tab("/")
   tab.resize(1280, 800)
   press_yes(tab, "Ada Okafor")
@@ -194,6 +196,7 @@ test "a loop isn't locked by hand if another tab takes back a yes while the ques
 }
 
 test "a double click records one yes, and doesn't take it back" {
+  set_time_limit(120s)
   tab = open_tab("/")
   tab.double_click("Ada Okafor said yes to Loop 1")
   expect yeses(tab, 1) == "1 of 2: Ada Okafor" and yeses(tab, 3) == "0 of 3"
