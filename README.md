@@ -16,7 +16,9 @@ A first visit shows a made-up swap to try.
 
 2. **Loops.** A loop is Proposed, Asked or Locked. Copying its message from its menu marks it as asked, or you can mark one or all yourself. Click a member's name on the card when they say yes, and again to take that back. The last yes locks the loop. You can also lock it by hand, and the page asks first if it's asked and lacks a yes. Unlocking returns it to Asked, with its yeses, or to Proposed if it was never asked.
 
-   If a member says no, record that in the menu, and the wish comes off their list for the rest of the swap. *Call it off* dissolves an asked loop and removes no wish. The scissors withdraw a garment, and *Search again* looks for new loops around the asked and locked ones. Beside the loops are the members with no trade, and what might get them one.
+   If a member says no, record that in the menu, and the wish comes off their list for the rest of the swap. *Call it off* dissolves an asked loop and removes no wish. The scissors withdraw a garment, and *Search again* looks for new loops around the asked and locked ones.
+
+   Beside the loops are the members with no trade, and hints at what might get them one. If a member would take what's hinted, choose the button beside it, such as *Ada would take it*. That adds the wish to the end of her garment's line, and makes the pair an asked loop with her yes. It asks no question and starts no search, and one Undo takes it all back. Edits to the lists that aren't in use yet are left as they are, and later lists keep the wish only if they have it.
 3. **Waiting for.** See who owes an answer in an asked loop, and copy one reminder for each of them.
 4. **To tell.** Each asked or locked loop that has been dissolved is here, oldest first, until you mark it as told. Its message says that it's off, and not why.
 5. **Garments.** See where each garment stands, withdraw it, or put it back.
@@ -69,6 +71,7 @@ These are **only tested**:
 - **A withdrawn code stays withdrawn** when it comes to mean another garment, even in lists that are pasted over the example or last month's. The Lists screen says "Still withdrawn". A no stays with its codes in the same way, so its notice may name a trade that nobody refused. Taking that back leaves the no in force for the garments that were refused.
 - **A search may replace any loop that's only proposed,** and one runs after each no and each change to the lists. The page says which have gone, but they don't go on To tell, so mark a loop as asked when you write to its members. Searches work around asked loops, which can leave a few more members with no trade.
 - **A loop that's called off may be proposed again,** under a new number, since no wish has gone. To keep it away, record a no or withdraw a garment.
+- **A loop that was locked without being asked goes back to Proposed when it's unlocked.** A search can then replace it without its going on To tell.
 - **In a window under 960 pixels wide, notices pass over the foot of the page,** as there's no room beside the lists. They keep to one row, and every list scrolls clear of it.
 - **The search may miss the best answer.** It matches an exhaustive search on the 200 small swaps in its tests, but can fall short on large ones, where searching again may help. In a swap where all of 900 members could have traded, it left out 32. A thousand garments took from 2 to 10 seconds, by the longest loop allowed.
 - **Some mistakes in the lists look like good input,** so they aren't noticed:
@@ -82,6 +85,7 @@ These are **only tested**:
 - **What the search favors.** First, as many members as possible get a trade, counting those in asked and locked loops. Then it prefers more loops, then shorter ones, and then the trades that it has already proposed. "No trade yet" means in this swap, since earlier months aren't kept.
 - **Copying marks a loop as asked** only if the browser did copy the message, and the loop isn't locked. *Mark all as asked* takes every proposed loop, even while one member's are picked out.
 - **A locked loop's yeses** are shown if it was asked, but can't be changed until it's unlocked.
+- **Every hint can be taken up,** so there's none for a withdrawn garment, or for a trade that its member has refused. The next offer is hinted instead, if there is one. If she changes her mind about a no, type the wish and take the no back.
 - **Calling a loop off starts no search,** and nor does a withdrawal. The page says when one might help.
 - **On the rings and the hoop,** members whose first names look the same get an initial, or more of their names if that isn't enough, or at last a number. That goes by the whole swap, so a member looks the same on every card.
 - **A loop has two to six members,** each once. The limit starts at four.
