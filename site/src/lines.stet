@@ -113,6 +113,20 @@ pub fn without_wishes(text: Str, unwanted: [Wish]) -> Text {
   lines.join("\n")
 }
 
+// Adds a wish at the end of its garment's line. Other wishes and lines stay as they were typed.
+pub fn with_wish(text: Str, wish: Wish) -> Text {
+  lines = text.split('\n').list().map(line => match read_line(line) {
+    :offer(offer) if offer.code == wish.given => {
+      if offer.accepts.is_empty() { return write_offer(Offer { ..offer, accepts: [wish.received] }) }
+      typed = unicode.split_suffix_where(line, c => not is_code_char(c)).0
+      "{typed}, {wish.received}"
+    }
+    else => Text(line)
+  })
+
+  lines.join("\n")
+}
+
 fn write_offer(offer: Offer) -> Text {
   accepts: Text = if offer.accepts.is_empty() { "nothing" } else { offer.accepts.join(", ") }
   "{offer.code}: {offer.title}; {keyword} {accepts}"

@@ -3,7 +3,7 @@
 // `loop` is a keyword, so the code calls a loop of trades a circle. A circle is a list of garments'
 // codes, in which each garment goes to the owner of the next, and the last to the owner of the
 // first.
-import ./lines { without_wishes }
+import ./lines { with_wish, without_wishes }
 
 // `accepts` has the codes of the garments that the owner would take in return for this one.
 pub data Garment { owner: Text, title: Text, accepts: List<Text> }
@@ -93,6 +93,26 @@ pub spec fn lacks_just(after: Lists, before: Lists, unwanted: [Wish]) -> Bool {
           now.accepts.has(received)
             == (was.accepts.has(received) and not unwanted.has(Wish { given, received }))
         }
+    }
+}
+
+// Like remove_wishes, this edits the garment and the text side by side.
+pub fn Lists.add_wish(edit self, wish: Wish) {
+  require @garments.has(wish.given)
+  claim gains_just(self, old self, wish)
+
+  @text = with_wish(@text, wish)
+  @garments[wish.given].accepts.push(wish.received)
+}
+
+// This wish is its garment's last, and every other wish, garment and address is as it was.
+pub spec fn gains_just(after: Lists, before: Lists, wish: Wish) -> Bool {
+  identical(after.addresses, before.addresses)
+    and (every code, _ in after.garments { before.garments.has(code) })
+    and every code, was in before.garments {
+      after.garments.get(code) is some(now)
+        and (now.owner, now.title) == (was.owner, was.title)
+        and now.accepts == if code == wish.given { was.accepts + [wish.received] } else { was.accepts }
     }
 }
 

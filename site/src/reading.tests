@@ -116,6 +116,40 @@ test "after a no, the text differs in one line and still says what the lists do"
   }
 }
 
+test "after a wish is added, it ends its line, and the text still says what the lists do" (
+  seed: u32,
+) {
+  var rng = random.new(seed)
+  members = draw_members(edit rng)
+  var lists = read_lists(write_text(write_lines(members, edit rng), edit rng)).lists
+  garments = garments_meant(members)
+  for given, garment in garments {
+    others = garments.keys().filter(code => garments[code].owner != garment.owner)
+    received = others.first_where(code => not garment.accepts.has(code)) else continue
+    before = lists.text.lines().map(line => Text(line))
+    lists.add_wish(Wish { given, received })
+    reading = read_lists(lists.text)
+    expect reading.lists == lists and reading.error_count() == 0
+    [changed] =
+      lists.text.lines().filter(line => not before.has(line)) else panic("one line differs")
+    expect changed.ends_with(" {received}")
+  }
+}
+
+test "an added wish leaves the rest of its line as it was typed, unless that accepted nothing" {
+  (typed, expected) = each(
+    ("a1 : Coat accepts c1 or Z9. ", "a1 : Coat accepts c1 or Z9, B1"),
+    ("A1: Coat; accepts C1,", "A1: Coat; accepts C1, B1"),
+    ("A1: Coat; accepts Nothing.", "A1: Coat; accepts B1"),
+    ("A1: Coat; accepts", "A1: Coat; accepts B1"),
+  )
+
+  rest = "A12: Hat accepts nothing\n# A1: Cape; accepts C1\n"
+  var lists = read_lists("Member: Ada\n{typed}\n{rest}").lists
+  lists.add_wish(Wish { given: "A1", received: "B1" })
+  expect lists.text == "Member: Ada\n{expected}\n{rest}"
+}
+
 fn error_lines(text: Str) -> List<Size> {
   read_lists(text).problems.filter(it => it.severity == :error).map(it => it.line_number)
 }
