@@ -12,7 +12,11 @@ data Line {
   yeses: List<Text>,
 }
 
-data Tally { lines: Map<Int, Line> = Map(), to_tell: List<(Int, Text, List<Text>)> = [] }
+data Tally {
+  lines: Map<Int, Line> = Map(),
+  to_tell: List<(Int, Text, List<Text>)> = [],
+  refused: List<(Text, Text)> = [],
+}
 
 fn Tally.strike(edit self, number: Int, why: Str) {
   line = @lines.swap_remove(number) else return
@@ -46,6 +50,35 @@ fn propose_some(edit swap: Swap, edit tally: Tally, edit rng: Rng) {
   }
 }
 
+// Tries each offer for one garment, whether or not it's a hint, until one is taken up.
+fn take_up_a_hint(edit swap: Swap, edit tally: Tally, edit rng: Rng) {
+  garments = copy swap.lists.garments
+  code = garments.keys()[rng.below(garments.size)]
+  for offer, theirs in garments {
+    codes: List<Text> = [code, offer]
+    members = codes.map(it => garments[it].owner)
+    is_hint = theirs.accepts.has(code)
+      and not garments[code].accepts.has(offer)
+      and members[0] != members[1]
+      and not tally.refused.has((code, offer))
+      and not codes.any(it => swap.withdrawn.has(it))
+      and tally.lines.all((_, line) => not codes.any(it => line.codes.has(it)))
+
+    expect swap.take_up_hint(code, offer) == is_hint
+    if not is_hint { continue }
+    number = swap.circle_with(code) else panic("the pair was made")
+    tally.lines[number] = Line {
+      members,
+      codes,
+      is_asked: true,
+      is_locked: false,
+      yeses: [members[0]],
+    }
+
+    return
+  }
+}
+
 fn take_step(edit swap: Swap, edit tally: Tally, edit rng: Rng) {
   number = tally.lines.keys()[rng.below(tally.lines.size)]
   var line = copy tally.lines[number]
@@ -70,8 +103,12 @@ fn take_step(edit swap: Swap, edit tally: Tally, edit rng: Rng) {
       if line.is_asked and not line.is_locked { ending = "called off" }
     }
     6 => {
-      _ = swap.decline(code, line.codes[(place + line.codes.size - 1) % line.codes.size])
-      if not line.is_locked { ending = "no for {code}" }
+      unwanted = line.codes[(place + line.codes.size - 1) % line.codes.size]
+      _ = swap.decline(code, unwanted)
+      if not line.is_locked {
+        ending = "no for {code}"
+        tally.refused.push((code, unwanted))
+      }
     }
     7 => {
       swap.withdraw(code)
@@ -129,13 +166,14 @@ test "each loop's stage, Waiting for and To tell match a tally that's kept by ha
   set_time_limit(120s)
   var rng = random.new(seed), tally = Tally {}
   var swap = Swap(random_lists(seed, 6, 14, 4))
-  for _ in 0..40 {
-    match rng.below(12) {
+  for _ in 0..48 {
+    match rng.below(14) {
       0 => swap = json.decode<Swap>(json.encode(swap))
       1 if not tally.to_tell.is_empty() => {
         swap.mark_told(tally.to_tell.remove(rng.below(tally.to_tell.size)).0)
       }
       2..=9 if not tally.lines.is_empty() => take_step(edit swap, edit tally, edit rng)
+      10 | 11 => take_up_a_hint(edit swap, edit tally, edit rng)
       else => propose_some(edit swap, edit tally, edit rng)
     }
 

@@ -2,7 +2,7 @@
 // write its fields, so the claims on the type hold whatever the search or the page does.
 import json { Json }
 import ./dissolved { Dissolved, Reason, dissolved_between, is_loss }
-import ./lists { Lists, Wish, lacks_just, previous_place }
+import ./lists { Lists, Wish, gains_just, lacks_just, previous_place }
 import ./noes { No, is_about, is_same_trade }
 
 pub data Circle {
@@ -76,7 +76,7 @@ pub type Swap {
   claim every method except [mark_told] { adds_only_losses(old self, self) }
   // A circle locks by itself only once all of its members have said yes to that very circle.
   claim every method except [set_locked] { locks_only_on_every_yes(old self, self) }
-  claim every method except [record_yes] { adds_no_yes(old self, self) }
+  claim every method except [record_yes, take_up_hint] { adds_no_yes(old self, self) }
 
 pub Swap is Json
 
@@ -320,6 +320,65 @@ spec fn changes_one_circle(before: Swap, after: Swap, number: Int) -> Bool {
     and every other, circle in before.circles {
       other == number or after.circles.get(other) == circle
     }
+}
+
+// Whether two garments would make a pair, if only the owner of `code` accepted `offer` for it, and
+// they haven't said no to that.
+pub fn Swap.can_take_up(self, code: Str, offer: Str) -> Bool {
+  claim result
+    == (@lists.garments.get(code) is some(ours)
+      and @lists.garments.get(offer) is some(theirs)
+      and ours.owner != theirs.owner
+      and theirs.accepts.has(code)
+      and not ours.accepts.has(offer)
+      and not (@withdrawn.has(code) or @withdrawn.has(offer))
+      and (every _, circle in @circles { not (circle.codes.has(code) or circle.codes.has(offer)) })
+      and every no in @noes { no.wish != Wish { given: code, received: offer } })
+
+  @lists.would_trade(offer, code)
+    and not @lists.would_trade(code, offer)
+    and @lists.garments.has(code)
+    and @lists.owner_of(code) != @lists.owner_of(offer)
+    and not (@withdrawn.has(code) or @withdrawn.has(offer))
+    and @circles.all((_, circle) => are_apart([code, offer], circle.codes))
+    and not @noes.any(no => no.wish == Wish { given: code, received: offer })
+}
+
+// Records that the owner of `code` would take `offer` for it, and pairs the two in an asked circle
+// that has that member's yes. Returns false if the hint doesn't hold.
+pub fn Swap.take_up_hint(edit self, code: Str, offer: Str) -> ignorable Bool {
+  claim result == old @can_take_up(code, offer)
+  claim if not result { identical(self, old self) }
+
+  // It adds that one wish, that one circle and that one yes.
+  claim if result {
+    gains_just(@lists, old @lists, Wish { given: code, received: offer })
+  }
+
+  claim if result {
+    @circles.get(old @next_number) is some(pair)
+      and pair.codes == [code, offer]
+      and pair.stage() == :asked
+      and every other: Text { pair.yeses.has(other) == (other == code) }
+  }
+
+  claim every number, _ in @circles { (old @circles).has(number) or number == old @next_number }
+  claim every number, circle in old @circles { @circles.get(number) == circle }
+  claim identical(@withdrawn, old @withdrawn) and identical(@noes, old @noes)
+  claim identical(@to_tell, old @to_tell)
+
+  // The other member isn't taken to have agreed, and is asked only about a trade that they listed.
+  claim if result {
+    (old @lists).would_trade(offer, code) and every _, circle in @circles {
+      if circle.codes.has(offer) { not circle.is_locked and not circle.yeses.has(offer) }
+    }
+  }
+
+  if not @can_take_up(code, offer) { return false }
+  @lists.add_wish(Wish { given: code, received: offer })
+  @circles[@next_number] = Circle { codes: [code, offer], was_asked: true, yeses: Set.of([code]) }
+  @next_number += 1
+  true
 }
 
 pub fn Swap.set_locked(edit self, number: Int, is_locked: Bool) {

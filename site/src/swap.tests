@@ -121,3 +121,28 @@ test "only an asked circle can be called off" {
   swap.call_off(each(1, 2, 3))
   expect swap == before
 }
+
+test "taking up a hint adds a wish, and an asked pair with one yes" {
+  var swap = Swap(lists_of("A1>C1 B1>A1 C1>D1 D1>C1"))
+  expect swap.propose(codes("C1 D1")) and swap.take_up_hint("A1", "B1")
+  expect outline(swap) == ["1: C1 D1", "2: A1 B1 asked"] and swap.circles[2].yeses.keys() == ["A1"]
+  expect swap.lists == lists_of("A1>C1,B1 B1>A1 C1>D1 D1>C1")
+}
+
+test "a hint isn't taken up if it no longer holds, or against a no or a withdrawal" {
+  var swap = Swap(lists_of("A1>C1 B1>A1,C1 C1>A1,B1"))
+  expect swap.can_take_up("A1", "B1")
+  match each(0..8) {
+    0 => swap.withdraw("A1")
+    1 => swap.withdraw("B1")
+    2 => expect swap.decline("A1", "B1")
+    3 => expect swap.decline("B1", "A1")
+    4 => expect swap.propose(codes("A1 C1"))
+    5 => expect swap.propose(codes("B1 C1"))
+    6 => swap.replace_lists(lists_of("A1>B1 B1>A1"))
+    else => swap.replace_lists(lists_of("B1>A1"))
+  }
+
+  before = copy swap
+  expect not swap.take_up_hint("A1", "B1") and swap == before
+}
