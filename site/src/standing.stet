@@ -1,5 +1,4 @@
 // Says where each garment stands, and why one that's in no circle has been left out.
-import ./lists { Lists }
 import ./market { Market, Scout, max_circle_size }
 import ./swap { Swap }
 
@@ -65,12 +64,14 @@ fn standing_among(leftovers: Market, garment: Size) -> Standing {
   :stranded
 }
 
-// Returns the leftover garments that would make a pair with this one, if only its owner accepted
-// them.
-pub fn offers_for(code: Str, lists: Lists, standing_of: Map<Text, Standing>) -> List<Text> {
-  lists.garments.keys().filter(other => {
-    lists.would_trade(other, code)
-      and not lists.would_trade(code, other)
-      and not (standing_of[other] is :locked(_) | :asked(_) | :proposed(_) | :withdrawn)
-  })
+// Returns the first leftover garment that would make a pair with this one, if only its owner
+// accepted it.
+pub fn hint_for(code: Str, swap: Swap) -> Text? {
+  claim if result is some(offer) {
+    swap.can_take_up(code, offer)
+  } else {
+    every offer: Text { not swap.can_take_up(code, offer) }
+  }
+
+  swap.lists.garments.keys().first_where(offer => swap.can_take_up(code, offer))
 }

@@ -1,7 +1,6 @@
 // The members who have no trade, with why not, and what might change that.
-import ./lists { Lists }
 import ./pictures { Picture }
-import ./standing { Standing, offers_for, standings }
+import ./standing { Standing, hint_for, standings }
 import ./summary { members_without_trade }
 import ./swap { Swap }
 
@@ -18,7 +17,7 @@ pub view Waiting(swap: Swap, chosen: Text?) {
       if @names.is_empty() { "Everyone has a trade" } else { "No trade yet" }
     </h2>
     for name in @names[..@shown] {
-      <Member name={name} lists={swap.lists} standing_of={@standing_of}/>
+      <Member name={name} swap={swap} standing_of={@standing_of}/>
     }
     if @shown < @names.size {
       <button on.click={@shows_all = true}>"Show all {@names.size}"</button>
@@ -26,21 +25,21 @@ pub view Waiting(swap: Swap, chosen: Text?) {
   </section>
 }
 
-view Member(name: Str, lists: Lists, standing_of: Map<Text, Standing>) {
-  live codes = lists.garments.keys().filter(code => lists.garments[code].owner == name)
+view Member(name: Str, swap: Swap, standing_of: Map<Text, Standing>) {
+  live codes = swap.lists.garments.keys().filter(code => swap.lists.garments[code].owner == name)
 
   <div class="member">
     <h3>{name}</h3>
     if @codes.is_empty() { <small class="muted">"Has listed no garments"</small> }
     for code in @codes {
-      title = lists.garments[code].title
+      title = swap.lists.garments[code].title
       <div class="garment">
         <Picture title={title}/>
         <div>
           <span>"{code}: {title}"</span>
           <small class="muted">{standing_of[code].explain()}</small>
-          if offers_for(code, lists, standing_of).first() is some(offer) {
-            other = lists.garments[offer]
+          if hint_for(code, swap) is some(offer) {
+            other = swap.lists.garments[offer]
             <small class="hint">
               "Ask about {offer} ({other.title}), which {other.owner} would give for it."
             </small>
