@@ -1,7 +1,7 @@
-import test_tabs { BrowserTab, css, open_tab }
+import test_tabs { css, open_tab }
 import ./page_helpers {
-  choose, figures, find_loops, locked, loops, open_swap, paste_again, press_yes, search_again,
-  to_tell, waiting_for, yeses, stages, three_members, wait_for_search, with_two_pairs,
+  choose, count_slips, figures, find_loops, locked, loops, open_swap, paste_again, press_yes,
+  search_again, to_tell, waiting_for, yeses, stages, three_members, wait_for_search, with_two_pairs,
 }
 
 with test_tabs
@@ -94,13 +94,6 @@ test "a double click that marks a loop as asked doesn't lock it" {
   tab = open_tab("/")
   tab.double_click("Mark as asked: Loop 1")
   expect stages(tab).first() == "Loop 1 Asked"
-}
-
-fn count_slips(tab: BrowserTab) -> Int {
-  tab.click("Slips")
-  count = tab.count(css(".slip"))
-  tab.click("Loops")
-  count
 }
 
 test "yeses are counted and taken back, the last one locks, and one Undo takes back both" {

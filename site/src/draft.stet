@@ -112,6 +112,14 @@ fn follow_no(wish: Wish) {
   }
 }
 
+// Edits are left as they are. But a saved draft that only repeats the lists in use isn't an edit,
+// and would look like one if it didn't gain the wish too.
+pub fn take_up_hint(code: Str, offer: Str) {
+  has_edits = @is_changed
+  desk.take_up_hint(code, offer)
+  if not has_edits { set_text(desk.swap.lists.text) }
+}
+
 // Undo doesn't add a wish to the edits, since she may have taken it out of them herself.
 pub fn undo() {
   before = copy desk.swap.lists

@@ -28,6 +28,13 @@ pub fn press_yes(tab: BrowserTab, member: Str, number: Int = 1) {
 
 pub fn figures(tab: BrowserTab) -> List<Text> { tab.texts(css(".figures dd")) }
 
+pub fn count_slips(tab: BrowserTab) -> Int {
+  tab.click("Slips")
+  count = tab.count(css(".slip"))
+  tab.click("Loops")
+  count
+}
+
 pub fn search_again(tab: BrowserTab) {
   tab.click("Search again")
   wait_for_search(tab)

@@ -1,4 +1,6 @@
 // The members who have no trade, with why not, and what might change that.
+import ./clicks { is_repeat }
+import ./draft
 import ./pictures { Picture }
 import ./standing { Standing, hint_for, standings }
 import ./summary { members_without_trade }
@@ -12,7 +14,7 @@ pub view Waiting(swap: Swap, chosen: Text?) {
   live shown = if @shows_all { @names.size } else { min(@names.size, first_shown) }
   live standing_of = standings(swap)
 
-  <section class="panel stack" id="waiting">
+  <section class="panel stack" id="waiting" tabindex="-1">
     <h2>
       if @names.is_empty() { "Everyone has a trade" } else { "No trade yet" }
     </h2>
@@ -43,6 +45,13 @@ view Member(name: Str, swap: Swap, standing_of: Map<Text, Standing>) {
             <small class="hint">
               "Ask about {offer} ({other.title}), which {other.owner} would give for it."
             </small>
+            <button
+              class="small"
+              aria-label="{name} would take it: {offer} for {code}"
+              on.click={if not is_repeat(event) { draft.take_up_hint(code, offer) }}
+            >
+              "{name} would take it"
+            </button>
           }
         </div>
       </div>
