@@ -1,11 +1,11 @@
 #!/usr/bin/env python3
 """Takes a swap of 1,000 garments through the built site in Chromium, with its real worker, and
 checks the slips against the lists that were pasted, before and after they're pasted again. Then it
-asks every loop, and checks Waiting for and To tell."""
+asks every loop, and checks Waiting for and To tell, and takes up some hints."""
 import collections, contextlib, functools, http.server, json, os, random, re, shutil
 import subprocess, tempfile, threading, time
 
-GARMENTS, MEMBERS, WISHES, LOCKS, NOES, ASKED_NOES = 1000, 400, 10, 10, 15, 3
+GARMENTS, MEMBERS, WISHES, LOCKS, NOES, ASKED_NOES, HINTS = 1000, 400, 10, 10, 15, 3, 5
 
 
 class Page:
@@ -187,6 +187,35 @@ def ask_everyone(page, lists, owners):
         page.find(f"#to-tell:not(:has(article:nth-of-type({len(held)})))")
 
 
+def take_up_hints(page, owners, wishes):
+    # With pairs only, most members have no trade, and nearly all of their garments have a hint.
+    page.click("[role=tab]:nth-of-type(2)")
+    select = page.find(".toolbar select")
+    page.run(f"{select}.value = '2'; {select}.dispatchEvent(new Event('change', {{bubbles: true}}))")
+    page.find(".cards:has(.loop):not(:has(li:nth-of-type(3)))")
+    page.find("button.primary:not([aria-busy=true])")
+    with timed("Showing every hint"):
+        page.click("#waiting > button")
+        page.find("#waiting:not(:has(> button))")
+    assert len(page.texts(".hint")) == len(page.texts(".hint + button")) > 500
+
+    before, taken = page.texts(".loop .code"), []
+    with timed(f"Taking up {HINTS} hints"):
+        for _ in range(HINTS):
+            label = page.run(f"{page.find('.hint + button')}.ariaLabel")
+            offer, code = re.findall(r"G\d+", label)
+            assert code in wishes[offer] and offer not in wishes[code]
+            page.click(".hint + button")
+            page.find(f".asked [aria-label='Withdraw {code}']")
+            taken += [code, offer]
+    assert page.texts(".loop .code") == before + taken
+    assert page.texts(".asked [aria-pressed=true]") == [owners[code] for code in taken[::2]]
+    page.click("[role=tab]")
+    lists = page.run(f"{page.find('#lists')}.value")
+    for code, offer in zip(taken[::2], taken[1::2]):
+        assert re.search(f"^{code}: .*, {offer}$", lists, re.MULTILINE)
+
+
 def main():
     rng = random.Random(1)
     owners = {f"G{number}": f"Member {rng.randrange(MEMBERS)}" for number in range(GARMENTS)}
@@ -217,6 +246,7 @@ def main():
         check_slips(page, owners, wishes)
         assert set(page.texts(".address")) == {"1 New Road"}
         ask_everyone(page, write_lists(owners, wishes), owners)
+        take_up_hints(page, owners, wishes)
 
 
 if __name__ == "__main__":
