@@ -28,14 +28,16 @@ Work is saved as you go. Undo reaches back 100 changes, until the page is reload
 
 ## The rules
 
-These are **proved**, in site/src/lists.stet, noes.stet, swap.stet, dissolved.stet and parcels.stet, for any lists and whatever the search suggests. The proofs begin with the lists as they were read, and end with the parcels that the slips are drawn from.
+These are **proved**, in site/src/lists.stet, noes.stet, swap.stet, dissolved.stet, standing.stet and parcels.stet, for any lists and whatever the search suggests. The proofs begin with the lists as they were read, and end with the parcels that the slips are drawn from.
 
 - A member gives up a garment only in return for one that they accepted for it.
 - Every garment is in at most one loop, and in at most one parcel.
 - Everyone sends exactly as many parcels as they receive.
 - A withdrawal dissolves its whole loop and leaves every other loop as it was. A withdrawn garment is in no loop or parcel.
 - A search is offered just the garments that aren't withdrawn or in an asked or locked loop. Taking in its results leaves every asked or locked loop alone, with its yeses, and takes each loop that keeps these rules and shares no garment with one of those or another result.
-- Unless it's locked by hand, a loop locks only when each of its members has said yes to that very loop. Recording the last yes does lock it. A yes is added only by recording it, to that loop alone, so a new loop has none.
+- Unless it's locked by hand, a loop locks only when each of its members has said yes to that very loop. Recording the last yes does lock it. A yes is added only by recording it or by taking up a hint, and to that loop alone, so a loop that a search finds has none.
+- Taking up a hint adds that one wish, last among its garment's, and one asked pair under the next number, with only that member's yes. Every other wish and loop stays as it was, and so do the noes, the withdrawals and To tell. That one Undo takes it all back, and Redo brings it back, is only tested.
+- A garment has a hint just if another member's garment accepts it, neither is withdrawn or in a loop, and its owner hasn't already accepted or refused that trade. Such a hint can always be taken up, and trying any other changes nothing.
 - Each asked or locked loop that a no, a withdrawal, new lists or calling off dissolves goes on the end of To tell, with that reason, and its members and garments as they were. Nothing else goes on it, and only marking a loop as told takes that loop off. What Undo, Redo and *New swap* do to it is only tested.
 - Calling off dissolves just that loop, only if it's asked, and removes no wish.
 - A no removes that one wish and no other, and leaves every locked loop alone. It dissolves only the loop with that trade, though the search that follows may replace other proposed loops.
@@ -57,7 +59,7 @@ A saved swap is **checked as it's loaded**, and refused if a loop has an unaccep
 These are **only tested**:
 
 - Reading the pasted text. Drawn lists and spreadsheets have to read back as they were written, and drawn lines that are run together or qualify "accepts" have to be refused.
-- That after a no, or new lists that hold a refused wish, the lists' text says the same as the wishes that are in use. Also that unused edits lose the wish at a no.
+- That after a no, a hint that's taken up, or new lists that hold a refused wish, the lists' text says the same as the wishes that are in use. Also that unused edits lose the wish at a no, and are left alone by a hint.
 - That the search finds loops, and good ones, within the longest allowed, and counts the members of asked loops as having a trade.
 - Who is under Waiting for. That and To tell are compared with a hand-kept tally after drawn steps.
 - The question before an asked loop is locked by hand, and that the messages have no addresses and don't say why a loop is off.
