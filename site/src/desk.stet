@@ -187,7 +187,10 @@ pub fn take_back_yes(parcel: Parcel) {
 }
 
 pub fn take_up_hint(code: Str, offer: Str) {
-  change("taking up the hint about {offer} for {code}", saved => saved.swap.take_up_hint(code, offer))
+  change(
+    "taking up the hint about {offer} for {code}",
+    saved => saved.swap.take_up_hint(code, offer),
+  )
   if @swap.circle_with(code) is some(number) and @swap.circles[number].codes == [code, offer] {
     other = @swap.lists.garments[offer].owner
     toasts.show("Loop {number} pairs {code} with {offer}, and is waiting for {other}.")

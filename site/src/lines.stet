@@ -117,7 +117,10 @@ pub fn without_wishes(text: Str, unwanted: [Wish]) -> Text {
 pub fn with_wish(text: Str, wish: Wish) -> Text {
   lines = text.split('\n').list().map(line => match read_line(line) {
     :offer(offer) if offer.code == wish.given => {
-      if offer.accepts.is_empty() { return write_offer(Offer { ..offer, accepts: [wish.received] }) }
+      if offer.accepts.is_empty() {
+        return write_offer(Offer { ..offer, accepts: [wish.received] })
+      }
+
       typed = unicode.split_suffix_where(line, c => not is_code_char(c)).0
       "{typed}, {wish.received}"
     }

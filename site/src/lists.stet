@@ -112,7 +112,8 @@ pub spec fn gains_just(after: Lists, before: Lists, wish: Wish) -> Bool {
     and every code, was in before.garments {
       after.garments.get(code) is some(now)
         and (now.owner, now.title) == (was.owner, was.title)
-        and now.accepts == if code == wish.given { was.accepts + [wish.received] } else { was.accepts }
+        and now.accepts
+          == if code == wish.given { was.accepts + [wish.received] } else { was.accepts }
     }
 }
 
