@@ -37,7 +37,7 @@ These are **proved**, in site/src/lists.stet, noes.stet, swap.stet, dissolved.st
 - A search is offered just the garments that aren't withdrawn or in an asked or locked loop. Taking in its results leaves every asked or locked loop alone, with its yeses, and takes each loop that keeps these rules and shares no garment with one of those or another result.
 - Unless it's locked by hand, a loop locks only when each of its members has said yes to that very loop. Recording the last yes does lock it. A yes is added only by recording it or by taking up a hint, and to that loop alone, so a loop that a search finds has none.
 - Taking up a hint adds that one wish, last among its garment's, and one asked pair under the next number, with only that member's yes. Every other wish and loop stays as it was, and so do the noes, the withdrawals and To tell. That one Undo takes it all back, and Redo brings it back, is only tested.
-- A garment has a hint just if another member's garment accepts it, neither is withdrawn or in a loop, and its owner hasn't already accepted or refused that trade. Such a hint can always be taken up, and trying any other changes nothing.
+- A hint is found for a garment just if another member's garment accepts it, neither is withdrawn or in a loop, and its owner hasn't already accepted or refused that trade. Such a hint can always be taken up, and trying any other changes nothing. Showing them for the members with no trade is only tested.
 - Each asked or locked loop that a no, a withdrawal, new lists or calling off dissolves goes on the end of To tell, with that reason, and its members and garments as they were. Nothing else goes on it, and only marking a loop as told takes that loop off. What Undo, Redo and *New swap* do to it is only tested.
 - Calling off dissolves just that loop, only if it's asked, and removes no wish.
 - A no removes that one wish and no other, and leaves every locked loop alone. It dissolves only the loop with that trade, though the search that follows may replace other proposed loops.
