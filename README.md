@@ -24,47 +24,70 @@ A first visit shows a made-up swap to try.
 5. **Garments.** See where each garment stands, withdraw it, or put it back.
 6. **Slips.** Print a slip for each garment in a locked loop.
 
-Work is saved as you go. Undo reaches back 100 changes, until the page is reloaded or another tab changes the swap. The search that follows a no or new lists is a change of its own, so it's undone first. Undo doesn't cover edits to the lists that aren't in use yet, so it can't bring those back after *Discard edits* or *New swap*.
+Work is saved as you go. Undo reaches back 100 changes, until the page is reloaded or another tab changes the swap. The search that follows a no or new lists is a change of its own, so it's undone first, even before a hint that was taken up while it ran. Undo doesn't cover edits to the lists that aren't in use yet, so it can't bring those back after *Discard edits* or *New swap*.
 
 ## The rules
 
-These are **proved**, in site/src/lists.stet, noes.stet, swap.stet, dissolved.stet, standing.stet and parcels.stet, for any lists and whatever the search suggests. The proofs begin with the lists as they were read, and end with the parcels that the slips are drawn from.
+The five groups of rules below are **proved**, in site/src/lists.stet, noes.stet, swap.stet, dissolved.stet, standing.stet and parcels.stet, for any lists and whatever the search suggests. They share two gaps:
+
+- The proofs begin with the lists in use, as they were read, and end with the parcels that the slips are drawn from. They say nothing of the lists' text, or of edits that aren't in use yet.
+- Undo, Redo, *New swap* and a reload each put a whole swap in place. The rules for trades still hold after them, but what they do to loops, numbers, yeses, noes, withdrawals and To tell is only tested. Undo and Redo can take away an asked or locked loop with no question, and without putting it on To tell.
+
+**Trades**
 
 - A member gives up a garment only in return for one that they accepted for it.
 - Every garment is in at most one loop, and in at most one parcel.
 - Everyone sends exactly as many parcels as they receive.
-- A withdrawal dissolves its whole loop and leaves every other loop as it was. A withdrawn garment is in no loop or parcel.
-- A search is offered just the garments that aren't withdrawn or in an asked or locked loop. Taking in its results leaves every asked or locked loop alone, with its yeses, and takes each loop that keeps these rules and shares no garment with one of those or another result.
-- Unless it's locked by hand, a loop locks only when each of its members has said yes to that very loop. Recording the last yes does lock it. A yes is added only by recording it or by taking up a hint, and to that loop alone, so a loop that a search finds has none.
-- Taking up a hint adds that one wish, last among its garment's, and one asked pair under the next number, with only that member's yes. Every other wish and loop stays as it was, and so do the noes, the withdrawals and To tell. That one Undo takes it all back, and Redo brings it back, is only tested.
-- A hint is found for a garment just if another member's garment accepts it, neither is withdrawn or in a loop, and its owner hasn't already accepted or refused that trade. Such a hint can always be taken up, and trying any other changes nothing. Showing them for the members with no trade is only tested.
-- Each asked or locked loop that a no, a withdrawal, new lists or calling off dissolves goes on the end of To tell, with that reason, and its members and garments as they were. Nothing else goes on it, and only marking a loop as told takes that loop off. What Undo, Redo and *New swap* do to it is only tested.
-- Calling off dissolves just that loop, only if it's asked, and removes no wish.
-- A no removes that one wish and no other, and leaves every locked loop alone. It dissolves only the loop with that trade, though the search that follows may replace other proposed loops.
-- While a no stands, no loop or parcel has that trade. Of the changes to a swap, only taking it back or new lists that lack one of its garments can end it. That it outlasts a reload, and what Undo, Redo and *New swap* do to it, are only tested.
-- In new lists, a no stays with its codes, and also follows a garment that has only changed its code. The wishes that it's about are left out, and no others.
-- Taking a no back lets that wish count in the pasted lists. It adds no wish and changes no loop, and a refused trade of other garments stays refused.
-- Marking as asked, taking back a yes, locking, unlocking, proposing and putting back change nothing else.
-- New lists dissolve just the loops that they change, as described below, and add none. A search follows them too.
-- In new lists, a withdrawn code stays withdrawn, and so does a withdrawn garment that has only changed its code. Nothing else is withdrawn.
-- Within a swap, a loop's number isn't given to another loop. That Undo and Redo keep to this is only tested.
 - There's a parcel to mail for every garment in a locked loop, and for no other.
+- No loop or parcel has a withdrawn garment, or a trade whose no still stands.
 
-**A locked loop is dissolved, or an address on its slips changed or removed, only after a yes.** That's **checked on every change**, in desk.stet, against the loops and addresses that the organizer was asked about. So a loop that another tab locks while the question is open stays as it is, and the change is refused. It's proved that this check lets no other locked loop go and no other such address change, and, in app.stet, that no button can name either to it without a yes to that question. Adding an address that was missing needs no yes. The compiler checks that nothing else saves the swap, apart from Undo and Redo, which don't ask. That the questions' words name the right loops, members and addresses is only tested, and claims about a page rest on Stet's experimental model of one.
+**Loops**
 
-**New lists or a new swap dissolve an asked loop only after the organizer agrees.** That's **checked on every change** in the same way, so it's refused if another tab asks such a loop, or changes its yeses, while the question is open.
+- A search may use any garment that isn't withdrawn or in an asked or locked loop. It leaves those loops alone, with their yeses. Each loop that it finds is proposed, unless it breaks a rule or shares a garment with another.
+- A loop locks when the last of its members says yes to that very loop, and otherwise only by hand.
+- A yes is added only by recording it or by taking up a hint, and to that loop alone. A loop that a search finds has none.
+- A withdrawal dissolves its whole loop, and leaves every other loop as it was.
+- Calling off dissolves just that loop, only if it's asked, and removes no wish.
+- Marking as asked, taking back a yes, locking, unlocking and putting a garment back change nothing else.
+- Within a swap, a loop's number is never given to another loop.
+- An asked or locked loop that's dissolved goes on the end of To tell, with the reason, and its members and garments as they were. Nothing else goes on it, and a loop stays there until it's marked as told.
+
+**Hints**
+
+- A garment has a hint when another member would give something for it that its owner has neither accepted nor refused, and neither garment is withdrawn or in a loop. Otherwise it has none. Showing the hints for the members with no trade is only tested.
+- Every hint can be taken up. One that no longer holds changes nothing.
+- Taking up a hint adds one wish, last among its garment's, and one asked pair under the next number, with only that member's yes. Every other wish and loop stays as it was, and so do the noes, the withdrawals and To tell.
+
+**Noes**
+
+- A no removes just that wish from the lists in use, and dissolves just the loop with that trade. It can't be recorded while that loop is locked. The search that follows may replace other proposed loops.
+- A no stands until it's taken back, or new lists lack one of its garments.
+- Taking a no back lets that wish count in the pasted lists. It adds no wish and changes no loop, and a refused trade of other garments stays refused.
+
+**New lists**
+
+- New lists keep a loop unless one of its garments has gone, has a new code, owner or description, or no longer accepts what it was getting. They add no loop, though a search follows them.
+- A withdrawal or a no stays with its codes, even if they now mean other garments. It also follows a garment to a new code, going by its owner and description. So if a member has two garments described alike and both change codes, it applies to both.
+- Apart from that, new lists withdraw nothing, and have every wish that was read from them.
+
+These are **checked on every change**, in desk.stet:
+
+- A locked loop is dissolved, or an address on its slips is changed or removed, only after the organizer agrees. Adding a missing address asks no question. Nor does unlocking, which ends this protection.
+- New lists or a new swap dissolve an asked loop only after she agrees.
+
+Her answer covers only the loops and addresses that she was asked about. So if another tab locks, asks or answers a loop that would go while the question is open, the change is refused. It's proved that the check lets nothing else through, and that no button can skip the question, though that proof rests on Stet's experimental model of a page. The compiler checks that nothing else saves the swap, apart from Undo and Redo. That the questions name the right loops, members and addresses is only tested.
 
 A saved swap is **checked as it's loaded**, and refused if a loop has an unaccepted or refused trade, another loop's garment or a withdrawn one.
 
 These are **only tested**:
 
 - Reading the pasted text. Drawn lists and spreadsheets have to read back as they were written, and drawn lines that are run together or qualify "accepts" have to be refused.
-- That after a no, a hint that's taken up, or new lists that hold a refused wish, the lists' text says the same as the wishes that are in use. Also that unused edits lose the wish at a no, and are left alone by a hint.
+- That after a no, a hint that's taken up, or new lists that hold a refused wish, the lists' text says the same as the wishes that are in use. Also that unused edits are left alone by a hint, and lose the wish at a no. That goes by its codes, so renumbered edits can lose someone else's wish, as REVIEWS.md shows.
 - That the search finds loops, and good ones, within the longest allowed, and counts the members of asked loops as having a trade.
 - Who is under Waiting for. That and To tell are compared with a hand-kept tally after drawn steps.
 - The question before an asked loop is locked by hand, and that the messages have no addresses and don't say why a loop is off.
 - The reasons given for an unmatched garment.
-- Saving, also when storage is nearly full, and Undo.
+- Saving, also when storage is nearly full.
 - All that the page draws, and which change each button makes. The slips are compared with drawn lists after locks, noes and withdrawals in two tabs.
 
 ## Limits
@@ -91,7 +114,7 @@ These are **only tested**:
 - **Calling a loop off starts no search,** and nor does a withdrawal. The page says when one might help.
 - **On the rings and the hoop,** members whose first names look the same get an initial, or more of their names if that isn't enough, or at last a number. That goes by the whole swap, so a member looks the same on every card.
 - **A loop has two to six members,** each once. The limit starts at four.
-- **Editing the lists** keeps a loop unless one of its garments has gone, has a new owner or description, or no longer accepts what it was getting. The page asks before that dissolves an asked or a locked loop, and a loop that's kept keeps its yeses. A garment stays withdrawn if it keeps its code, or its owner and description. One that's taken off the lists and added again later is on offer.
+- **Editing the lists** asks before it dissolves an asked or a locked loop, and a loop that's kept keeps its yeses. A garment stays withdrawn if it keeps its code, or its owner and description. One that's taken off the lists and added again later is on offer.
 - **A refused wish comes out of the lists' text** when they're used. To take the no back later, paste or type the wish again, and its notice returns. Taking it back is saved at once, even if the edits are then discarded.
 - **Any difference in an address counts as a change,** even a comma in place of a line break, which the question shows as "/". If new lists would also dissolve a locked loop, that's asked first.
 - **A line that could be misread** has to be mended before the lists are used. That includes two lines run together, two garments on one line, an address between a member's garments, and "accepts" after anything but a punctuation mark or a garment's name, as in "Coat; never accepts B1". A wish for an unlisted garment is left out, with a warning.
