@@ -1,6 +1,6 @@
-import test_tabs { BrowserTab, css }
+import test_tabs { css }
 import ./page_helpers {
-  after_adas_no, find_loops, loops, paste_again, three_members, wait_for_search,
+  after_adas_no, find_loops, loops, notices, paste_again, three_members, wait_for_search,
 }
 
 with test_tabs
@@ -17,8 +17,6 @@ const rows_with_dev = """
   """
 
 const notice = "Ada refused C1 for A1, so that wish is left out."
-
-fn notices(tab: BrowserTab) -> List<Text> { tab.texts(css(".refusals p")) }
 
 test "a no outlasts a reload, and lists or a spreadsheet that still have the wish" {
   set_time_limit(120s)

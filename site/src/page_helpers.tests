@@ -127,3 +127,6 @@ pub fn find_loops(tab: BrowserTab) {
   tab.click("Find loops")
   wait_for_search(tab)
 }
+
+// Returns what the Lists screen says of refused wishes.
+pub fn notices(tab: BrowserTab) -> List<Text> { tab.texts(css(".refusals p")) }

@@ -1,0 +1,121 @@
+// What the page does with withdrawals and noes when new lists change the codes.
+import test_tabs { BrowserTab, css }
+import ./page_helpers {
+  choose, find_loops, locked, loops, notices, open_swap, paste_again, to_tell, wait_for_search,
+}
+
+with test_tabs
+
+fn still_withdrawn(tab: BrowserTab) -> List<Text> {
+  tab.texts(css("aside p")).filter(text => text.starts_with("Still withdrawn"))
+}
+
+fn record_adas_no(tab: BrowserTab) {
+  choose(tab, 1, "Ada said no")
+  wait_for_search(tab)
+}
+
+const t_shirt_rows = """
+  Member: Ada
+  1: T-shirt; accepts nothing
+  2: T-shirt; accepts 3
+  Member: Ben
+  3: Boots; accepts 2
+  """
+
+const t_shirt_rows_with_abe = """
+  Member: Abe
+  1: Hat; accepts nothing
+  Member: Ada
+  2: T-shirt; accepts nothing
+  3: T-shirt; accepts 4
+  Member: Ben
+  4: Boots; accepts 3
+  """
+
+test "when two alike move down a row, a withdrawal of one applies to both" {
+  set_time_limit(120s)
+  tab = open_swap(t_shirt_rows)
+  tab.click("Withdraw 2")
+  paste_again(tab, t_shirt_rows_with_abe)
+  expect still_withdrawn(tab) == ["Still withdrawn: 2, 3."]
+  find_loops(tab)
+  expect loops(tab).is_empty()
+}
+
+test "when two alike move down a row, a refused trade stays refused" {
+  set_time_limit(120s)
+  tab = open_swap(t_shirt_rows)
+  record_adas_no(tab)
+  paste_again(tab, t_shirt_rows_with_abe)
+  expect notices(tab) == ["Ada refused 4 for 3, so that wish is left out."]
+  find_loops(tab)
+  expect loops(tab).is_empty()
+}
+
+const two_t_shirts = """
+  Member: Ada
+  A1: T-shirt; accepts B1
+  A2: T-shirt; accepts B1
+  Member: Ben
+  B1: Boots; accepts A1
+  """
+
+const second_is_wanted = two_t_shirts.replace("accepts A1", "accepts A2")
+
+fn lock_one_and_withdraw_the_other() -> BrowserTab {
+  tab = open_swap(second_is_wanted)
+  tab.click("Lock Loop 1")
+  tab.click("Garments")
+  tab.click("Withdraw A1")
+  tab
+}
+
+test "taking a withdrawn garment off the lists leaves one just like it alone" {
+  set_time_limit(120s)
+  tab = lock_one_and_withdraw_the_other()
+  paste_again(tab, second_is_wanted.replace("A1: T-shirt; accepts B1\n", ""))
+  expect still_withdrawn(tab).is_empty()
+  find_loops(tab)
+  expect locked(tab) == ["Loop 1"] and loops(tab) == ["A2 B1"]
+}
+
+test "a locked loop that a spreading withdrawal rules out is dissolved only after a yes" {
+  set_time_limit(120s)
+  tab = lock_one_and_withdraw_the_other()
+  paste_again(tab, second_is_wanted.replace("A1", "A7"))
+  tab.click("Find loops")
+  expect tab.has_text(css("dialog"), "Dissolve 1 locked loop?")
+  if each(true, false) {
+    tab.click("Use the new lists")
+    wait_for_search(tab)
+    expect loops(tab).is_empty() and to_tell(tab) == ["Loop 1: New lists changed it."]
+    tab.click("Garments")
+    expect tab.is_visible("Put back A7") and tab.is_visible("Put back A2")
+  } else {
+    tab.click("Cancel")
+    tab.click("Loops")
+    expect locked(tab) == ["Loop 1"] and to_tell(tab).is_empty()
+  }
+}
+
+// Ada refuses the boots for A1, and is then asked about them for A2.
+fn refuse_one_and_ask_about_the_other() -> BrowserTab {
+  tab = open_swap(two_t_shirts)
+  record_adas_no(tab)
+  paste_again(tab, second_is_wanted)
+  find_loops(tab)
+  tab.click("Mark all as asked")
+  tab
+}
+
+test "an asked loop that a spreading no rules out is dissolved only after a yes" {
+  set_time_limit(120s)
+  tab = refuse_one_and_ask_about_the_other()
+  paste_again(tab, second_is_wanted.replace("A1", "A7"))
+  tab.click("Find loops")
+  expect tab.has_text(css("dialog"), "Dissolve 1 asked loop?")
+  tab.click("Use the new lists")
+  wait_for_search(tab)
+  expect loops(tab).is_empty() and to_tell(tab) == ["Loop 2: New lists changed it."]
+}
