@@ -1,5 +1,6 @@
 // A member's no to a trade, and which wishes it's about in other lists.
 import ./lists { Lists, Wish }
+import ./recoding { is_alike }
 
 // The codes are those of the lists in use. Like a withdrawal, a no follows a garment that's given
 // another code, and also stays with the old one, unless the organizer has taken that part back.
@@ -50,10 +51,4 @@ spec fn has_moved(from: Str, to: Str, before: Lists, after: Lists) -> Bool {
 pub spec fn is_same_trade(wish: Wish, lists: Lists, other: Wish, other_lists: Lists) -> Bool {
   is_alike(wish.given, lists, other.given, other_lists)
     and is_alike(wish.received, lists, other.received, other_lists)
-}
-
-spec fn is_alike(code: Str, lists: Lists, other: Str, other_lists: Lists) -> Bool {
-  lists.garments.get(code) is some(ours)
-    and other_lists.garments.get(other) is some(theirs)
-    and (ours.owner, ours.title) == (theirs.owner, theirs.title)
 }

@@ -4,6 +4,7 @@ import json { Json }
 import ./dissolved { Dissolved, Reason, dissolved_between, is_loss }
 import ./lists { Lists, Wish, gains_just, lacks_just, previous_place }
 import ./noes { No, is_about, is_same_trade }
+import ./recoding { may_be }
 
 pub data Circle {
   codes: List<Text>,
@@ -603,13 +604,16 @@ pub fn Swap.replace_lists(edit self, lists: Lists) {
   // An edit never puts a withdrawn garment back on offer.
   claim every code in old @withdrawn { @withdrawn.has(code) or not lists.garments.has(code) }
 
-  // That holds under another code too, unless the member has two alike and this is the other.
+  // Whichever garments may be the ones that were withdrawn or refused, they still are.
   claim every code in old @withdrawn {
-    if (old @lists).garments.get(code) is some(was) and not (old @lists).agrees_on(lists, code) {
-      every other, now in lists.garments {
-        (now.owner, now.title) != (was.owner, was.title)
-          or @withdrawn.has(other)
-          or (old @lists).agrees_on(lists, other)
+    every other: Text { if may_be(code, old @lists, other, lists) { @withdrawn.has(other) } }
+  }
+
+  claim every no in old @noes {
+    every wish: Wish {
+      if may_be(no.wish.given, old @lists, wish.given, lists)
+          and may_be(no.wish.received, old @lists, wish.received, lists) {
+        @noes.has(No { wish })
       }
     }
   }

@@ -1,0 +1,22 @@
+// Which garments in new lists are those of the earlier ones, when their codes may have changed.
+import ./lists { Lists }
+
+// Whether `to` in `after` may be the garment that was `from` in `before`. A member's garments that
+// are described alike are told apart by their codes, unless they both lose a code and gain one.
+pub spec fn may_be(from: Str, before: Lists, to: Str, after: Lists) -> Bool {
+  is_alike(from, before, to, after)
+    and (from == to or (loses_a_code(from, before, after) and loses_a_code(to, after, before)))
+}
+
+// Whether a garment like this one has a code in `lists` that none like it has in `other_lists`.
+spec fn loses_a_code(code: Str, lists: Lists, other_lists: Lists) -> Bool {
+  any lost, _ in lists.garments {
+    is_alike(code, lists, lost, lists) and not is_alike(code, lists, lost, other_lists)
+  }
+}
+
+pub spec fn is_alike(code: Str, lists: Lists, other: Str, other_lists: Lists) -> Bool {
+  lists.garments.get(code) is some(ours)
+    and other_lists.garments.get(other) is some(theirs)
+    and (ours.owner, ours.title) == (theirs.owner, theirs.title)
+}
