@@ -6,11 +6,12 @@ import widgets/toasts
 import ./consent { ask, ask_about_moves, moves_between, no_consent }
 import ./desk
 import ./lines { without_wishes }
-import ./lists { Wish }
+import ./lists { Lists, Wish }
 import ./parcels { Parcel }
 import ./reading { read_lists }
 import ./screens
-import ./summary { all_loop_names, broken_by, locked_numbers, numbers_at }
+import ./summary { all_loop_names, locked_numbers, lost_between, numbers_at }
+import ./swap { Swap }
 
 data Edits { text: Text? = none }
 Edits is Json
@@ -48,7 +49,9 @@ pub action find_loops() {
 
   if @reading.error_count() > 0 { return }
   lists = copy @reading.lists
-  (locked, asked) = (broken_by(desk.swap, lists, :locked), broken_by(desk.swap, lists, :asked))
+  after = swap_with(lists)
+  locked = lost_between(desk.swap, after, :locked)
+  asked = lost_between(desk.swap, after, :asked)
   var consent = no_consent
   if not (locked.is_empty() and asked.is_empty()) {
     (title, detail) = dissolving_question(locked, asked)
@@ -56,9 +59,8 @@ pub action find_loops() {
       await ask(copy desk.swap, locked + asked, title, detail, "Use the new lists") else return
   }
 
-  var after = copy desk.swap
-  after.replace_lists(lists)
-  moves = moves_between(desk.swap, after)
+  // Another tab may have changed the swap while that question was open.
+  moves = moves_between(desk.swap, swap_with(lists))
   if not moves.is_empty() { consent = await ask_about_moves(consent, moves) else return }
 
   // Another tab may have changed the edits meanwhile, and using these lists would lose that.
@@ -69,6 +71,12 @@ pub action find_loops() {
   if not desk.use_lists(lists, consent) { return }
   save(desk.swap.lists.text)
   screens.show(:loops)
+}
+
+fn swap_with(lists: Lists) -> Swap {
+  var swap = copy desk.swap
+  swap.replace_lists(lists)
+  swap
 }
 
 // Returns its title and its text, which names every loop however many there are.

@@ -137,14 +137,3 @@ pub fn Lists.agrees_on(self, other: Lists, code: Str) -> Bool {
   theirs = other.garments.get(code) else return false
   ours.owner == theirs.owner and ours.title == theirs.title
 }
-
-// Whether another version of the lists has moved a garment from one code to another. If a member
-// has two alike, one that has kept its code hasn't moved.
-pub fn Lists.is_recoded(self, other: Lists, from: Str, to: Str) -> Bool {
-  ours = @garments.get(from) else return false
-  theirs = other.garments.get(to) else return false
-  ours.owner == theirs.owner
-    and ours.title == theirs.title
-    and not @agrees_on(other, from)
-    and not @agrees_on(other, to)
-}

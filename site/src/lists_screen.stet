@@ -86,7 +86,7 @@ view SpreadsheetOffer(sheet: Sheet) {
 view Verdict() {
   live lists = draft.reading.lists
   live errors = draft.reading.error_count()
-  live withdrawn = @lists.garments.keys().filter(code => desk.swap.stays_withdrawn(code, @lists))
+  live withdrawn = desk.swap.withdrawn_in(@lists)
 
   <section class="panel stack">
     <h2>

@@ -1,6 +1,6 @@
 // A member's no to a trade, and which wishes it's about in other lists.
 import ./lists { Lists, Wish }
-import ./recoding { is_alike }
+import ./recoding { counterparts, is_alike, may_be }
 
 // The codes are those of the lists in use. Like a withdrawal, a no follows a garment that's given
 // another code, and also stays with the old one, unless the organizer has taken that part back.
@@ -22,9 +22,11 @@ fn No.codes_for(self, code: Str, before: Lists, after: Lists) -> List<Text> {
     result.has(other) == leads_to(self, code, other, before, after)
   }
 
-  if before.agrees_on(after, code) { return [code] }
-  var codes = after.garments.keys().filter(other => before.is_recoded(after, code, other))
-  if after.garments.has(code) and (@keeps_old_codes or codes.is_empty()) { codes.push(code) }
+  var codes = counterparts(code, before, after)
+  if after.garments.has(code) and not codes.has(code) and (@keeps_old_codes or codes.is_empty()) {
+    codes.push(code)
+  }
+
   codes
 }
 
@@ -34,17 +36,11 @@ pub spec fn is_about(no: No, wish: Wish, before: Lists, after: Lists) -> Bool {
 }
 
 spec fn leads_to(no: No, code: Str, other: Str, before: Lists, after: Lists) -> Bool {
-  if other != code { return has_moved(code, other, before, after) }
-  after.garments.has(code)
-    and (no.keeps_old_codes
-      or not any to, _ in after.garments { has_moved(code, to, before, after) })
-}
-
-// If a member has two garments alike, one that has kept its code hasn't moved.
-spec fn has_moved(from: Str, to: Str, before: Lists, after: Lists) -> Bool {
-  is_alike(from, before, to, after)
-    and not is_alike(from, before, from, after)
-    and not is_alike(to, before, to, after)
+  may_be(code, before, other, after)
+    or (other == code
+      and after.garments.has(code)
+      and (no.keeps_old_codes
+        or not any to, _ in after.garments { may_be(code, before, to, after) }))
 }
 
 // Whether two wishes name the same garments, going by their owners and descriptions.

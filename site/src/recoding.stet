@@ -1,5 +1,27 @@
 // Which garments in new lists are those of the earlier ones, when their codes may have changed.
-import ./lists { Lists }
+import ./lists { Garment, Lists }
+
+// Returns the codes in `other_lists` that may belong to the garment that has `code` in `lists`.
+pub fn counterparts(code: Str, lists: Lists, other_lists: Lists) -> List<Text> {
+  claim every other: Text { result.has(other) == may_be(code, lists, other, other_lists) }
+
+  garment = lists.garments.get(code) else return []
+  (ours, theirs) = (codes_like(garment, lists), codes_like(garment, other_lists))
+  if are_reshuffled(ours, theirs) { theirs } else { theirs.filter(other => other == code) }
+}
+
+fn codes_like(garment: Garment, lists: Lists) -> List<Text> {
+  var codes = List<Text>()
+  for code, other in lists.garments {
+    if other.owner == garment.owner and other.title == garment.title { codes.push(code) }
+  }
+
+  codes
+}
+
+fn are_reshuffled(codes: [Text], others: [Text]) -> Bool {
+  codes.any(code => not others.has(code)) and others.any(other => not codes.has(other))
+}
 
 // Whether `to` in `after` may be the garment that was `from` in `before`. A member's garments that
 // are described alike are told apart by their codes, unless they both lose a code and gain one.

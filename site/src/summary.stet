@@ -1,5 +1,4 @@
 // The figures that say how a swap is going.
-import ./lists { Lists }
 import ./swap { Stage, Swap }
 
 const max_names = 10
@@ -25,8 +24,8 @@ pub fn numbers_with(swap: Swap, member: Str) -> List<Int> {
   })
 }
 
-pub fn broken_by(swap: Swap, lists: Lists, stage: Stage) -> List<Int> {
-  numbers_at(swap, stage).filter(number => not swap.would_keep(swap.circles[number], lists))
+pub fn lost_between(before: Swap, after: Swap, stage: Stage) -> List<Int> {
+  numbers_at(before, stage).filter(number => not after.circles.has(number))
 }
 
 pub fn all_loop_names(numbers: [Int]) -> Text { numbers.map(number => "Loop {number}").join(", ") }

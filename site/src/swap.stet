@@ -4,7 +4,7 @@ import json { Json }
 import ./dissolved { Dissolved, Reason, dissolved_between, is_loss }
 import ./lists { Lists, Wish, gains_just, lacks_just, previous_place }
 import ./noes { No, is_about, is_same_trade }
-import ./recoding { may_be }
+import ./recoding { counterparts, is_alike, may_be }
 
 pub data Circle {
   codes: List<Text>,
@@ -507,22 +507,11 @@ proof fn outlasts_wishes(circle: Circle, before: Lists, after: Lists, unwanted: 
   claim after.allows(circle.codes)
 }
 
-// Members agree to particular garments, so a circle doesn't outlast a change to what a code means.
-pub fn Swap.would_keep(self, circle: Circle, lists: Lists) -> Bool {
-  claim result
-    == (lists.allows(circle.codes) and every code in circle.codes {
-      @lists.garments.get(code) is some(was)
-        and lists.garments.get(code) is some(now)
-        and (now.owner, now.title) == (was.owner, was.title)
-    })
-
-  lists.allows(circle.codes) and circle.codes.all(code => @lists.agrees_on(lists, code))
-}
-
-// A withdrawal stays with its code, and also follows its garment if that's given another.
-pub fn Swap.stays_withdrawn(self, code: Str, lists: Lists) -> Bool {
-  lists.garments.has(code)
-    and (@withdrawn.has(code) or @withdrawn.any(was => @lists.is_recoded(lists, was, code)))
+// Returns the codes that would be withdrawn in these lists. A withdrawal stays with its code, and
+// also follows its garment if that's given another.
+pub fn Swap.withdrawn_in(self, lists: Lists) -> List<Text> {
+  followed = Set.of(@withdrawn.keys().flat_map(code => counterparts(code, @lists, lists)))
+  lists.garments.keys().filter(code => @withdrawn.has(code) or followed.has(code))
 }
 
 // Returns what the noes would refuse in these lists, whether or not anyone lists it there.
@@ -597,8 +586,16 @@ pub fn Swap.replace_lists(edit self, lists: Lists) {
     }
   }
 
+  // Members agree to particular garments, so a circle doesn't outlast a change to what a code
+  // means. Nor does it outlast a withdrawal or a no that has spread to it. Every other circle
+  // stays.
   claim every number, circle in old @circles {
-    @circles.get(number) == if (old self).would_keep(circle, lists) { some(circle) } else { none }
+    is_kept = lists.allows(circle.codes)
+      and (every code in circle.codes {
+        is_alike(code, old @lists, code, lists) and not @withdrawn.has(code)
+      })
+      and every no in @noes { not circle.trades(no.wish.given, no.wish.received) }
+    @circles.get(number) == if is_kept { some(circle) } else { none }
   }
 
   // An edit never puts a withdrawn garment back on offer.
@@ -606,7 +603,9 @@ pub fn Swap.replace_lists(edit self, lists: Lists) {
 
   // Whichever garments may be the ones that were withdrawn or refused, they still are.
   claim every code in old @withdrawn {
-    every other: Text { if may_be(code, old @lists, other, lists) { @withdrawn.has(other) } }
+    every other: Text {
+      if may_be(code, old @lists, other, lists) { @withdrawn.has(other) }
+    }
   }
 
   claim every no in old @noes {
@@ -621,40 +620,24 @@ pub fn Swap.replace_lists(edit self, lists: Lists) {
   // Nor does it add a circle, or withdraw anything else.
   claim every number, _ in @circles { (old @circles).has(number) }
   claim every code in @withdrawn {
-    lists.garments.get(code) is some(now) and any earlier in old @withdrawn {
-      earlier == code
-        or ((old @lists).garments.get(earlier) is some(was)
-          and (was.owner, was.title) == (now.owner, now.title)
-          and not (old @lists).agrees_on(lists, earlier)
-          and not (old @lists).agrees_on(lists, code))
+    lists.garments.has(code) and any earlier in old @withdrawn {
+      earlier == code or may_be(earlier, old @lists, code, lists)
     }
   }
 
-  var circles = copy @circles
-  circles.retain((_, circle) => @would_keep(circle, lists))
-  withdrawn = Set.of(lists.garments.keys().filter(code => @stays_withdrawn(code, lists)))
+  withdrawn = Set.of(@withdrawn_in(lists))
   noes = Set.of(@refused_in(lists).map(wish => No { wish }))
   var allowed = copy lists
   allowed.remove_wishes(@left_out_of(lists))
-  prove every _, circle in circles { allowed.allows(circle.codes) } by {
-    outlasts_noes(circle, self, lists, allowed)
-  }
+  var circles = copy @circles
+  circles.retain((_, circle) => {
+    allowed.allows(circle.codes)
+      and circle.codes.all(code => @lists.agrees_on(lists, code) and not withdrawn.has(code))
+  })
 
   @to_tell.append(dissolved_between(@circles, circles, @lists, :new_lists))
   @circles = circles
   @withdrawn = withdrawn
   @noes = noes
   @lists = allowed
-}
-
-// A circle that stays has the same garments under the same codes, so no earlier no comes to be
-// about it.
-proof fn outlasts_noes(circle: Circle, swap: Swap, lists: Lists, allowed: Lists) {
-  require swap.lists.allows(circle.codes) and swap.would_keep(circle, lists)
-  require lacks_just(allowed, lists, swap.left_out_of(lists))
-  claim allowed.allows(circle.codes)
-
-  prove every wish in swap.left_out_of(lists) { not circle.trades(wish.given, wish.received) }
-
-  outlasts_wishes(circle, lists, allowed, swap.left_out_of(lists))
 }
