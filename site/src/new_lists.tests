@@ -1,7 +1,8 @@
 // What the page does with withdrawals and noes when new lists change the codes.
 import test_tabs { BrowserTab, css }
 import ./page_helpers {
-  choose, find_loops, locked, loops, notices, open_swap, paste_again, to_tell, wait_for_search,
+  choose, find_loops, locked, loops, notices, open_swap, paste_again, paste_lists, to_tell,
+  wait_for_search,
 }
 
 with test_tabs
@@ -118,4 +119,55 @@ test "an asked loop that a spreading no rules out is dissolved only after a yes"
   tab.click("Use the new lists")
   wait_for_search(tab)
   expect loops(tab).is_empty() and to_tell(tab) == ["Loop 2: New lists changed it."]
+}
+
+const coat_rows = """
+  Member: Ada
+  1: Coat; accepts 2
+  Member: Ben
+  2: Boots; accepts 1
+  """
+
+const coat_rows_with_two_more = """
+  Member: Abe
+  1: Hat; accepts 2
+  Member: Abi
+  2: Scarf; accepts 1
+  Member: Ada
+  3: Coat; accepts 4
+  Member: Ben
+  4: Boots; accepts 3
+  """
+
+test "a withdrawal goes with its garment, and leaves the old code behind" {
+  set_time_limit(120s)
+  tab = open_swap(coat_rows)
+  tab.click("Withdraw 1")
+  paste_again(tab, coat_rows_with_two_more)
+  expect still_withdrawn(tab) == ["Still withdrawn: 3."]
+  find_loops(tab)
+  expect loops(tab) == ["1 2"]
+}
+
+test "a no goes with its garments, and leaves the old codes behind" {
+  set_time_limit(120s)
+  tab = open_swap(coat_rows)
+  record_adas_no(tab)
+  paste_again(tab, coat_rows_with_two_more)
+  expect notices(tab) == ["Ada refused 4 for 3, so that wish is left out."]
+  find_loops(tab)
+  expect loops(tab) == ["1 2"]
+}
+
+test "a withdrawal outlasts a corrected description, but doesn't pass to a listed garment" {
+  set_time_limit(120s)
+  tab = open_swap(coat_rows)
+  tab.click("Withdraw 1")
+  paste_again(tab, coat_rows.replace("Coat", "Coat, M"))
+  expect still_withdrawn(tab) == ["Still withdrawn: 1."]
+  paste_lists(tab, "Member: Ben\n1: Boots; accepts nothing")
+  expect still_withdrawn(tab).is_empty()
+  find_loops(tab)
+  tab.click("Garments")
+  expect tab.is_visible("Withdraw 1")
 }
