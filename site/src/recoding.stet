@@ -23,6 +23,16 @@ fn are_reshuffled(codes: [Text], others: [Text]) -> Bool {
   codes.any(code => not others.has(code)) and others.any(other => not codes.has(other))
 }
 
+// Whether a withdrawal or a no about `from` in `before` is about `to` in `after`. It goes with its
+// garment, and stays with the code only if that garment has gone and the code's garment is new.
+pub spec fn passes_to(from: Str, before: Lists, to: Str, after: Lists) -> Bool {
+  may_be(from, before, to, after)
+    or (from == to
+      and after.garments.has(to)
+      and (every later, _ in after.garments { not may_be(from, before, later, after) })
+      and every earlier, _ in before.garments { not may_be(earlier, before, to, after) })
+}
+
 // Whether `to` in `after` may be the garment that was `from` in `before`. A member's garments that
 // are described alike are told apart by their codes, unless they both lose a code and gain one.
 pub spec fn may_be(from: Str, before: Lists, to: Str, after: Lists) -> Bool {

@@ -27,11 +27,23 @@ fn join(edit rows: List<Row>, member: Int, edit rng: Rng) {
   }
 }
 
+fn look_alike(row: Row, other: Row) -> Bool {
+  row.owner == other.owner and row.title == other.title
+}
+
+fn could_pass_for(row: Row, other: Row, heirs: [(Row, Row)]) -> Bool {
+  look_alike(row, other)
+    or heirs.any(((heir, was)) => look_alike(row, heir) and could_pass_for(was, other, heirs))
+}
+
 // This doesn't know how the page tells garments apart. It knows which they really are.
-test "however the rows move, what was really withdrawn or refused stays so" (seed: u32) {
+test "however the rows move, a withdrawal or a no stays with its garments and any like them" (
+  seed: u32,
+) {
   var rng = random.new(seed), rows = List<Row>()
   for member in 0..3 { join(edit rows, member, edit rng) }
   var swap = Swap(lists_from(rows)), withdrawn = List<Row>(), refused = List<(Row, Row)>()
+  var heirs = List<(Row, Row)>()
   for member in 3..7 {
     (ours, theirs) = (copy rows[rng.below(rows.size)], copy rows[rng.below(rows.size)])
     if ours.owner == theirs.owner {
@@ -42,14 +54,29 @@ test "however the rows move, what was really withdrawn or refused stays so" (see
       refused.push((ours, theirs))
     }
 
+    before = copy rows
     if rng.below(3) == 0 { rows.retain(row => row.owner != theirs.owner) }
     join(edit rows, member, edit rng)
+
+    // A newcomer who takes the row of a member who has left looks like a correction.
+    for place, row in rows {
+      if not before.has(row) and before.get(place) is some(was) and not rows.has(was) {
+        heirs.push((row, was))
+      }
+    }
+
     swap.replace_lists(lists_from(rows))
     for row in rows {
-      if withdrawn.has(row) { expect swap.withdrawn.has(code_of(row, rows)) }
+      is_withdrawn = swap.withdrawn.has(code_of(row, rows))
+      if withdrawn.has(row) { expect is_withdrawn }
+      if is_withdrawn { expect withdrawn.any(it => could_pass_for(row, it, heirs)) }
       for other in rows {
+        if other.owner == row.owner { continue }
         is_wanted = swap.lists.would_trade(code_of(row, rows), code_of(other, rows))
         if refused.has((row, other)) { expect not is_wanted }
+        expect is_wanted or refused.any(no => {
+          could_pass_for(row, no.0, heirs) and could_pass_for(other, no.1, heirs)
+        })
       }
     }
   }

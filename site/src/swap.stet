@@ -4,7 +4,7 @@ import json { Json }
 import ./dissolved { Dissolved, Reason, dissolved_between, is_loss }
 import ./lists { Lists, Wish, gains_just, lacks_just, previous_place }
 import ./noes { No, is_about, is_same_trade }
-import ./recoding { counterparts, is_alike, may_be }
+import ./recoding { counterparts, is_alike, may_be, passes_to }
 
 pub data Circle {
   codes: List<Text>,
@@ -598,8 +598,9 @@ pub fn Swap.replace_lists(edit self, lists: Lists) {
     @circles.get(number) == if is_kept { some(circle) } else { none }
   }
 
-  // An edit never puts a withdrawn garment back on offer.
-  claim every code in old @withdrawn { @withdrawn.has(code) or not lists.garments.has(code) }
+  claim every code: Text {
+    @withdrawn.has(code) == any earlier in old @withdrawn { passes_to(earlier, old @lists, code, lists) }
+  }
 
   // Whichever garments may be the ones that were withdrawn or refused, they still are.
   claim every code in old @withdrawn {
@@ -617,13 +618,20 @@ pub fn Swap.replace_lists(edit self, lists: Lists) {
     }
   }
 
-  // Nor does it add a circle, or withdraw anything else.
-  claim every number, _ in @circles { (old @circles).has(number) }
+  // Neither passes to a garment that was listed already, unless it has the same owner and
+  // description.
   claim every code in @withdrawn {
-    lists.garments.has(code) and any earlier in old @withdrawn {
-      earlier == code or may_be(earlier, old @lists, code, lists)
+    any earlier in old @withdrawn { is_alike_or_new(earlier, old @lists, code, lists) }
+  }
+
+  claim every no in @noes {
+    any earlier in old @noes {
+      is_alike_or_new(earlier.wish.given, old @lists, no.wish.given, lists)
+        and is_alike_or_new(earlier.wish.received, old @lists, no.wish.received, lists)
     }
   }
+
+  claim every number, _ in @circles { (old @circles).has(number) }
 
   withdrawn = Set.of(@withdrawn_in(lists))
   noes = Set.of(@refused_in(lists).map(wish => No { wish }))
@@ -640,4 +648,12 @@ pub fn Swap.replace_lists(edit self, lists: Lists) {
   @withdrawn = withdrawn
   @noes = noes
   @lists = allowed
+}
+
+// Either `to` is described just as `from` was, or it has the same code and is an addition: all that
+// were described as it is are still there, under other codes that they had before.
+spec fn is_alike_or_new(from: Str, before: Lists, to: Str, after: Lists) -> Bool {
+  is_alike(from, before, to, after) or (from == to and every code, _ in before.garments {
+    if is_alike(code, before, to, after) { code != to and is_alike(code, before, code, after) }
+  })
 }
