@@ -123,14 +123,12 @@ test "a double click takes back one no, and leaves the next" {
   expect notices(tab) == ["Ben refused A1 for B1, so that wish is left out."]
 }
 
-test "freeing a wish that only has a refused garment's old code doesn't free that garment" {
+test "a wish that only has a refused garment's old code isn't refused, and that garment's still is" {
   set_time_limit(120s)
   tab = after_adas_no()
   shuffled =
     three_members.replace("A1", "A7").replace("Member: Ben", "A1: Scarf; accepts C1\nMember: Ben")
   paste_again(tab, shuffled)
-  expect notices(tab).size == 2
-  tab.click(take_back)
   expect notices(tab) == ["Ada refused C1 for A7, so that wish is left out."]
   find_loops(tab)
   expect loops(tab) == ["A7 B1"]

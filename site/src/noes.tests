@@ -53,14 +53,29 @@ fn Sheet.text(self) -> Text {
   text
 }
 
-// A no stays with each code, and follows each garment, for as long as the lists have them.
+fn Sheet.codes_of(self, title: Str) -> List<Text> {
+  @titles.keys().filter(code => @titles[code] == title)
+}
+
+// Whether the sheet both takes a code from the garments with this description and gives them one.
+fn is_muddled(title: Str, before: Sheet, after: Sheet) -> Bool {
+  kept = before.codes_of(title).count(code => after.titles.get(code) == title)
+  kept < before.codes_of(title).size and kept < after.codes_of(title).size
+}
+
+// Whether what was said of one code applies to another, in the organizer's words.
+fn applies(from: Str, before: Sheet, to: Str, after: Sheet) -> Bool {
+  (was, now) = (before.titles[from], after.titles[to])
+  if was == now { return from == to or is_muddled(was, before, after) }
+  from == to and not is_muddled(was, before, after) and not is_muddled(now, before, after)
+}
+
 fn carried(noes: [(Text, Text)], before: Sheet, after: Sheet) -> List<(Text, Text)> {
   var kept = List<(Text, Text)>()
-  for given, given_title in after.titles {
-    for received, received_title in after.titles {
+  for given, _ in after.titles {
+    for received, _ in after.titles {
       is_refused = noes.any(no => {
-        (no.0 == given or before.titles[no.0] == given_title)
-          and (no.1 == received or before.titles[no.1] == received_title)
+        applies(no.0, before, given, after) and applies(no.1, before, received, after)
       })
 
       if is_refused { kept.push((given, received)) }
@@ -79,23 +94,31 @@ fn wishes_in_use(swap: Swap) -> List<(Text, Text)> {
   wishes.sorted()
 }
 
-test "the wishes in use are those on the sheet, less just the refused ones" (seed: u32) {
+test "what's on offer is what's on the sheet, less just what was refused or withdrawn" (seed: u32) {
   var rng = random.new(seed)
-  var sheet = draw_sheet(Map(), edit rng), noes = List<(Text, Text)>()
+  var sheet = draw_sheet(Map(), edit rng), noes = List<(Text, Text)>(), withdrawn = Set<Text>()
   var swap = Swap(read_lists(sheet.text()).lists)
   for _ in 0..12 {
     wishes = wishes_in_use(swap)
-    match rng.below(5) {
+    match rng.below(6) {
       0 | 1 if not wishes.is_empty() => {
         (code, unwanted) = wishes[rng.below(wishes.size)]
         expect swap.decline(code, unwanted)
         noes.push((code, unwanted))
       }
       2 => swap = json.decode<Swap>(json.encode(swap))
+      3 => {
+        code = pick(sheet.titles.keys(), edit rng)
+        swap.withdraw(code)
+        withdrawn.add(code)
+      }
       else => {
         pasted = draw_sheet(sheet.titles, edit rng)
         lists = read_lists(pasted.text()).lists
         noes = carried(noes, sheet, pasted)
+        withdrawn = Set.of(
+          pasted.titles.keys().filter(to => withdrawn.any(from => applies(from, sheet, to, pasted)))
+        )
         noticed = swap.left_out_of(lists).map(wish => (wish.given, wish.received))
         expect noticed.sorted() == pasted.wishes.filter(wish => noes.has(wish)).sorted()
         swap.replace_lists(lists)
@@ -104,6 +127,7 @@ test "the wishes in use are those on the sheet, less just the refused ones" (see
     }
 
     expect wishes_in_use(swap) == sheet.wishes.filter(wish => not noes.has(wish)).sorted()
+    expect swap.withdrawn == withdrawn
     expect read_lists(swap.lists.text).lists == swap.lists
   }
 }

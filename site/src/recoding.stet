@@ -1,8 +1,18 @@
 // Which garments in new lists are those of the earlier ones, when their codes may have changed.
 import ./lists { Garment, Lists }
 
+// Returns the codes in `after` that a withdrawal or a no about `code` in `before` applies to.
+pub fn follow(code: Str, before: Lists, after: Lists) -> List<Text> {
+  claim every other: Text { result.has(other) == passes_to(code, before, other, after) }
+
+  codes = counterparts(code, before, after)
+  is_corrected =
+    codes.is_empty() and after.garments.has(code) and counterparts(code, after, before).is_empty()
+  if is_corrected { [code] } else { codes }
+}
+
 // Returns the codes in `other_lists` that may belong to the garment that has `code` in `lists`.
-pub fn counterparts(code: Str, lists: Lists, other_lists: Lists) -> List<Text> {
+fn counterparts(code: Str, lists: Lists, other_lists: Lists) -> List<Text> {
   claim every other: Text { result.has(other) == may_be(code, lists, other, other_lists) }
 
   garment = lists.garments.get(code) else return []

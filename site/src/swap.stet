@@ -4,7 +4,7 @@ import json { Json }
 import ./dissolved { Dissolved, Reason, dissolved_between, is_loss }
 import ./lists { Lists, Wish, gains_just, lacks_just, previous_place }
 import ./noes { No, is_about, is_same_trade }
-import ./recoding { counterparts, is_alike, may_be, passes_to }
+import ./recoding { follow, is_alike, may_be, passes_to }
 
 pub data Circle {
   codes: List<Text>,
@@ -50,7 +50,7 @@ pub type Swap {
   pub readonly lists: Lists = Lists {},
   pub readonly circles: Map<Int, Circle> = Map(),  // The keys are the numbers on cards and slips.
   pub readonly withdrawn: Set<Text> = Set(),
-  pub readonly noes: Set<No> = Set(),
+  pub readonly noes: List<No> = [],
   pub readonly to_tell: List<Dissolved> = [],  // The oldest is first.
   next_number: Int = 1,
 }
@@ -493,7 +493,7 @@ pub fn Swap.decline(edit self, code: Str, unwanted: Str) -> Bool {
   @circles.retain((_, circle) => not circle.trades(code, unwanted))
   @to_tell.append(dissolved_between(before, @circles, @lists, :no(code)))
   @lists.remove_wishes([wish])
-  @noes.add(No { wish })
+  if not @noes.has(No { wish }) { @noes.push(No { wish }) }
   prove every _, circle in @circles { @lists.allows(circle.codes) } by {
     outlasts_wishes(circle, old @lists, @lists, [refused])
   }
@@ -507,11 +507,14 @@ proof fn outlasts_wishes(circle: Circle, before: Lists, after: Lists, unwanted: 
   claim after.allows(circle.codes)
 }
 
-// Returns the codes that would be withdrawn in these lists. A withdrawal stays with its code, and
-// also follows its garment if that's given another.
+// Returns the codes that would be withdrawn in these lists, in their order there.
 pub fn Swap.withdrawn_in(self, lists: Lists) -> List<Text> {
-  followed = Set.of(@withdrawn.keys().flat_map(code => counterparts(code, @lists, lists)))
-  lists.garments.keys().filter(code => @withdrawn.has(code) or followed.has(code))
+  claim every code: Text {
+    result.has(code) == any earlier in @withdrawn { passes_to(earlier, @lists, code, lists) }
+  }
+
+  followed = Set.of(@withdrawn.keys().flat_map(code => follow(code, @lists, lists)))
+  lists.garments.keys().filter(code => followed.has(code))
 }
 
 // Returns what the noes would refuse in these lists, whether or not anyone lists it there.
@@ -520,7 +523,7 @@ fn Swap.refused_in(self, lists: Lists) -> Set<Wish> {
     result.has(wish) == any no in @noes { is_about(no, wish, @lists, lists) }
   }
 
-  Set.of(@noes.keys().flat_map(no => no.wishes_in(@lists, lists)))
+  Set.of(@noes.flat_map(no => no.wishes_in(@lists, lists)))
 }
 
 // Returns the wishes that would be left out of these lists.
@@ -534,17 +537,13 @@ pub fn Swap.left_out_of(self, lists: Lists) -> List<Wish> {
   @refused_in(lists).keys().filter(wish => lists.would_trade(wish.given, wish.received))
 }
 
-// Lets a wish count again, once these lists are used. If it only has the old codes of garments
-// that were refused, the no still holds for those garments.
+// Lets a wish count again, once these lists are used.
 pub fn Swap.take_back_no(edit self, wish: Wish, lists: Lists) {
   claim every no in @noes { not is_about(no, wish, @lists, lists) }
 
   // It adds no wish to the lists in use, and refuses nothing new. Other noes stay as they were.
   claim identical(self, Swap { ..old self, noes: @noes })
-  claim every no in @noes {
-    any earlier in old @noes { no == earlier or no == earlier.without_old_codes() }
-  }
-
+  claim every no in @noes { (old @noes).has(no) }
   claim every no in old @noes { is_about(no, wish, @lists, lists) or @noes.has(no) }
 
   // A trade of other garments stays refused, however the codes have been shuffled.
@@ -558,11 +557,7 @@ pub fn Swap.take_back_no(edit self, wish: Wish, lists: Lists) {
     }
   }
 
-  narrowed = @noes.map(no => {
-    if no.wishes_in(@lists, lists).has(wish) { no.without_old_codes() } else { no }
-  })
-
-  @noes = Set.of(narrowed.filter(no => not no.wishes_in(@lists, lists).has(wish)))
+  @noes = @noes.filter(no => not no.wishes_in(@lists, lists).has(wish))
 }
 
 pub fn Swap.replace_lists(edit self, lists: Lists) {
@@ -574,8 +569,6 @@ pub fn Swap.replace_lists(edit self, lists: Lists) {
   claim every wish: Wish {
     @noes.has(No { wish }) == any no in old @noes { is_about(no, wish, old @lists, lists) }
   }
-
-  claim every no in @noes { no.keeps_old_codes }
 
   // No circle has a trade that was refused, whatever its garments' codes are now.
   claim every no in old @noes {
@@ -599,7 +592,8 @@ pub fn Swap.replace_lists(edit self, lists: Lists) {
   }
 
   claim every code: Text {
-    @withdrawn.has(code) == any earlier in old @withdrawn { passes_to(earlier, old @lists, code, lists) }
+    @withdrawn.has(code)
+      == any earlier in old @withdrawn { passes_to(earlier, old @lists, code, lists) }
   }
 
   // Whichever garments may be the ones that were withdrawn or refused, they still are.
@@ -634,7 +628,7 @@ pub fn Swap.replace_lists(edit self, lists: Lists) {
   claim every number, _ in @circles { (old @circles).has(number) }
 
   withdrawn = Set.of(@withdrawn_in(lists))
-  noes = Set.of(@refused_in(lists).map(wish => No { wish }))
+  noes = @refused_in(lists).map(wish => No { wish })
   var allowed = copy lists
   allowed.remove_wishes(@left_out_of(lists))
   var circles = copy @circles
@@ -653,7 +647,8 @@ pub fn Swap.replace_lists(edit self, lists: Lists) {
 // Either `to` is described just as `from` was, or it has the same code and is an addition: all that
 // were described as it is are still there, under other codes that they had before.
 spec fn is_alike_or_new(from: Str, before: Lists, to: Str, after: Lists) -> Bool {
-  is_alike(from, before, to, after) or (from == to and every code, _ in before.garments {
-    if is_alike(code, before, to, after) { code != to and is_alike(code, before, code, after) }
-  })
+  is_alike(from, before, to, after)
+    or (from == to and every code, _ in before.garments {
+      if is_alike(code, before, to, after) { code != to and is_alike(code, before, code, after) }
+    })
 }

@@ -107,6 +107,18 @@ test "a swap that was saved before noes were kept still opens" {
   expect earlier != saved and json.try_decode<Swap>(earlier) == with_two_locked()
 }
 
+test "a swap that was saved while noes stayed with their old codes still opens" {
+  var swap = with_two_locked()
+  expect swap.decline("A1", "D1")
+  no = `{"wish":{"given":"A1","received":"D1"},"keeps_old_codes":true}`
+  narrowed = no.replace("true", "false")
+  (start, some(rest)) = json.encode(swap).cut_text(`"noes":`) else panic("noes are saved")
+  ending = rest.cut_text(`"to_tell":`).1 else panic("To tell comes next")
+  noes = each(no, narrowed, "{no},{narrowed}")
+  opened = json.decode<Swap>(start + `"noes":[` + noes + `],"to_tell":` + ending)
+  expect Set.of(opened.noes) == Set.of(swap.noes) and outline(opened) == outline(swap)
+}
+
 test "a saved swap is refused if a loop has a refused trade" {
   no = `"noes":[{"wish":{"given":"A1","received":"C1"}}]`
   saved = json.encode(with_two_locked())
