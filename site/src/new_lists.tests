@@ -1,7 +1,7 @@
 // What the page does with withdrawals and noes when new lists change the codes.
-import test_tabs { BrowserTab, css }
+import test_tabs { BrowserTab, css, wait }
 import ./page_helpers {
-  choose, find_loops, locked, loops, notices, open_swap, paste_again, paste_lists, to_tell,
+  choose, find_loops, locked, loops, notices, open_swap, paste_again, paste_lists, stages, to_tell,
   wait_for_search,
 }
 
@@ -170,4 +170,64 @@ test "a withdrawal outlasts a corrected description, but doesn't pass to a liste
   find_loops(tab)
   tab.click("Garments")
   expect tab.is_visible("Withdraw 1")
+}
+
+const recoded_t_shirts = two_t_shirts.replace("A1", "A7").replace("A2", "A8")
+
+fn notice_for(code: Str) -> Text { "Ada refused B1 for {code}, so that wish is left out." }
+
+fn take_back_the_second_of_two() -> BrowserTab {
+  tab = open_swap(two_t_shirts)
+  record_adas_no(tab)
+  paste_again(tab, recoded_t_shirts)
+  expect notices(tab) == [notice_for("A7"), notice_for("A8")]
+  tab.click("Take the no back: B1 for A8")
+  tab
+}
+
+test "taking a no back for one of two alike leaves the other refused" {
+  set_time_limit(120s)
+  tab = take_back_the_second_of_two()
+  expect notices(tab) == [notice_for("A7")]
+  tab.reload()
+  tab.click("Lists")
+  expect notices(tab) == [notice_for("A7")]
+  find_loops(tab)
+  expect loops(tab).is_empty()
+  tab.click("Lists")
+  expect tab.value("Members' lists")
+    .contains("A7: T-shirt; accepts nothing\nA8: T-shirt; accepts B1\n")
+}
+
+test "taking a no back for both of two alike frees both, even if the edits aren't used" {
+  set_time_limit(120s)
+  tab = take_back_the_second_of_two()
+  wait(1s)  // The next press would otherwise be taken for a double click.
+  tab.click("Take the no back: B1 for A7")
+  (pasted, pair) = each((recoded_t_shirts, "A7 B1"), (two_t_shirts, "A1 B1"))
+  paste_lists(tab, pasted)
+  expect notices(tab).is_empty()
+  find_loops(tab)
+  expect loops(tab) == [pair]
+}
+
+test "what's taken back outlasts more edits, unless they muddle the two alike again" {
+  set_time_limit(120s)
+  tab = take_back_the_second_of_two()
+  paste_lists(tab, "{recoded_t_shirts.replace("B1", "B5")}\nMember: Cy\nC1: Cap; accepts A7")
+  expect notices(tab) == ["Ada refused B5 for A7, so that wish is left out."]
+  paste_lists(tab, two_t_shirts.replace("A1", "A8").replace("A2", "A9"))
+  expect notices(tab) == [notice_for("A8"), notice_for("A9")]
+  paste_lists(tab, two_t_shirts)
+  expect notices(tab) == [notice_for("A1")]
+}
+
+test "taking back the no that has spread to an asked loop keeps that loop" {
+  set_time_limit(120s)
+  tab = refuse_one_and_ask_about_the_other()
+  paste_again(tab, second_is_wanted.replace("A1", "A7"))
+  tab.click("Take the no back: B1 for A2")
+  expect notices(tab) == [notice_for("A7")]
+  find_loops(tab)
+  expect stages(tab) == ["Loop 2 Asked"]
 }
