@@ -1,7 +1,7 @@
 // A member's no to a trade, and which wishes it's about in other lists.
 import json { Json }
 import ./lists { Lists, Wish }
-import ./recoding { follow, is_alike, passes_to }
+import ./recoding { follow, passes_to }
 
 // The codes are those of the lists in use.
 pub data No { wish: Wish }
@@ -20,10 +20,4 @@ pub fn No.wishes_in(self, before: Lists, after: Lists) -> List<Wish> {
 pub spec fn is_about(no: No, wish: Wish, before: Lists, after: Lists) -> Bool {
   passes_to(no.wish.given, before, wish.given, after)
     and passes_to(no.wish.received, before, wish.received, after)
-}
-
-// Whether two wishes name the same garments, going by their owners and descriptions.
-pub spec fn is_same_trade(wish: Wish, lists: Lists, other: Wish, other_lists: Lists) -> Bool {
-  is_alike(wish.given, lists, other.given, other_lists)
-    and is_alike(wish.received, lists, other.received, other_lists)
 }

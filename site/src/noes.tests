@@ -6,18 +6,19 @@ import ./reading { read_lists }
 import ./swap { Swap }
 
 // The organizer's own sheet, which never has a no written into it. It has a description under each
-// code, and no two are alike. A description's first letter is its owner's name.
+// code, and some are alike. A description's first letter is its owner's name.
 data Sheet { titles: Map<Text, Text>, wishes: List<(Text, Text)> }
 
 const all_codes: List<Text> = ["1", "2", "3", "4", "5", "6"]
 const all_titles: List<Text> = ["A coat", "A hat", "A top", "B boots", "B hat", "C dress", "C hat"]
 
-// Garments are added, dropped, reworded and given other codes, and most accept each other.
+// Garments are added, repeated, dropped, reworded and given other codes, and most accept each
+// other.
 fn draw_sheet(earlier: Map<Text, Text>, edit rng: Rng) -> Sheet {
   var titles = copy earlier
   for _ in 0..if titles.size < 3 { 8 } else { rng.below(3) } {
     (code, title) = (pick(all_codes, edit rng), pick(all_titles, edit rng))
-    other = titles.keys().first_where(it => titles[it] == title)
+    other = titles.keys().first_where(it => titles[it] == title and rng.below(3) > 0)
     displaced = titles.swap_remove(code)
     if other is some(from) {
       titles.swap_remove(from)
@@ -132,7 +133,7 @@ test "what's on offer is what's on the sheet, less just what was refused or with
   }
 }
 
-test "taking back a no frees its wish, and no other trade that was refused" (seed: u32) {
+test "each no that's taken back frees its own wish, and no other trade" (seed: u32) {
   var rng = random.new(seed)
   sheet = draw_sheet(Map(), edit rng)
   var swap = Swap(read_lists(sheet.text()).lists)
@@ -140,19 +141,18 @@ test "taking back a no frees its wish, and no other trade that was refused" (see
   for (code, unwanted) in noes { expect swap.decline(code, unwanted) }
   pasted = draw_sheet(sheet.titles, edit rng)
   lists = read_lists(pasted.text()).lists
-  refused = noes.map(no => (sheet.titles[no.0], sheet.titles[no.1]))
-  for freed in swap.left_out_of(lists) {
+  var refused = carried(noes, sheet, pasted), noticed = swap.left_out_of(lists)
+  rng.shuffle(edit noticed)
+  for index, freed in noticed {
+    swap.take_back_no(freed, lists)
+    swap = json.decode<Swap>(json.encode(swap))
+    refused.retain(it => it != (freed.given, freed.received))
     var after = copy swap
-    after.take_back_no(freed, lists)
     after.replace_lists(lists)
-    for (given, received) in pasted.wishes {
-      counts = after.lists.would_trade(given, received)
-      if freed == Wish { given, received }
-          or not carried(noes, sheet, pasted).has((given, received)) {
-        expect counts
-      } else if refused.has((pasted.titles[given], pasted.titles[received])) {
-        expect not counts
-      }
-    }
+    expect wishes_in_use(after) == pasted.wishes.filter(wish => not refused.has(wish)).sorted()
+    expect after.noes.size == refused.size
+
+    // If she goes back to the earlier sheet instead, no more are free there than she has freed.
+    expect swap.left_out_of(read_lists(sheet.text()).lists).size >= noes.size - (index + 1)
   }
 }

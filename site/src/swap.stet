@@ -3,7 +3,7 @@
 import json { Json }
 import ./dissolved { Dissolved, Reason, dissolved_between, is_loss }
 import ./lists { Lists, Wish, gains_just, lacks_just, previous_place }
-import ./noes { No, is_about, is_same_trade }
+import ./noes { No, is_about }
 import ./recoding { follow, is_alike, may_be, passes_to }
 
 pub data Circle {
@@ -546,15 +546,11 @@ pub fn Swap.take_back_no(edit self, wish: Wish, lists: Lists) {
   claim every no in @noes { (old @noes).has(no) }
   claim every no in old @noes { is_about(no, wish, @lists, lists) or @noes.has(no) }
 
-  // A trade of other garments stays refused, however the codes have been shuffled.
-  claim every no in old @noes {
-    every other: Wish {
-      if is_about(no, other, @lists, lists)
-          and is_same_trade(no.wish, @lists, other, lists)
-          and not is_same_trade(wish, lists, other, lists) {
-        any kept in @noes { is_about(kept, other, @lists, lists) }
-      }
-    }
+  // Every other trade that was refused in these lists still is, and no new one is.
+  claim every other: Wish {
+    other == wish
+      or (any no in @noes { is_about(no, other, @lists, lists) })
+        == any no in old @noes { is_about(no, other, @lists, lists) }
   }
 
   @noes = @noes.filter(no => not no.wishes_in(@lists, lists).has(wish))
