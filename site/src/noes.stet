@@ -1,10 +1,12 @@
 // A member's no to a trade, and which wishes it's about in other lists.
 import json { Json }
 import ./lists { Lists, Wish }
-import ./recoding { follow, passes_to }
+import ./recoding { Choice, follow, may_have_gone, passes_to }
 
-// The codes are those of the lists in use.
-pub data No { wish: Wish }
+// The wish has the codes of the lists in use. In lists that aren't in use yet, a no may be about
+// several trades, and `freed` has those for which it has been taken back.
+pub data No { wish: Wish, freed: List<Freed> = [] }
+pub data Freed { given: Choice, received: Choice }
 
 pub No is Json { removed = ["keeps_old_codes"] }
 
@@ -15,9 +17,35 @@ pub fn No.wishes_in(self, before: Lists, after: Lists) -> List<Wish> {
   received_codes = follow(@wish.received, before, after)
   follow(@wish.given, before, after)
     .flat_map(given => received_codes.map(received => Wish { given, received }))
+    .filter(wish => not @is_taken_back(wish, after))
+}
+
+pub fn No.is_taken_back(self, wish: Wish, lists: Lists) -> Bool {
+  @freed.any(it => it.given.is_of(wish.given, lists) and it.received.is_of(wish.received, lists))
+}
+
+// Returns what's left of this once it's taken back for one wish in `after`.
+pub fn No.without(self, wish: Wish, before: Lists, after: Lists) -> No? {
+  claim every other: Wish {
+    (result is some(rest) and is_about(rest, other, before, after))
+      == (other != wish and is_about(self, other, before, after))
+  }
+
+  claim if result is some(rest) { rest.wish == @wish }
+  claim is_about(self, wish, before, after) or result == self
+
+  wishes = @wishes_in(before, after)
+  if not wishes.has(wish) { return self }
+
+  // If `after` may lack the trade that was really refused, the no is kept for the lists in use.
+  may_lack_it = [@wish.given, @wish.received].any(code => may_have_gone(code, before, after))
+  if wishes.all(other => other == wish) and not may_lack_it { return none }
+  freed = Freed { given: Choice(wish.given, after), received: Choice(wish.received, after) }
+  No { ..self, freed: @freed + [freed] }
 }
 
 pub spec fn is_about(no: No, wish: Wish, before: Lists, after: Lists) -> Bool {
   passes_to(no.wish.given, before, wish.given, after)
     and passes_to(no.wish.received, before, wish.received, after)
+    and not no.is_taken_back(wish, after)
 }

@@ -20,6 +20,30 @@ fn counterparts(code: Str, lists: Lists, other_lists: Lists) -> List<Text> {
   if are_reshuffled(ours, theirs) { theirs } else { theirs.filter(other => other == code) }
 }
 
+// Whether the garment may be missing from `after`, though there are others that can't be told from
+// it.
+pub fn may_have_gone(code: Str, before: Lists, after: Lists) -> Bool {
+  garment = before.garments.get(code) else return false
+  (ours, theirs) = (codes_like(garment, before), codes_like(garment, after))
+  are_reshuffled(ours, theirs) and theirs.size < ours.size
+}
+
+// Singles out one of some alike garments, in lists that may yet be edited or discarded. `twins` has
+// the codes of the others.
+pub data Choice { code: Text, twins: List<Text> }
+
+pub fn Choice.new(code: Str, lists: Lists) -> Choice {
+  garment = lists.garments[code]
+  Choice { code, twins: codes_like(garment, lists).filter(other => other != code) }
+}
+
+// Whether this is still the one that was chosen, among those alike in these lists. It's nobody once
+// they can't be told apart.
+pub fn Choice.is_of(self, code: Str, lists: Lists) -> Bool {
+  if code == @code { return not are_reshuffled(@twins, Choice(code, lists).twins) }
+  @twins.is_empty() and Choice(code, lists).twins.is_empty()
+}
+
 fn codes_like(garment: Garment, lists: Lists) -> List<Text> {
   var codes = List<Text>()
   for code, other in lists.garments {

@@ -537,13 +537,16 @@ pub fn Swap.left_out_of(self, lists: Lists) -> List<Wish> {
   @refused_in(lists).keys().filter(wish => lists.would_trade(wish.given, wish.received))
 }
 
-// Lets a wish count again, once these lists are used.
+// Lets one wish count again, once these lists are used.
 pub fn Swap.take_back_no(edit self, wish: Wish, lists: Lists) {
   claim every no in @noes { not is_about(no, wish, @lists, lists) }
 
   // It adds no wish to the lists in use, and refuses nothing new. Other noes stay as they were.
   claim identical(self, Swap { ..old self, noes: @noes })
-  claim every no in @noes { (old @noes).has(no) }
+  claim every no in @noes {
+    any earlier in old @noes { no.wish == earlier.wish }
+  }
+
   claim every no in old @noes { is_about(no, wish, @lists, lists) or @noes.has(no) }
 
   // Every other trade that was refused in these lists still is, and no new one is.
@@ -553,7 +556,7 @@ pub fn Swap.take_back_no(edit self, wish: Wish, lists: Lists) {
         == any no in old @noes { is_about(no, other, @lists, lists) }
   }
 
-  @noes = @noes.filter(no => not no.wishes_in(@lists, lists).has(wish))
+  @noes = @noes.filter_map(no => no.without(wish, @lists, lists))
 }
 
 pub fn Swap.replace_lists(edit self, lists: Lists) {
@@ -565,6 +568,8 @@ pub fn Swap.replace_lists(edit self, lists: Lists) {
   claim every wish: Wish {
     @noes.has(No { wish }) == any no in old @noes { is_about(no, wish, old @lists, lists) }
   }
+
+  claim every no in @noes { no.freed.is_empty() }
 
   // No circle has a trade that was refused, whatever its garments' codes are now.
   claim every no in old @noes {
@@ -603,7 +608,7 @@ pub fn Swap.replace_lists(edit self, lists: Lists) {
     every wish: Wish {
       if may_be(no.wish.given, old @lists, wish.given, lists)
           and may_be(no.wish.received, old @lists, wish.received, lists) {
-        @noes.has(No { wish })
+        @noes.has(No { wish }) or no.is_taken_back(wish, lists)
       }
     }
   }

@@ -101,6 +101,16 @@ test "a no doesn't spread to a garment just like it, and is forgotten once a gar
   expect swap.lists == lists
 }
 
+test "taking back the one notice for two refused trades leaves them refused in the lists in use" {
+  var lists = lists_of("A1>B1 A2>B1 B1>A1,A2"), merged = lists_of("A7>B1 B1>A7")
+  lists.garments["A2"].title = "Coat A1"
+  merged.garments["A7"].title = "Coat A1"
+  var swap = Swap(lists)
+  expect swap.decline("A1", "B1") and swap.decline("A2", "B1")
+  swap.take_back_no(Wish { given: "A7", received: "B1" }, merged)
+  expect swap.left_out_of(merged).is_empty() and swap.left_out_of(lists).size == 2
+}
+
 test "a swap that was saved before noes were kept still opens" {
   saved = json.encode(with_two_locked())
   earlier = saved.replace(`"noes":[],`, "")
