@@ -81,6 +81,15 @@ test "an address takes in the city and the zip, and other columns that hold some
     )
 }
 
+test "two Address columns are refused, but Address and Address 2 are joined" {
+  rows = "\nAda,1 Old Road,A1,Coat,B1,9 New Street\nBen,2 Birch Lane,B1,Boots,A1,"
+  expect read_sheet("Member,Address,Code,Garment,Accepts,Address{rows}") == Sheet.refused(
+    "“Address” and “Address” could each be the address column. Rename all but one."
+  )
+  text = converted("Member,Address,Code,Garment,Accepts,Address 2{rows}").0
+  expect read_lists(text).lists.addresses["Ada"] == "1 Old Road, 9 New Street"
+}
+
 test "rows that could be misread are refused" {
   header = "Member,Address,Code,Garment,Accepts"
   too_wide = "Line 3 has more cells than there are columns. Does a cell need quotes around it?"
