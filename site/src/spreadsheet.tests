@@ -90,6 +90,16 @@ test "two Address columns are refused, but Address and Address 2 are joined" {
   expect read_lists(text).lists.addresses["Ada"] == "1 Old Road, 9 New Street"
 }
 
+test "whichever column is read, a second of that name is refused, and both are named" {
+  var header = Field.all.map(field => Text(field.name)) + address_parts
+  name = header[each(0..Field.all.size + address_parts.size)]
+  expect read_sheet(header.join(",")) is some(:converted(_, _))
+  again = each(name, unicode.upper(name))
+  header.push(" {again} ")
+  expect read_sheet(header.join(","))
+    == Sheet.refused("“{name}” and “{again}” could each be the {name} column. Rename all but one.")
+}
+
 test "rows that could be misread are refused" {
   header = "Member,Address,Code,Garment,Accepts"
   too_wide = "Line 3 has more cells than there are columns. Does a cell need quotes around it?"
