@@ -71,18 +71,27 @@ fn convert(header: [Text], body: [Record], separator: csv.Separator) -> Sheet {
 }
 
 fn layout_of(header: [Text]) -> Layout {
-  var fields = List<Size>()
+  var fields = List<Size>(), address = List<Size>()
   for field in Field.all {
-    columns = columns_for(field, header)
-    if columns.size > 1 {
-      names = columns.map(column => "“{header[column]}”").join(" and ")
-      fail Unclear { reason: "{names} could each be the {field.name} column. Rename all but one." }
-    }
-
-    fields.push(columns[0])
+    column = only_one(columns_for(field, header), field.name, header)
+    fields.push(column else panic("read_sheet found the needed columns"))
   }
 
-  Layout { fields, address: address_parts.flat_map(part => columns_named(part, header)) }
+  for part in address_parts {
+    if only_one(columns_named(part, header), part, header) is some(column) { address.push(column) }
+  }
+
+  Layout { fields, address }
+}
+
+// Fails if several columns could hold the same thing.
+fn only_one(columns: [Size], thing: Str, header: [Text]) -> Size? {
+  if columns.size > 1 {
+    names = columns.map(column => "“{header[column]}”").join(" and ")
+    fail Unclear { reason: "{names} could each be the {thing} column. Rename all but one." }
+  }
+
+  columns.first()
 }
 
 fn columns_for(field: Field, header: [Text]) -> List<Size> {
