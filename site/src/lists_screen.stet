@@ -38,9 +38,16 @@ view Editor() {
   // A CodeField can only edit a var, so these tasks keep one in step with the draft.
   var typed = draft.text
 
+  // The browser's undo steps only fit the text that they were made in, so whenever the page
+  // rewrites that, it replaces the field too.
+  var rewrites = 0
+
   task follow_draft {
     restart on draft.text
+    if @typed == draft.text { return }
     @typed = draft.text
+    @rewrites += 1
+    if Window.find("#lists", "id").any(((_, has_focus)) => has_focus) { Window.focus("lists") }
   }
 
   task save_draft {
@@ -57,6 +64,7 @@ view Editor() {
 
   <div id="editor">
     <CodeField
+      key={@rewrites}
       id="lists"
       aria-label="Members' lists"
       placeholder="Paste the members' lists here."
@@ -80,6 +88,7 @@ view SpreadsheetOffer(sheet: Sheet) {
         <button class="primary" on.click={draft.set_text(lists)}>"Turn the rows into lists"</button>
       }
     }
+    <DiscardButton/>
   </section>
 }
 
@@ -110,12 +119,16 @@ view Verdict() {
       if draft.text.is_blank() {
         <button on.click={draft.set_text(example_swap.lists.text)}>"Try the example"</button>
       }
-      if draft.is_changed {
-        <button class="ghost" on.click={draft.discard()}>"Discard edits"</button>
-      }
+      <DiscardButton/>
     </div>
     if not draft.reading.problems.is_empty() { <Problems problems={draft.reading.problems}/> }
   </section>
+}
+
+view DiscardButton() {
+  if draft.is_changed {
+    <button class="ghost" on.click={draft.discard()}>"Discard edits"</button>
+  }
 }
 
 view Refusals(lists: Lists) {

@@ -1,7 +1,6 @@
 import json
 import random { Rng }
 import ./drawn { pick, some_of }
-import ./lists { Wish }
 import ./reading { read_lists }
 import ./swap { Swap }
 
