@@ -1,7 +1,7 @@
 // A member's no to a trade, and which wishes it's about in other lists.
 import json { Json }
 import ./lists { Lists, Wish }
-import ./recoding { Choice, follow, may_have_gone, passes_to }
+import ./recoding { Choice, follow, is_alike, may_have_gone, passes_only_to_alike, passes_to }
 
 // The wish has the codes of the lists in use. In lists that aren't in use yet, a no may be about
 // several trades, and `freed` has those for which it has been taken back.
@@ -14,24 +14,34 @@ pub No is Json { removed = ["keeps_old_codes"] }
 pub fn No.wishes_in(self, before: Lists, after: Lists) -> List<Wish> {
   claim every wish: Wish { result.has(wish) == is_about(self, wish, before, after) }
 
-  received_codes = follow(@wish.received, before, after)
-  follow(@wish.given, before, after)
-    .flat_map(given => received_codes.map(received => Wish { given, received }))
+  pairs(follow(@wish.given, before, after), follow(@wish.received, before, after))
     .filter(wish => not @is_taken_back(wish, after))
 }
 
+fn pairs(given_codes: [Text], received_codes: [Text]) -> List<Wish> {
+  claim every wish: Wish {
+    result.has(wish) == (given_codes.has(wish.given) and received_codes.has(wish.received))
+  }
+
+  given_codes.flat_map(given => received_codes.map(received => Wish { given, received }))
+}
+
 pub fn No.is_taken_back(self, wish: Wish, lists: Lists) -> Bool {
-  @freed.any(it => it.given.is_of(wish.given, lists) and it.received.is_of(wish.received, lists))
+  @freed.any(freed => freed.is_of(wish, lists))
+}
+
+fn Freed.is_of(self, wish: Wish, lists: Lists) -> Bool {
+  @given.is_of(wish.given, lists) and @received.is_of(wish.received, lists)
 }
 
 // Returns what's left of this once it's taken back for one wish in `after`.
 pub fn No.without(self, wish: Wish, before: Lists, after: Lists) -> No? {
   claim every other: Wish {
-    (result is some(rest) and is_about(rest, other, before, after))
+    (result is some(left) and is_about(left, other, before, after))
       == (other != wish and is_about(self, other, before, after))
   }
 
-  claim if result is some(rest) { rest.wish == @wish }
+  claim if result is some(left) { left.wish == @wish }
   claim is_about(self, wish, before, after) or result == self
 
   wishes = @wishes_in(before, after)
@@ -41,6 +51,15 @@ pub fn No.without(self, wish: Wish, before: Lists, after: Lists) -> No? {
   may_lack_it = [@wish.given, @wish.received].any(code => may_have_gone(code, before, after))
   if wishes.all(other => other == wish) and not may_lack_it { return none }
   freed = Freed { given: Choice(wish.given, after), received: Choice(wish.received, after) }
+  prove every other: Wish {
+    if is_about(self, other, before, after) { freed.is_of(other, after) == (other == wish) }
+  } by {
+    if is_about(self, other, before, after) {
+      passes_only_to_alike(@wish.given, before, wish.given, other.given, after)
+      passes_only_to_alike(@wish.received, before, wish.received, other.received, after)
+    }
+  }
+
   No { ..self, freed: @freed + [freed] }
 }
 

@@ -33,18 +33,37 @@ pub fn may_have_gone(code: Str, before: Lists, after: Lists) -> Bool {
 pub data Choice { code: Text, twins: List<Text> }
 
 pub fn Choice.new(code: Str, lists: Lists) -> Choice {
-  garment = lists.garments[code]
-  Choice { code, twins: codes_like(garment, lists).filter(other => other != code) }
+  require lists.garments.has(code)
+  claim every other: Text {
+    if is_alike(code, lists, other, lists) { result.is_of(other, lists) == (other == code) }
+  }
+
+  Choice { code, twins: twins_of(code, lists) }
 }
 
-// Whether this is still the one that was chosen, among those alike in these lists. It's nobody once
-// they can't be told apart.
+// Whether this is still the one that was chosen, among those alike in these lists. None of them is,
+// once they can't be told apart.
 pub fn Choice.is_of(self, code: Str, lists: Lists) -> Bool {
-  if code == @code { return not are_reshuffled(@twins, Choice(code, lists).twins) }
-  @twins.is_empty() and Choice(code, lists).twins.is_empty()
+  if code == @code { return not are_reshuffled(@twins, twins_of(code, lists)) }
+  @twins.is_empty() and twins_of(code, lists).is_empty()
+}
+
+fn twins_of(code: Str, lists: Lists) -> List<Text> {
+  claim every other: Text {
+    result.has(other) == (other != code and is_alike(code, lists, other, lists))
+  }
+
+  garment = lists.garments.get(code) else return []
+  codes_like(garment, lists).filter(other => other != code)
 }
 
 fn codes_like(garment: Garment, lists: Lists) -> List<Text> {
+  claim every code: Text {
+    result.has(code)
+      == (lists.garments.get(code) is some(other)
+        and (other.owner, other.title) == (garment.owner, garment.title))
+  }
+
   var codes = List<Text>()
   for code, other in lists.garments {
     if other.owner == garment.owner and other.title == garment.title { codes.push(code) }
@@ -60,11 +79,33 @@ fn are_reshuffled(codes: [Text], others: [Text]) -> Bool {
 // Whether a withdrawal or a no about `from` in `before` is about `to` in `after`. It goes with its
 // garment, and stays with the code only if that garment has gone and the code's garment is new.
 pub spec fn passes_to(from: Str, before: Lists, to: Str, after: Lists) -> Bool {
+  opaque
+
+  claim if result {
+    after.garments.has(to) and is_alike_or_new(from, before, to, after)
+  }
+
+  claim if may_be(from, before, to, after) { result }
+
   may_be(from, before, to, after)
     or (from == to
       and after.garments.has(to)
       and (every later, _ in after.garments { not may_be(from, before, later, after) })
       and every earlier, _ in before.garments { not may_be(earlier, before, to, after) })
+}
+
+pub proof fn passes_only_to_alike(from: Str, before: Lists, to: Str, other: Str, after: Lists) {
+  require passes_to(from, before, to, after) and passes_to(from, before, other, after)
+  claim is_alike(to, after, other, after)
+}
+
+// Either `to` is described just as `from` was, or it has the same code and is an addition: all that
+// were described as it is are still there, under other codes that they had before.
+pub spec fn is_alike_or_new(from: Str, before: Lists, to: Str, after: Lists) -> Bool {
+  is_alike(from, before, to, after)
+    or (from == to and every code, _ in before.garments {
+      if is_alike(code, before, to, after) { code != to and is_alike(code, before, code, after) }
+    })
 }
 
 // Whether `to` in `after` may be the garment that was `from` in `before`. A member's garments that

@@ -4,7 +4,7 @@ import json { Json }
 import ./dissolved { Dissolved, Reason, dissolved_between, is_loss }
 import ./lists { Lists, Wish, gains_just, lacks_just, previous_place }
 import ./noes { No, is_about }
-import ./recoding { follow, is_alike, may_be, passes_to }
+import ./recoding { follow, is_alike, is_alike_or_new, may_be, passes_to }
 
 pub data Circle {
   codes: List<Text>,
@@ -588,7 +588,7 @@ pub fn Swap.replace_lists(edit self, lists: Lists) {
       and (every code in circle.codes {
         is_alike(code, old @lists, code, lists) and not @withdrawn.has(code)
       })
-      and every no in @noes { not circle.trades(no.wish.given, no.wish.received) }
+      and avoids(circle, @noes)
     @circles.get(number) == if is_kept { some(circle) } else { none }
   }
 
@@ -629,14 +629,29 @@ pub fn Swap.replace_lists(edit self, lists: Lists) {
   claim every number, _ in @circles { (old @circles).has(number) }
 
   withdrawn = Set.of(@withdrawn_in(lists))
-  noes = @refused_in(lists).map(wish => No { wish })
+  refused = @refused_in(lists).keys()
+  noes = refused.map(wish => No { wish })
+  left_out = @left_out_of(lists)
   var allowed = copy lists
-  allowed.remove_wishes(@left_out_of(lists))
+  allowed.remove_wishes(left_out)
   var circles = copy @circles
   circles.retain((_, circle) => {
     allowed.allows(circle.codes)
       and circle.codes.all(code => @lists.agrees_on(lists, code) and not withdrawn.has(code))
   })
+
+  prove every wish in left_out { refused.has(wish) }
+  prove every wish in refused { noes.has(No { wish }) }
+  prove every wish in left_out { noes.has(No { wish }) }
+  prove every no in noes {
+    if lists.would_trade(no.wish.given, no.wish.received) { left_out.has(no.wish) }
+  }
+
+  prove every _, circle in @circles {
+    allowed.allows(circle.codes) == (lists.allows(circle.codes) and avoids(circle, noes))
+  } by {
+    outlasts_noes(circle, lists, allowed, noes, left_out)
+  }
 
   @to_tell.append(dissolved_between(@circles, circles, @lists, :new_lists))
   @circles = circles
@@ -645,11 +660,20 @@ pub fn Swap.replace_lists(edit self, lists: Lists) {
   @lists = allowed
 }
 
-// Either `to` is described just as `from` was, or it has the same code and is an addition: all that
-// were described as it is are still there, under other codes that they had before.
-spec fn is_alike_or_new(from: Str, before: Lists, to: Str, after: Lists) -> Bool {
-  is_alike(from, before, to, after)
-    or (from == to and every code, _ in before.garments {
-      if is_alike(code, before, to, after) { code != to and is_alike(code, before, code, after) }
-    })
+spec fn avoids(circle: Circle, noes: [No]) -> Bool {
+  every no in noes { not circle.trades(no.wish.given, no.wish.received) }
+}
+
+proof fn outlasts_noes(circle: Circle, before: Lists, after: Lists, noes: [No], left_out: [Wish]) {
+  require lacks_just(after, before, left_out)
+  require every wish in left_out { noes.has(No { wish }) }
+  require every no in noes {
+    if before.would_trade(no.wish.given, no.wish.received) { left_out.has(no.wish) }
+  }
+
+  claim after.allows(circle.codes) == (before.allows(circle.codes) and avoids(circle, noes))
+
+  if before.allows(circle.codes) and avoids(circle, noes) {
+    outlasts_wishes(circle, before, after, left_out)
+  }
 }
