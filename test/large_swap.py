@@ -1,7 +1,8 @@
 #!/usr/bin/env python3
 """Takes a swap of 1,000 garments through the built site in Chromium, with its real worker, and
 checks the slips against the lists that were pasted, before and after they're pasted again. Then it
-asks every loop, and checks Waiting for and To tell, and takes up some hints."""
+asks every loop, and checks Waiting for and To tell, and takes up some hints. Last, it
+renumbers a swap of that size again and again."""
 import collections, contextlib, functools, http.server, json, os, random, re, shutil
 import subprocess, tempfile, threading, time
 
@@ -216,6 +217,42 @@ def take_up_hints(page, owners, wishes):
         assert re.search(f"^{code}: .*, {offer}$", lists, re.MULTILINE)
 
 
+def renumber_rows():
+    """Each garment's code is its row's number, and three members join before each paste."""
+    rng = random.Random(2)
+    rows = [(f"Member {number // 2}", f"Coat {number}") for number in range(GARMENTS)]
+
+    def use_rows():
+        lines = []
+        for place, (owner, title) in enumerate(rows):
+            if place % 2 == 0:
+                lines.append(f"Member: {owner}")
+            lines.append(f"{place}: {title}; accepts {place ^ 2}")
+        page.click("[role=tab]")
+        page.fill("#lists", "\n".join(lines))
+        page.find("aside:has(.ghost) .primary:enabled")
+        shown = page.run("document.querySelector('aside .panel').innerText")
+        page.click("aside .primary")
+        page.find(".loop")
+        page.find("button.primary:not([aria-busy=true])")
+        return shown
+
+    with open_site() as page:
+        page.click(".welcome button")
+        use_rows()
+        withdrawn = [rows[place] for place in range(0, GARMENTS, 40)]
+        for row in withdrawn:
+            page.click(f"[aria-label='Withdraw {rows.index(row)}']")
+        for paste in range(4):
+            for name in [f"Newcomer {paste}-{number}" for number in range(3)]:
+                place = 2 * rng.randrange(len(rows) // 2)
+                rows[place:place] = [(name, "Hat"), (name, "Scarf")]
+            with timed("Renumbering the rows"):
+                shown = use_rows()
+            codes = ", ".join(str(rows.index(row)) for row in withdrawn)
+            assert f"Still withdrawn: {codes}." in shown, shown
+
+
 def main():
     rng = random.Random(1)
     owners = {f"G{number}": f"Member {rng.randrange(MEMBERS)}" for number in range(GARMENTS)}
@@ -251,3 +288,4 @@ def main():
 
 if __name__ == "__main__":
     main()
+    renumber_rows()

@@ -55,6 +55,7 @@ pub fn No.without(self, wish: Wish, before: Lists, after: Lists) -> No? {
     if is_about(self, other, before, after) { freed.is_of(other, after) == (other == wish) }
   } by {
     if is_about(self, other, before, after) {
+      // The trades that a no is about differ only by twins, which a Choice tells apart.
       passes_only_to_alike(@wish.given, before, wish.given, other.given, after)
       passes_only_to_alike(@wish.received, before, wish.received, other.received, after)
     }
