@@ -27,6 +27,8 @@ fn pairs(given_codes: [Text], received_codes: [Text]) -> List<Wish> {
 }
 
 pub fn No.is_taken_back(self, wish: Wish, lists: Lists) -> Bool {
+  claim if @freed.is_empty() { not result }
+
   @freed.any(freed => freed.is_of(wish, lists))
 }
 
