@@ -1,6 +1,6 @@
 #!/usr/bin/env python3
 """Checks Ctrl+Z in the lists' field, with real keys and the browser's own undo."""
-import random, sys
+import random, sys, time
 
 sys.dont_write_bytecode = True
 from large_swap import Page, open_site
@@ -123,8 +123,10 @@ def edit_in_another_tab(page):
     other.click("[role=tab]")
     other.fill("#lists", "Member: Wu")
     page.call("Page.bringToFront")
+    deadline = time.time() + 90
     while text_of(page) != "Member: Wu":
-        settle(page)
+        assert time.time() < deadline, "the other tab's edit never arrived"
+    settle(page)
     assert page.run("document.activeElement.id") == "lists"
 
 
