@@ -2,7 +2,7 @@ import random
 import test_tabs { BrowserTab, css, open_tab }
 import ./drawn { pick }
 import ./page_helpers {
-  figures, locked, loops, search_again, stages, to_tell, wait_for_search, yeses,
+  figures, locked, loops, record_no, search_again, stages, to_tell, wait_for_search, yeses,
 }
 
 with test_tabs
@@ -183,9 +183,7 @@ test "saved lists with a line that's now refused are pointed out, and a no leave
   tab.store(:unsent, "swap", saved.replace("scarf; accepts G1", "scarf gladly accepts G1"))
   tab.reload()
   expect tab.is_visible(notice)
-  tab.click("More for Loop 3")
-  tab.click("Carmen Ruiz said no")
-  wait_for_search(tab)
+  record_no(tab, "Carmen Ruiz", number: 3)
   expect locked(tab) == ["Loop 1"] and not loops(tab).has("A1 B1 C1")
 }
 

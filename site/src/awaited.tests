@@ -2,8 +2,8 @@ import json
 import random { Rng }
 import ./helpers { random_lists }
 
-// The organizer's own tally, which is kept by hand from the ticket's words. It learns from the swap
-// only which loops have been proposed, and who is in them.
+// The organizer's own tally, which follows the rules for loops and hints in README.md. It learns
+// from the swap only which loops have been proposed, and who is in them.
 data Line {
   members: List<Text>,
   codes: List<Text>,

@@ -1,15 +1,17 @@
 import test_tabs { css, open_tab }
 import ./page_helpers {
-  choose, count_slips, figures, find_loops, locked, loops, open_swap, paste_again, press_yes,
-  search_again, to_tell, waiting_for, yeses, stages, three_members, wait_for_search, with_two_pairs,
+  choose, count_slips, field, figures, find_loops, locked, loops, open_swap, paste_again, press_yes,
+  record_no, search_again, stages, three_members, to_tell, wait_for_search, waiting_for,
+  with_two_pairs, yeses,
 }
 
 with test_tabs
 
+const copy_item = "Copy a message for its members"
+
 test "a loop's message says who sends what to whom" {
   tab = open_tab("/")
-  tab.click("More for Loop 3")
-  tab.click("Copy a message for its members")
+  choose(tab, 3, copy_item)
   expect tab.copied() == """
     You're in Loop 3 of this month's clothing swap:
 
@@ -25,16 +27,12 @@ test "when a member says no, that wish comes off their list and the others find 
   set_time_limit(120s)
   tab = open_tab("/")
   tab.click("Lock Loop 1")
-  tab.click("More for Loop 3")
-  tab.click("Carmen Ruiz said no")
-  wait_for_search(tab)
+  record_no(tab, "Carmen Ruiz", number: 3)
   expect not loops(tab).has("A1 B1 C1") and loops(tab).has("A1 N1 K2 C1")
   expect locked(tab) == ["Loop 1"]
   tab.click("Lists")
-  expect tab.value("Members' lists").contains("\nC1: Green linen dress, M; accepts K2\n")
+  expect tab.value(field).contains("\nC1: Green linen dress, M; accepts K2\n")
 }
-
-const copy_item = "Copy a message for its members"
 
 test "an asked loop outlasts better lists and a lower limit, where a proposed one doesn't" {
   set_time_limit(120s)
@@ -130,8 +128,7 @@ test "a yes doesn't carry over to the loop that follows a no" {
   set_time_limit(120s)
   tab = open_swap(three_members)
   press_yes(tab, "Ben")
-  choose(tab, 1, "Ada said no")
-  wait_for_search(tab)
+  record_no(tab, "Ada")
   expect loops(tab) == ["A1 B1"] and stages(tab) == ["Loop 2 Proposed"]
   expect yeses(tab, 2) == "0 of 2" and to_tell(tab) == ["Loop 1: Ada said no."]
   expect waiting_for(tab).is_empty()

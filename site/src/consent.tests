@@ -1,7 +1,7 @@
 import test_tabs { BrowserTab, css, open_tab }
 import ./page_helpers {
-  after_adas_no, find_loops, locked, loops, open_counted, open_swap, paste_again, press_yes, yeses,
-  stages, three_members, to_tell, wait_for_search,
+  field, find_loops, locked, loops, open_counted, open_swap, paste_again, press_yes, record_no,
+  stages, three_members, to_tell, wait_for_search, yeses,
 }
 
 with test_tabs
@@ -28,7 +28,7 @@ test "an address in a locked loop stays as it was after a cancel, and the edit i
   tab.click("Find loops")
   expect tab.count(css("dialog[open]")) == 1
   tab.click("Cancel")
-  expect tab.value("Members' lists") == ben_moved
+  expect tab.value(field) == ben_moved
   expect bens_slips(tab) == ["2 Birch Lane", "2 Birch Lane"]
 }
 
@@ -53,7 +53,8 @@ test "after a yes to a new address or to none, the loop stays locked and its sli
 
 test "nothing is asked about a member who's in no locked loop" {
   set_time_limit(120s)
-  tab = after_adas_no()
+  tab = open_swap(three_members)
+  record_no(tab, "Ada")
   tab.click("Lock Loop 2")
   paste_again(tab, three_members.replace("3 Cedar Way", "8 Far Road"))
   find_loops(tab)
@@ -112,7 +113,7 @@ test "new lists that dissolve a loop and change addresses need a yes to both" {
     expect bens_slips(tab) == ["9 New Street", "9 New Street"]
   } else {
     tab.click("Cancel")
-    expect tab.stored(:unsent, "swap") == saved and tab.value("Members' lists") == edited
+    expect tab.stored(:unsent, "swap") == saved and tab.value(field) == edited
   }
 }
 

@@ -1,11 +1,11 @@
 import test_tabs { css }
 import ./page_helpers {
-  after_adas_no, find_loops, loops, notices, paste_again, three_members, wait_for_search,
+  discard_edits, field, find_loops, loops, notices, open_swap, paste_again, record_no,
+  three_members,
 }
 
 with test_tabs
 
-const field = "Members' lists"
 const with_dev = "{three_members}\nMember: Dev\nAddress: 4 Dale Road\nD1: Hat; accepts C1"
 
 const rows_with_dev = """
@@ -20,7 +20,9 @@ const notice = "Ada refused C1 for A1, so that wish is left out."
 
 test "a no outlasts a reload, and lists or a spreadsheet that still have the wish" {
   set_time_limit(120s)
-  tab = after_adas_no()
+  tab = open_swap(three_members)
+  expect loops(tab) == ["A1 B1 C1"]
+  record_no(tab, "Ada")
   tab.reload()
   pasted = each(with_dev, rows_with_dev)
   paste_again(tab, pasted)
@@ -32,7 +34,8 @@ test "a no outlasts a reload, and lists or a spreadsheet that still have the wis
 
 test "a no follows garments that have only changed their codes" {
   set_time_limit(120s)
-  tab = after_adas_no()
+  tab = open_swap(three_members)
+  record_no(tab, "Ada")
   paste_again(tab, three_members.replace("A1", "A7").replace("C1", "C7"))
   expect notices(tab) == ["Ada refused C7 for A7, so that wish is left out."]
   find_loops(tab)
@@ -45,7 +48,8 @@ test "a no follows garments that have only changed their codes" {
 
 test "a no doesn't touch a member's wish to give another garment for the same one" {
   set_time_limit(120s)
-  tab = after_adas_no()
+  tab = open_swap(three_members)
+  record_no(tab, "Ada")
   with_scarf = three_members
     .replace("Member: Ben", "A2: Scarf; accepts C1\nMember: Ben")
     .replace("accepts A1", "accepts A1, A2")
@@ -58,7 +62,8 @@ test "a no doesn't touch a member's wish to give another garment for the same on
 
 test "Undo takes a no back, and Redo records it again" {
   set_time_limit(120s)
-  tab = after_adas_no()
+  tab = open_swap(three_members)
+  record_no(tab, "Ada")
   tab.click("Undo")  // This takes back the search that followed the no.
   tab.click("Undo")
   is_redone = each(false, true)
@@ -72,7 +77,8 @@ test "Undo takes a no back, and Redo records it again" {
 
 test "a new swap has no noes" {
   set_time_limit(120s)
-  tab = after_adas_no()
+  tab = open_swap(three_members)
+  record_no(tab, "Ada")
   tab.click("New swap")
   tab.click("Clear and start")
   paste_again(tab, three_members)
@@ -85,7 +91,8 @@ const take_back = "Take the no back: C1 for A1"
 
 test "a no that's taken back lets the wish count again, for good" {
   set_time_limit(120s)
-  tab = after_adas_no()
+  tab = open_swap(three_members)
+  record_no(tab, "Ada")
   (coat, dress) = each(("A1", "C1"), ("A7", "C7"))
   pasted = three_members.replace("A1", coat).replace("C1", dress)
   paste_again(tab, pasted)
@@ -99,14 +106,14 @@ test "a no that's taken back lets the wish count again, for good" {
 
 test "taking a no back can be undone, and adds no wish to lists that lack it" {
   set_time_limit(120s)
-  tab = after_adas_no()
+  tab = open_swap(three_members)
+  record_no(tab, "Ada")
   paste_again(tab, three_members)
   tab.click(take_back)
   tab.click("Undo")
   expect tab.is_visible("Undid taking back a no.") and notices(tab) == [notice]
   tab.click(take_back)
-  tab.click("Discard edits")
-  tab.click("Discard")
+  discard_edits(tab)
   expect tab.value(field).contains("A1: Coat; accepts B1\n")
   find_loops(tab)
   expect loops(tab) == ["A1 B1"]
@@ -114,10 +121,9 @@ test "taking a no back can be undone, and adds no wish to lists that lack it" {
 
 test "a double click takes back one no, and leaves the next" {
   set_time_limit(120s)
-  tab = after_adas_no()
-  tab.click("More for Loop 2")
-  tab.click("Ben said no")
-  wait_for_search(tab)
+  tab = open_swap(three_members)
+  record_no(tab, "Ada")
+  record_no(tab, "Ben", number: 2)
   paste_again(tab, three_members)
   tab.double_click(take_back)
   expect notices(tab) == ["Ben refused A1 for B1, so that wish is left out."]
@@ -125,7 +131,8 @@ test "a double click takes back one no, and leaves the next" {
 
 test "a wish that only has a refused garment's old code isn't refused, and that garment's still is" {
   set_time_limit(120s)
-  tab = after_adas_no()
+  tab = open_swap(three_members)
+  record_no(tab, "Ada")
   shuffled =
     three_members.replace("A1", "A7").replace("Member: Ben", "A1: Scarf; accepts C1\nMember: Ben")
   paste_again(tab, shuffled)

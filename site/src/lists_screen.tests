@@ -1,9 +1,10 @@
 import test_tabs { BrowserTab, css, open_tab }
-import ./page_helpers { figures, locked, loops, open_swap, paste_lists, wait_for_search }
+import ./page_helpers {
+  choose, discard_edits, field, figures, find_loops, locked, loops, open_swap, paste_again,
+  paste_lists, record_no,
+}
 
 with test_tabs
-
-const field = "Members' lists"
 
 const two_pairs = """
   Member: Pia
@@ -28,8 +29,7 @@ test "a wrong line blocks the search until it's mended, but a wish for nothing d
 
   paste_lists(tab, "{two_pairs}, Z9\nMember: Rae")
   expect tab.is_visible("3 members, 4 garments")
-  tab.click("Find loops")
-  wait_for_search(tab)
+  find_loops(tab)
   expect loops(tab) == ["P1 Q1", "P2 Q2"] and figures(tab) == ["2 of 3", "4 of 4", "0 of 2"]
 }
 
@@ -38,14 +38,12 @@ test "unused edits outlast a reload, and are pointed out until they're discarded
   notice = "Your edits to the lists aren't in use yet. Choose “Find loops” under Lists."
   tab = open_swap(two_pairs)
   expect not tab.is_visible(notice)
-  tab.click("Lists")
-  paste_lists(tab, "Member: Half")
+  paste_again(tab, "Member: Half")
   tab.reload()
   expect tab.is_visible(notice) and loops(tab).size == 2
   tab.click("Lists")
   expect tab.value(field) == "Member: Half"
-  tab.click("Discard edits")
-  tab.click("Discard")
+  discard_edits(tab)
   expect tab.value(field) == two_pairs
 }
 
@@ -55,8 +53,7 @@ test "a missing address can be added without disturbing a locked loop" {
   tab.click("Lock Loop 1")
   tab.click("Slips")
   expect tab.has_text(css(".alert"), "There's no address for Pia.")
-  tab.click("Lists")
-  paste_lists(tab, two_pairs.replace("Pia", "Pia\nAddress: 2 Pier Road"))
+  paste_again(tab, two_pairs.replace("Pia", "Pia\nAddress: 2 Pier Road"))
   tab.click("Find loops")
   tab.click("Slips")
   expect tab.texts(css(".to .address")) == ["1 Quay Street", "2 Pier Road"]
@@ -68,8 +65,7 @@ test "lists that break a locked loop are used only after a yes" {
   tab = open_swap(two_pairs)
   tab.click("Lock Loop 1")
   tab.click("Lock Loop 2")
-  tab.click("Lists")
-  paste_lists(tab, two_pairs.replace("accepts Q1", "accepts nothing"))
+  paste_again(tab, two_pairs.replace("accepts Q1", "accepts nothing"))
   tab.click("Find loops")
   expect tab.has_text(css("dialog"), "agreed in Loop 1.")
   answer = each("Cancel", "Use the new lists")
@@ -82,18 +78,12 @@ test "a yes to new lists doesn't undo a lock or a no from another tab" {
   set_time_limit(120s)
   tab = open_swap(two_pairs)
   tab.click("Lock Loop 1")
-  tab.click("Lists")
   is_locking = each(true, false)
   edited = two_pairs.replace("Coat", "Cape")
-  paste_lists(tab, if is_locking { edited.replace("Hat", "Cap") } else { edited })
+  paste_again(tab, if is_locking { edited.replace("Hat", "Cap") } else { edited })
   tab.click("Find loops")
   other = open_tab("/")
-  if is_locking {
-    other.click("Lock Loop 2")
-  } else {
-    other.click("More for Loop 2")
-    other.click("Quinn said no")
-  }
+  if is_locking { other.click("Lock Loop 2") } else { choose(other, 2, "Quinn said no") }
 
   tab.click("Use the new lists")
   expect tab.value(field).contains("Cape")
@@ -115,8 +105,7 @@ test "a new swap starts empty, and can be undone" {
 test "a problem's link scrolls to its line" {
   set_time_limit(120s)
   tab = open_tab("/")
-  tab.click("Lists")
-  paste_lists(tab, "Oops{"\n".repeat(200)}Oops")
+  paste_again(tab, "Oops{"\n".repeat(200)}Oops")
   tab.click("Line 201")
   expect tab.bounding_box(field).y < -3000.0
   tab.click("Line 1")
@@ -126,27 +115,22 @@ test "a problem's link scrolls to its line" {
 test "rows from a spreadsheet become lists" {
   set_time_limit(120s)
   tab = open_tab("/")
-  tab.click("Lists")
-  paste_lists(tab, "Member\tCode\tGarment\tAccepts\nPia\t1\tCoat\t2\nQuinn\t2\tHat\t1")
+  paste_again(tab, "Member\tCode\tGarment\tAccepts\nPia\t1\tCoat\t2\nQuinn\t2\tHat\t1")
   tab.click("Turn the rows into lists")
-  tab.click("Find loops")
-  wait_for_search(tab)
+  find_loops(tab)
   expect loops(tab) == ["1 2"]
 }
 
 test "edits that were begun earlier don't bring back a withdrawn garment or a declined trade" {
   set_time_limit(120s)
   tab = open_swap(two_pairs)
-  tab.click("Lists")
-  paste_lists(tab, "{two_pairs}\nMember: Rae")
+  paste_again(tab, "{two_pairs}\nMember: Rae")
   tab.click("Loops")
   tab.click("Withdraw P1")
-  tab.click("More for Loop 2")
-  tab.click("Quinn said no")
+  choose(tab, 2, "Quinn said no")
   tab.click("Lists")
   expect tab.is_visible("Still withdrawn: P1.")
-  tab.click("Find loops")
-  wait_for_search(tab)
+  find_loops(tab)
   expect figures(tab) == ["0 of 3", "0 of 3", "0 of 0"]
 }
 
@@ -154,11 +138,9 @@ test "a withdrawn garment that's given another code is still withdrawn" {
   set_time_limit(120s)
   tab = open_swap(two_pairs)
   tab.click("Withdraw P1")
-  tab.click("Lists")
-  paste_lists(tab, two_pairs.replace("P1", "P3"))
+  paste_again(tab, two_pairs.replace("P1", "P3"))
   expect tab.is_visible("Still withdrawn: P3.")
-  tab.click("Find loops")
-  wait_for_search(tab)
+  find_loops(tab)
   expect loops(tab) == ["P2 Q2"]
 }
 
@@ -166,12 +148,10 @@ test "a no comes with a reminder if the edits have a line that can't be read" {
   set_time_limit(120s)
   reminder = "When you mend the lists, check that Q2 doesn't accept P2."
   tab = open_swap(two_pairs)
-  tab.click("Lists")
   ending = each("", " or maybe P1")
-  paste_lists(tab, "{two_pairs}{ending}")
+  paste_again(tab, "{two_pairs}{ending}")
   tab.click("Loops")
-  tab.click("More for Loop 2")
-  tab.click("Quinn said no")
+  choose(tab, 2, "Quinn said no")
   expect tab.is_visible(reminder) == not ending.is_empty()
 }
 
@@ -186,22 +166,15 @@ fn add_rae(tab: BrowserTab) {
   tab.click("Loops")
 }
 
-fn say_no(tab: BrowserTab) {
-  tab.click("More for Loop 2")
-  tab.click("Quinn said no")
-  wait_for_search(tab)
-}
-
 test "edits don't bring back a trade whose no was undone and redone" {
   set_time_limit(120s)
   tab = open_swap(two_pairs)
-  say_no(tab)
+  record_no(tab, "Quinn", number: 2)
   undo_the_no(tab)
   add_rae(tab)
   tab.click("Redo")
   tab.click("Lists")
-  tab.click("Find loops")
-  wait_for_search(tab)
+  find_loops(tab)
   expect loops(tab) == ["P1 Q1"]
 }
 
@@ -214,7 +187,7 @@ test "whenever edits are begun, they keep up with a no, or the page says that th
   for index, step in steps {
     if index == edited_before { add_rae(tab) }
     match step {
-      "No" => say_no(tab)
+      "No" => record_no(tab, "Quinn", number: 2)
       "Undo" => undo_the_no(tab)
       else => tab.click("Redo")
     }
@@ -239,8 +212,7 @@ test "a spreadsheet's unused columns are named, and one that's unclear can't be 
   paste_lists(tab, rows)
   expect tab.has_text(css(".alert.warning"), "This leaves out ID.")
   tab.click("Turn the rows into lists")
-  tab.click("Find loops")
-  wait_for_search(tab)
+  find_loops(tab)
   tab.click("Lock Loop 1")
   tab.click("Slips")
   expect tab.texts(css(".to .address")) == ["1 Quay, York", "2 Pier, Hull"]

@@ -1,19 +1,14 @@
 // What the page does with withdrawals and noes when new lists change the codes.
 import test_tabs { BrowserTab, css, wait }
 import ./page_helpers {
-  choose, find_loops, locked, loops, notices, open_swap, paste_again, paste_lists, stages, to_tell,
-  wait_for_search,
+  field, find_loops, locked, loops, notices, open_swap, paste_again, paste_lists, record_no, stages,
+  to_tell, wait_for_search,
 }
 
 with test_tabs
 
 fn still_withdrawn(tab: BrowserTab) -> List<Text> {
   tab.texts(css("aside p")).filter(text => text.starts_with("Still withdrawn"))
-}
-
-fn record_adas_no(tab: BrowserTab) {
-  choose(tab, 1, "Ada said no")
-  wait_for_search(tab)
 }
 
 const t_shirt_rows = """
@@ -47,7 +42,7 @@ test "when two alike move down a row, a withdrawal of one applies to both" {
 test "when two alike move down a row, a refused trade stays refused" {
   set_time_limit(120s)
   tab = open_swap(t_shirt_rows)
-  record_adas_no(tab)
+  record_no(tab, "Ada")
   paste_again(tab, t_shirt_rows_with_abe)
   expect notices(tab) == ["Ada refused 4 for 3, so that wish is left out."]
   find_loops(tab)
@@ -103,7 +98,7 @@ test "a locked loop that a spreading withdrawal rules out is dissolved only afte
 // Ada refuses the boots for A1, and is then asked about them for A2.
 fn refuse_one_and_ask_about_the_other() -> BrowserTab {
   tab = open_swap(two_t_shirts)
-  record_adas_no(tab)
+  record_no(tab, "Ada")
   paste_again(tab, second_is_wanted)
   find_loops(tab)
   tab.click("Mark all as asked")
@@ -152,7 +147,7 @@ test "a withdrawal goes with its garment, and leaves the old code behind" {
 test "a no goes with its garments, and leaves the old codes behind" {
   set_time_limit(120s)
   tab = open_swap(coat_rows)
-  record_adas_no(tab)
+  record_no(tab, "Ada")
   paste_again(tab, coat_rows_with_two_more)
   expect notices(tab) == ["Ada refused 4 for 3, so that wish is left out."]
   find_loops(tab)
@@ -178,7 +173,7 @@ fn notice_for(code: Str) -> Text { "Ada refused B1 for {code}, so that wish is l
 
 fn take_back_the_second_of_two() -> BrowserTab {
   tab = open_swap(two_t_shirts)
-  record_adas_no(tab)
+  record_no(tab, "Ada")
   paste_again(tab, recoded_t_shirts)
   expect notices(tab) == [notice_for("A7"), notice_for("A8")]
   tab.click("Take the no back: B1 for A8")
@@ -195,8 +190,7 @@ test "taking a no back for one of two alike leaves the other refused" {
   find_loops(tab)
   expect loops(tab).is_empty()
   tab.click("Lists")
-  expect tab.value("Members' lists")
-    .contains("A7: T-shirt; accepts nothing\nA8: T-shirt; accepts B1\n")
+  expect tab.value(field).contains("A7: T-shirt; accepts nothing\nA8: T-shirt; accepts B1\n")
 }
 
 test "taking a no back for both of two alike frees both, even if the edits aren't used" {

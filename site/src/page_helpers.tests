@@ -49,14 +49,31 @@ pub fn open_swap(text: Str) -> BrowserTab {
   tab = open_tab("/")
   tab.click("Paste your own lists")
   paste_lists(tab, text)
-  tab.click("Find loops")
-  wait_for_search(tab)
+  find_loops(tab)
   tab
 }
 
+pub const field = "Members' lists"
+
+// Pastes over what's in the field. From any screen but Lists, use `paste_again`.
 pub fn paste_lists(tab: BrowserTab, text: Str) {
-  tab.type("Members' lists", "")
-  tab.paste("Members' lists", text)
+  tab.type(field, "")
+  tab.paste(field, text)
+}
+
+pub fn paste_again(tab: BrowserTab, text: Str) {
+  tab.click("Lists")
+  paste_lists(tab, text)
+}
+
+pub fn find_loops(tab: BrowserTab) {
+  tab.click("Find loops")
+  wait_for_search(tab)
+}
+
+pub fn discard_edits(tab: BrowserTab) {
+  tab.click("Discard edits")
+  tab.click("Discard")
 }
 
 // These make one loop of all three. If Ada says no to it, she and Ben make a pair.
@@ -79,6 +96,12 @@ pub const with_two_pairs = three_members.replace("Dress; accepts B1", "Dress; ac
 pub fn choose(tab: BrowserTab, number: Int, item: Str) {
   tab.click("More for Loop {number}")
   tab.click(item)
+}
+
+// Also waits for the search that follows. To look at the page before that, use `choose`.
+pub fn record_no(tab: BrowserTab, member: Str, number: Int = 1) {
+  choose(tab, number, "{member} said no")
+  wait_for_search(tab)
 }
 
 // Opens a screen whose tab has a count after its name, and returns the count.
@@ -107,25 +130,6 @@ pub fn to_tell(tab: BrowserTab) -> List<Text> {
   expect count == names.size
   tab.click("Loops")
   List.filled_by(names.size, place => "{names[place]}: {reasons[place]}")
-}
-
-pub fn after_adas_no() -> BrowserTab {
-  tab = open_swap(three_members)
-  expect loops(tab) == ["A1 B1 C1"]
-  tab.click("More for Loop 1")
-  tab.click("Ada said no")
-  wait_for_search(tab)
-  tab
-}
-
-pub fn paste_again(tab: BrowserTab, text: Str) {
-  tab.click("Lists")
-  paste_lists(tab, text)
-}
-
-pub fn find_loops(tab: BrowserTab) {
-  tab.click("Find loops")
-  wait_for_search(tab)
 }
 
 // Returns what the Lists screen says of refused wishes.

@@ -4,7 +4,7 @@ import ./drawn {
   Member, addresses_meant, draw_members, garments_meant, pick, write_lines, write_text,
 }
 import ./lists { Garment, Lists }
-import ./page_helpers { locked, open_swap, search_again, wait_for_search }
+import ./page_helpers { locked, open_swap, record_no, search_again }
 import ./search { search }
 import ./swap { Swap }
 
@@ -69,9 +69,9 @@ data Ledger {
   locked: Map<Text, List<Text>> = Map(),  // These are the codes under each loop's name.
 }
 
-type Step = lock | unlock | say_no | withdraw
+type Step = lock | unlock | record_no | withdraw
 
-const steps: List<Step> = [:lock, :say_no, :lock, :withdraw, :lock, :unlock, :lock, :withdraw]
+const steps: List<Step> = [:lock, :record_no, :lock, :withdraw, :lock, :unlock, :lock, :withdraw]
 
 // Takes the step in any loop that allows it. Returns false if there's none.
 fn take_step(tab: BrowserTab, step: Step, edit ledger: Ledger, edit rng: Rng) -> Bool {
@@ -90,12 +90,11 @@ fn take_step(tab: BrowserTab, step: Step, edit ledger: Ledger, edit rng: Rng) ->
       tab.click("Unlock {name}")
       ledger.locked.swap_remove(name)
     }
-    :say_no => {
+    :record_no => {
       edit garment = ledger.garments[codes[place]]
-      tab.click("More for {name}")
-      tab.click("{garment.owner} said no")
+      number = name["Loop ".size..].to_int() else panic("a loop's name ends with its number")
+      record_no(tab, garment.owner, number: number)
       garment.accepts.retain(code => code != codes[(place + codes.size - 1) % codes.size])
-      wait_for_search(tab)
     }
     :withdraw => {
       tab.click("Withdraw {codes[place]}")

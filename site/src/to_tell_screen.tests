@@ -1,7 +1,7 @@
 import test_tabs { css, open_tab }
 import ./page_helpers {
-  choose, find_loops, locked, loops, open_counted, open_swap, paste_again, search_again, stages,
-  three_members, to_tell, wait_for_search, with_two_pairs,
+  choose, field, find_loops, locked, loops, open_counted, open_swap, paste_again, search_again,
+  stages, three_members, to_tell, wait_for_search, with_two_pairs,
 }
 
 with test_tabs
@@ -24,7 +24,7 @@ test "calling a loop off frees its garments, and one that was never asked needs 
   expect loops(tab) == ["A1 B1", "C1 D1"] and stages(tab) == ["Loop 2 Proposed", "Loop 3 Proposed"]
   expect to_tell(tab).join("") == if is_asked { "Loop 1: You called it off." } else { "" }
   tab.click("Lists")
-  expect tab.value("Members' lists") == with_two_pairs
+  expect tab.value(field) == with_two_pairs
 }
 
 test "a loop's message is the same however it ended, and it's listed until it's marked as told" {

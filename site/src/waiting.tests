@@ -1,7 +1,7 @@
 import test_tabs { BrowserTab, css, open_tab }
 import ./page_helpers {
-  choose, count_slips, loops, open_swap, paste_again, press_yes, search_again, stages, to_tell,
-  wait_for_search, waiting_for, yeses,
+  choose, count_slips, discard_edits, field, loops, open_swap, paste_again, press_yes, record_no,
+  search_again, stages, to_tell, wait_for_search, waiting_for, yeses,
 }
 
 with test_tabs
@@ -42,8 +42,7 @@ test "a trade that a member has refused isn't hinted, but the next offer is" {
   with_pair = four_members.replace("Coat; accepts C1", "Coat; accepts B1")
   tab = open_swap("{with_pair}\nMember: Eve\nE1: Jeans; accepts A1")
   expect loops(tab) == ["A1 B1", "C1 D1"]
-  choose(tab, 1, "Ada said no")
-  wait_for_search(tab)
+  record_no(tab, "Ada")
   expect hints(tab) == ["Ask about E1 (Jeans), which Eve would give for it."]
 }
 
@@ -53,7 +52,7 @@ const with_wish = four_members.replace("Coat; accepts C1", "Coat; accepts C1, B1
 // Returns what the Lists screen shows, and goes back to the loops.
 fn lists_text(tab: BrowserTab) -> Text {
   tab.click("Lists")
-  text = tab.value("Members' lists")
+  text = tab.value(field)
   tab.click("Loops")
   text
 }
@@ -155,10 +154,9 @@ test "edits that aren't in use are left as they are" {
   tab.click("Garments")
   expect tab.texts(css("tr:has([aria-label='Withdraw A1']) td"))[2] == "C1, B1"
   tab.click("Lists")
-  expect tab.value("Members' lists") == edited
-  tab.click("Discard edits")
-  tab.click("Discard")
-  expect tab.value("Members' lists") == with_wish
+  expect tab.value(field) == edited
+  discard_edits(tab)
+  expect tab.value(field) == with_wish
 }
 
 test "edits that the lists have caught up with don't hide a later wish" {
