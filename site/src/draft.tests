@@ -1,144 +1,90 @@
-import test_tabs { css }
+import test_tabs { BrowserTab }
 import ./page_helpers {
-  discard_edits, field, find_loops, loops, notices, open_swap, paste_again, record_no,
-  three_members,
+  choose, discard_edits, field, figures, find_loops, loops, open_swap, paste_again, paste_lists,
+  record_no, two_pairs,
 }
 
 with test_tabs
 
-const with_dev = "{three_members}\nMember: Dev\nAddress: 4 Dale Road\nD1: Hat; accepts C1"
-
-const rows_with_dev = """
-  Member,Address,Code,Garment,Accepts
-  Ada,1 Alder Row,A1,Coat,"B1, C1"
-  Ben,2 Birch Lane,B1,Boots,A1
-  Carmen,3 Cedar Way,C1,Dress,B1
-  Dev,4 Dale Road,D1,Hat,C1
-  """
-
-const notice = "Ada refused C1 for A1, so that wish is left out."
-
-test "a no outlasts a reload, and lists or a spreadsheet that still have the wish" {
+test "unused edits outlast a reload, and are pointed out until they're discarded" {
   set_time_limit(120s)
-  tab = open_swap(three_members)
-  expect loops(tab) == ["A1 B1 C1"]
-  record_no(tab, "Ada")
+  notice = "Your edits to the lists aren't in use yet. Choose “Find loops” under Lists."
+  tab = open_swap(two_pairs)
+  expect not tab.is_visible(notice)
+  paste_again(tab, "Member: Half")
   tab.reload()
-  pasted = each(with_dev, rows_with_dev)
-  paste_again(tab, pasted)
-  if pasted == rows_with_dev { tab.click("Turn the rows into lists") }
-  expect notices(tab) == [notice]
-  find_loops(tab)
-  expect loops(tab) == ["A1 B1"] and tab.texts(css(".loop h3")) == ["Loop 2"]
-}
-
-test "a no follows garments that have only changed their codes" {
-  set_time_limit(120s)
-  tab = open_swap(three_members)
-  record_no(tab, "Ada")
-  paste_again(tab, three_members.replace("A1", "A7").replace("C1", "C7"))
-  expect notices(tab) == ["Ada refused C7 for A7, so that wish is left out."]
-  find_loops(tab)
-  expect loops(tab) == ["A7 B1"]
+  expect tab.is_visible(notice) and loops(tab).size == 2
   tab.click("Lists")
-  expect notices(tab).is_empty() and tab.value(field).contains("A7: Coat; accepts B1\n")
-  paste_again(tab, three_members)
-  expect notices(tab) == [notice]
-}
-
-test "a no doesn't touch a member's wish to give another garment for the same one" {
-  set_time_limit(120s)
-  tab = open_swap(three_members)
-  record_no(tab, "Ada")
-  with_scarf = three_members
-    .replace("Member: Ben", "A2: Scarf; accepts C1\nMember: Ben")
-    .replace("accepts A1", "accepts A1, A2")
-  paste_again(tab, with_scarf)
-  expect notices(tab) == [notice]
-  find_loops(tab)
-  expect loops(tab) == ["A2 B1 C1"]
-  expect tab.texts(css(".loop li small")) == ["Ada → Ben", "Ben → Carmen", "Carmen → Ada"]
-}
-
-test "Undo takes a no back, and Redo records it again" {
-  set_time_limit(120s)
-  tab = open_swap(three_members)
-  record_no(tab, "Ada")
-  tab.click("Undo")  // This takes back the search that followed the no.
-  tab.click("Undo")
-  is_redone = each(false, true)
-  if is_redone { tab.click("Redo") }
-  paste_again(tab, with_dev)
-  expect notices(tab).size == Int(is_redone)
-  find_loops(tab)
-  expect loops(tab) == [if is_redone { "A1 B1" } else { "A1 B1 C1" }]
-  if not is_redone { expect tab.texts(css(".loop h3")) == ["Loop 1"] }
-}
-
-test "a new swap has no noes" {
-  set_time_limit(120s)
-  tab = open_swap(three_members)
-  record_no(tab, "Ada")
-  tab.click("New swap")
-  tab.click("Clear and start")
-  paste_again(tab, three_members)
-  expect notices(tab).is_empty()
-  find_loops(tab)
-  expect loops(tab) == ["A1 B1 C1"]
-}
-
-const take_back = "Take the no back: C1 for A1"
-
-test "a no that's taken back lets the wish count again, for good" {
-  set_time_limit(120s)
-  tab = open_swap(three_members)
-  record_no(tab, "Ada")
-  (coat, dress) = each(("A1", "C1"), ("A7", "C7"))
-  pasted = three_members.replace("A1", coat).replace("C1", dress)
-  paste_again(tab, pasted)
-  tab.click("Take the no back: {dress} for {coat}")
-  expect notices(tab).is_empty()
-  find_loops(tab)
-  expect loops(tab) == ["{coat} B1 {dress}"]
-  paste_again(tab, three_members)
-  expect notices(tab).is_empty()
-}
-
-test "taking a no back can be undone, and adds no wish to lists that lack it" {
-  set_time_limit(120s)
-  tab = open_swap(three_members)
-  record_no(tab, "Ada")
-  paste_again(tab, three_members)
-  tab.click(take_back)
-  tab.click("Undo")
-  expect tab.is_visible("Undid taking back a no.") and notices(tab) == [notice]
-  tab.click(take_back)
+  expect tab.value(field) == "Member: Half"
   discard_edits(tab)
-  expect tab.value(field).contains("A1: Coat; accepts B1\n")
-  find_loops(tab)
-  expect loops(tab) == ["A1 B1"]
+  expect tab.value(field) == two_pairs
 }
 
-test "a double click takes back one no, and leaves the next" {
+test "edits that were begun earlier don't bring back a withdrawn garment or a declined trade" {
   set_time_limit(120s)
-  tab = open_swap(three_members)
-  record_no(tab, "Ada")
-  record_no(tab, "Ben", number: 2)
-  paste_again(tab, three_members)
-  tab.double_click(take_back)
-  expect notices(tab) == ["Ben refused A1 for B1, so that wish is left out."]
-}
-
-test "a wish that only has a refused garment's old code isn't refused, and that garment's still is" {
-  set_time_limit(120s)
-  tab = open_swap(three_members)
-  record_no(tab, "Ada")
-  shuffled =
-    three_members.replace("A1", "A7").replace("Member: Ben", "A1: Scarf; accepts C1\nMember: Ben")
-  paste_again(tab, shuffled)
-  expect notices(tab) == ["Ada refused C1 for A7, so that wish is left out."]
-  find_loops(tab)
-  expect loops(tab) == ["A7 B1"]
+  tab = open_swap(two_pairs)
+  paste_again(tab, "{two_pairs}\nMember: Rae")
+  tab.click("Loops")
+  tab.click("Withdraw P1")
+  choose(tab, 2, "Quinn said no")
   tab.click("Lists")
-  expect tab.value(field).contains("A1: Scarf; accepts C1\n")
+  expect tab.is_visible("Still withdrawn: P1.")
+  find_loops(tab)
+  expect figures(tab) == ["0 of 3", "0 of 3", "0 of 0"]
+}
+
+test "a no comes with a reminder if the edits have a line that can't be read" {
+  set_time_limit(120s)
+  reminder = "When you mend the lists, check that Q2 doesn't accept P2."
+  tab = open_swap(two_pairs)
+  ending = each("", " or maybe P1")
+  paste_again(tab, "{two_pairs}{ending}")
+  tab.click("Loops")
+  choose(tab, 2, "Quinn said no")
+  expect tab.is_visible(reminder) == not ending.is_empty()
+}
+
+// Undo takes back the search that follows a no, if it changed anything, and then the no.
+fn undo_the_no(tab: BrowserTab) {
+  while not loops(tab).has("P2 Q2") { tab.click("Undo") }
+}
+
+fn add_rae(tab: BrowserTab) {
+  tab.click("Lists")
+  paste_lists(tab, "{tab.value(field)}\nMember: Rae")
+  tab.click("Loops")
+}
+
+test "edits don't bring back a trade whose no was undone and redone" {
+  set_time_limit(120s)
+  tab = open_swap(two_pairs)
+  record_no(tab, "Quinn", number: 2)
+  undo_the_no(tab)
+  add_rae(tab)
+  tab.click("Redo")
+  tab.click("Lists")
+  find_loops(tab)
+  expect loops(tab) == ["P1 Q1"]
+}
+
+test "whenever edits are begun, they keep up with a no, or the page says that they don't" {
+  set_time_limit(240s)
+  reminder = "Your edits to the lists still leave out P2 for Q2. Add it there too."
+  steps = ["No", "Undo", "Redo"][..each(1..=3)]
+  edited_before = each(0..steps.size)
+  tab = open_swap(two_pairs)
+  for index, step in steps {
+    if index == edited_before { add_rae(tab) }
+    match step {
+      "No" => record_no(tab, "Quinn", number: 2)
+      "Undo" => undo_the_no(tab)
+      else => tab.click("Redo")
+    }
+  }
+
+  is_told = tab.is_visible(reminder)
+  tab.click("Lists")
+  expect tab.value(field).contains("Rae") and not tab.value(field).contains("accepts P2")
+  if steps.last() == "Undo" { expect is_told }
+  if steps.last() == "No" { expect not is_told }
 }

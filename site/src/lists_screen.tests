@@ -1,20 +1,9 @@
-import test_tabs { BrowserTab, css, open_tab }
+import test_tabs { css, open_tab }
 import ./page_helpers {
-  choose, discard_edits, field, figures, find_loops, locked, loops, open_swap, paste_again,
-  paste_lists, record_no,
+  choose, field, figures, find_loops, locked, loops, open_swap, paste_again, paste_lists, two_pairs,
 }
 
 with test_tabs
-
-const two_pairs = """
-  Member: Pia
-  P1: Coat; accepts Q1
-  P2: Hat; accepts Q2
-  Member: Quinn
-  Address: 1 Quay Street
-  Q1: Boots; accepts P1
-  Q2: Scarf; accepts P2
-  """
 
 test "a wrong line blocks the search until it's mended, but a wish for nothing doesn't" {
   set_time_limit(120s)
@@ -31,20 +20,6 @@ test "a wrong line blocks the search until it's mended, but a wish for nothing d
   expect tab.is_visible("3 members, 4 garments")
   find_loops(tab)
   expect loops(tab) == ["P1 Q1", "P2 Q2"] and figures(tab) == ["2 of 3", "4 of 4", "0 of 2"]
-}
-
-test "unused edits outlast a reload, and are pointed out until they're discarded" {
-  set_time_limit(120s)
-  notice = "Your edits to the lists aren't in use yet. Choose “Find loops” under Lists."
-  tab = open_swap(two_pairs)
-  expect not tab.is_visible(notice)
-  paste_again(tab, "Member: Half")
-  tab.reload()
-  expect tab.is_visible(notice) and loops(tab).size == 2
-  tab.click("Lists")
-  expect tab.value(field) == "Member: Half"
-  discard_edits(tab)
-  expect tab.value(field) == two_pairs
 }
 
 test "a missing address can be added without disturbing a locked loop" {
@@ -119,85 +94,6 @@ test "rows from a spreadsheet become lists" {
   tab.click("Turn the rows into lists")
   find_loops(tab)
   expect loops(tab) == ["1 2"]
-}
-
-test "edits that were begun earlier don't bring back a withdrawn garment or a declined trade" {
-  set_time_limit(120s)
-  tab = open_swap(two_pairs)
-  paste_again(tab, "{two_pairs}\nMember: Rae")
-  tab.click("Loops")
-  tab.click("Withdraw P1")
-  choose(tab, 2, "Quinn said no")
-  tab.click("Lists")
-  expect tab.is_visible("Still withdrawn: P1.")
-  find_loops(tab)
-  expect figures(tab) == ["0 of 3", "0 of 3", "0 of 0"]
-}
-
-test "a withdrawn garment that's given another code is still withdrawn" {
-  set_time_limit(120s)
-  tab = open_swap(two_pairs)
-  tab.click("Withdraw P1")
-  paste_again(tab, two_pairs.replace("P1", "P3"))
-  expect tab.is_visible("Still withdrawn: P3.")
-  find_loops(tab)
-  expect loops(tab) == ["P2 Q2"]
-}
-
-test "a no comes with a reminder if the edits have a line that can't be read" {
-  set_time_limit(120s)
-  reminder = "When you mend the lists, check that Q2 doesn't accept P2."
-  tab = open_swap(two_pairs)
-  ending = each("", " or maybe P1")
-  paste_again(tab, "{two_pairs}{ending}")
-  tab.click("Loops")
-  choose(tab, 2, "Quinn said no")
-  expect tab.is_visible(reminder) == not ending.is_empty()
-}
-
-// Undo takes back the search that follows a no, if it changed anything, and then the no.
-fn undo_the_no(tab: BrowserTab) {
-  while not loops(tab).has("P2 Q2") { tab.click("Undo") }
-}
-
-fn add_rae(tab: BrowserTab) {
-  tab.click("Lists")
-  paste_lists(tab, "{tab.value(field)}\nMember: Rae")
-  tab.click("Loops")
-}
-
-test "edits don't bring back a trade whose no was undone and redone" {
-  set_time_limit(120s)
-  tab = open_swap(two_pairs)
-  record_no(tab, "Quinn", number: 2)
-  undo_the_no(tab)
-  add_rae(tab)
-  tab.click("Redo")
-  tab.click("Lists")
-  find_loops(tab)
-  expect loops(tab) == ["P1 Q1"]
-}
-
-test "whenever edits are begun, they keep up with a no, or the page says that they don't" {
-  set_time_limit(240s)
-  reminder = "Your edits to the lists still leave out P2 for Q2. Add it there too."
-  steps = ["No", "Undo", "Redo"][..each(1..=3)]
-  edited_before = each(0..steps.size)
-  tab = open_swap(two_pairs)
-  for index, step in steps {
-    if index == edited_before { add_rae(tab) }
-    match step {
-      "No" => record_no(tab, "Quinn", number: 2)
-      "Undo" => undo_the_no(tab)
-      else => tab.click("Redo")
-    }
-  }
-
-  is_told = tab.is_visible(reminder)
-  tab.click("Lists")
-  expect tab.value(field).contains("Rae") and not tab.value(field).contains("accepts P2")
-  if steps.last() == "Undo" { expect is_told }
-  if steps.last() == "No" { expect not is_told }
 }
 
 test "a spreadsheet's unused columns are named, and one that's unclear can't be used" {

@@ -28,21 +28,6 @@ test "a member's loops are found by their pin or by their name" {
   expect loops(tab).size == 6
 }
 
-test "members with no trade are listed, with an offer that's still open to them" {
-  tab = open_tab("/")
-  expect tab.texts(css("#waiting h3")) == ["Mo Diallo", "Noor Aziz"]
-  expect tab.texts(css("#waiting small")) == [
-    "Would fit in a loop of 5",
-    "Ask about C2 (Mustard canvas tote), which Carmen Ruiz would give for it.",
-    "Wanted, but no loop is left for it",
-    "Ask about K2 (Burgundy loafers, 7), which Kit Nguyen would give for it.",
-  ]
-  tab.click("Garments")
-  tab.click("Withdraw K2")
-  tab.click("Loops")
-  expect tab.count(css("#waiting .hint")) == 1
-}
-
 test "two members with the same first name differ on a ring and on the hoop" {
   set_time_limit(120s)
   tab = open_swap(three_members.replace("Ada", "Ada Okafor").replace("Ben", "Ada Lin"))

@@ -1,9 +1,12 @@
-// What the page does with withdrawals and noes when new lists change the codes.
+// What becomes of withdrawals and noes when new lists change the codes or the descriptions.
 import test_tabs { BrowserTab, css, wait }
+import ./helpers { lists_of }
+import ./lists { Wish }
 import ./page_helpers {
   field, find_loops, locked, loops, notices, open_swap, paste_again, paste_lists, record_no, stages,
-  to_tell, wait_for_search,
+  three_members, to_tell, two_pairs, wait_for_search,
 }
+import ./swap { Swap }
 
 with test_tabs
 
@@ -154,6 +157,44 @@ test "a no goes with its garments, and leaves the old codes behind" {
   expect loops(tab) == ["1 2"]
 }
 
+test "a withdrawn garment that's given another code is still withdrawn" {
+  set_time_limit(120s)
+  tab = open_swap(two_pairs)
+  tab.click("Withdraw P1")
+  paste_again(tab, two_pairs.replace("P1", "P3"))
+  expect tab.is_visible("Still withdrawn: P3.")
+  find_loops(tab)
+  expect loops(tab) == ["P2 Q2"]
+}
+
+test "a no follows garments that have only changed their codes" {
+  set_time_limit(120s)
+  tab = open_swap(three_members)
+  record_no(tab, "Ada")
+  paste_again(tab, three_members.replace("A1", "A7").replace("C1", "C7"))
+  expect notices(tab) == ["Ada refused C7 for A7, so that wish is left out."]
+  find_loops(tab)
+  expect loops(tab) == ["A7 B1"]
+  tab.click("Lists")
+  expect notices(tab).is_empty() and tab.value(field).contains("A7: Coat; accepts B1\n")
+  paste_again(tab, three_members)
+  expect notices(tab) == ["Ada refused C1 for A1, so that wish is left out."]
+}
+
+test "a wish that only has a refused garment's old code isn't refused, and that garment's still is" {
+  set_time_limit(120s)
+  tab = open_swap(three_members)
+  record_no(tab, "Ada")
+  shuffled =
+    three_members.replace("A1", "A7").replace("Member: Ben", "A1: Scarf; accepts C1\nMember: Ben")
+  paste_again(tab, shuffled)
+  expect notices(tab) == ["Ada refused C1 for A7, so that wish is left out."]
+  find_loops(tab)
+  expect loops(tab) == ["A7 B1"]
+  tab.click("Lists")
+  expect tab.value(field).contains("A1: Scarf; accepts C1\n")
+}
+
 test "a withdrawal outlasts a corrected description, but doesn't pass to a listed garment" {
   set_time_limit(120s)
   tab = open_swap(coat_rows)
@@ -165,6 +206,21 @@ test "a withdrawal outlasts a corrected description, but doesn't pass to a liste
   find_loops(tab)
   tab.click("Garments")
   expect tab.is_visible("Withdraw 1")
+}
+
+test "a no that's taken back lets the wish count again, for good" {
+  set_time_limit(120s)
+  tab = open_swap(three_members)
+  record_no(tab, "Ada")
+  (coat, dress) = each(("A1", "C1"), ("A7", "C7"))
+  pasted = three_members.replace("A1", coat).replace("C1", dress)
+  paste_again(tab, pasted)
+  tab.click("Take the no back: {dress} for {coat}")
+  expect notices(tab).is_empty()
+  find_loops(tab)
+  expect loops(tab) == ["{coat} B1 {dress}"]
+  paste_again(tab, three_members)
+  expect notices(tab).is_empty()
 }
 
 const recoded_t_shirts = two_t_shirts.replace("A1", "A7").replace("A2", "A8")
@@ -224,4 +280,42 @@ test "taking back the no that has spread to an asked loop keeps that loop" {
   expect notices(tab) == [notice_for("A7")]
   find_loops(tab)
   expect stages(tab) == ["Loop 2 Asked"]
+}
+
+// The rest need no page.
+test "a withdrawal doesn't spread to a garment just like it" {
+  var lists = lists_of("A1 A2")
+  lists.garments["A2"].title = "Coat A1"
+  var swap = Swap(lists)
+  swap.withdraw("A1")
+  lists.garments["A3"] = copy lists.garments["A1"]
+  swap.replace_lists(lists)
+  expect swap.open_codes() == ["A2", "A3"]
+  lists.garments.swap_remove("A1")
+  swap.replace_lists(lists)
+  expect swap.withdrawn.is_empty()
+}
+
+test "a no doesn't spread to a garment just like it, and is forgotten once a garment has gone" {
+  var lists = lists_of("A1>B1 A2>B1 B1>A1,A2")
+  lists.garments["A2"].title = "Coat A1"
+  var swap = Swap(lists)
+  expect swap.decline("A1", "B1")
+  swap.replace_lists(lists)
+  expect not swap.lists.would_trade("A1", "B1") and swap.lists.would_trade("A2", "B1")
+  var shorter = copy lists
+  shorter.garments.swap_remove(each("A1", "B1"))
+  swap.replace_lists(shorter)
+  swap.replace_lists(lists)
+  expect swap.lists == lists
+}
+
+test "taking back the one notice for two refused trades leaves them refused in the lists in use" {
+  var lists = lists_of("A1>B1 A2>B1 B1>A1,A2"), merged = lists_of("A7>B1 B1>A7")
+  lists.garments["A2"].title = "Coat A1"
+  merged.garments["A7"].title = "Coat A1"
+  var swap = Swap(lists)
+  expect swap.decline("A1", "B1") and swap.decline("A2", "B1")
+  swap.take_back_no(Wish { given: "A7", received: "B1" }, merged)
+  expect swap.left_out_of(merged).is_empty() and swap.left_out_of(lists).size == 2
 }

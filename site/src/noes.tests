@@ -1,157 +1,102 @@
-import json
-import random { Rng }
-import ./drawn { pick, some_of }
-import ./reading { read_lists }
-import ./swap { Swap }
-
-// The organizer's own sheet, which never has a no written into it. It has a description under each
-// code, and some are alike. A description's first letter is its owner's name.
-data Sheet { titles: Map<Text, Text>, wishes: List<(Text, Text)> }
-
-const all_codes: List<Text> = ["1", "2", "3", "4", "5", "6"]
-const all_titles: List<Text> = ["A coat", "A hat", "A top", "B boots", "B hat", "C dress", "C hat"]
-
-// Garments are added, repeated, dropped, reworded and given other codes, and most accept each
-// other.
-fn draw_sheet(earlier: Map<Text, Text>, edit rng: Rng) -> Sheet {
-  var titles = copy earlier
-  for _ in 0..if titles.size < 3 { 8 } else { rng.below(3) } {
-    (code, title) = (pick(all_codes, edit rng), pick(all_titles, edit rng))
-    other = titles.keys().first_where(it => titles[it] == title and rng.below(3) > 0)
-    displaced = titles.swap_remove(code)
-    if other is some(from) {
-      titles.swap_remove(from)
-      if displaced is some(it) and rng.below(2) == 0 { titles[from] = it }
-    }
-
-    titles[code] = title
-  }
-
-  var wishes = List<(Text, Text)>()
-  for code, title in titles {
-    for wanted in some_of(titles.keys(), titles.size - 1, titles.size, edit rng) {
-      if titles[wanted][0] != title[0] { wishes.push((code, wanted)) }
-    }
-  }
-
-  Sheet { titles, wishes }
+// Recording a no on the page, and taking it back. For new codes, see new_lists.tests.
+import test_tabs { css }
+import ./page_helpers {
+  discard_edits, field, find_loops, loops, notices, open_swap, paste_again, record_no,
+  three_members,
 }
 
-fn Sheet.text(self) -> Text {
-  var text = ""
-  for owner in ["A", "B", "C"] {
-    text.add("Member: {owner}\n")
-    for code, title in @titles {
-      if not title.starts_with(owner) { continue }
-      wanted = @wishes.filter(wish => wish.0 == code).map(wish => wish.1)
-      text.add("{code}: {title}; accepts {wanted.first() else "nothing"}")
-      for other in wanted[min(1, wanted.size)..] { text.add(", {other}") }
-      text.add("\n")
-    }
-  }
+with test_tabs
 
-  text
+const with_dev = "{three_members}\nMember: Dev\nAddress: 4 Dale Road\nD1: Hat; accepts C1"
+
+const rows_with_dev = """
+  Member,Address,Code,Garment,Accepts
+  Ada,1 Alder Row,A1,Coat,"B1, C1"
+  Ben,2 Birch Lane,B1,Boots,A1
+  Carmen,3 Cedar Way,C1,Dress,B1
+  Dev,4 Dale Road,D1,Hat,C1
+  """
+
+const notice = "Ada refused C1 for A1, so that wish is left out."
+
+test "a no outlasts a reload, and lists or a spreadsheet that still have the wish" {
+  set_time_limit(120s)
+  tab = open_swap(three_members)
+  expect loops(tab) == ["A1 B1 C1"]
+  record_no(tab, "Ada")
+  tab.reload()
+  pasted = each(with_dev, rows_with_dev)
+  paste_again(tab, pasted)
+  if pasted == rows_with_dev { tab.click("Turn the rows into lists") }
+  expect notices(tab) == [notice]
+  find_loops(tab)
+  expect loops(tab) == ["A1 B1"] and tab.texts(css(".loop h3")) == ["Loop 2"]
 }
 
-fn Sheet.codes_of(self, title: Str) -> List<Text> {
-  @titles.keys().filter(code => @titles[code] == title)
+test "a no doesn't touch a member's wish to give another garment for the same one" {
+  set_time_limit(120s)
+  tab = open_swap(three_members)
+  record_no(tab, "Ada")
+  with_scarf = three_members
+    .replace("Member: Ben", "A2: Scarf; accepts C1\nMember: Ben")
+    .replace("accepts A1", "accepts A1, A2")
+  paste_again(tab, with_scarf)
+  expect notices(tab) == [notice]
+  find_loops(tab)
+  expect loops(tab) == ["A2 B1 C1"]
+  expect tab.texts(css(".loop li small")) == ["Ada → Ben", "Ben → Carmen", "Carmen → Ada"]
 }
 
-// Whether the sheet both takes a code from the garments with this description and gives them one.
-fn is_muddled(title: Str, before: Sheet, after: Sheet) -> Bool {
-  kept = before.codes_of(title).count(code => after.titles.get(code) == title)
-  kept < before.codes_of(title).size and kept < after.codes_of(title).size
+test "Undo takes a no back, and Redo records it again" {
+  set_time_limit(120s)
+  tab = open_swap(three_members)
+  record_no(tab, "Ada")
+  tab.click("Undo")  // This takes back the search that followed the no.
+  tab.click("Undo")
+  is_redone = each(false, true)
+  if is_redone { tab.click("Redo") }
+  paste_again(tab, with_dev)
+  expect notices(tab).size == Int(is_redone)
+  find_loops(tab)
+  expect loops(tab) == [if is_redone { "A1 B1" } else { "A1 B1 C1" }]
+  if not is_redone { expect tab.texts(css(".loop h3")) == ["Loop 1"] }
 }
 
-// Whether what was said of one code applies to another, in the organizer's words.
-fn applies(from: Str, before: Sheet, to: Str, after: Sheet) -> Bool {
-  (was, now) = (before.titles[from], after.titles[to])
-  if was == now { return from == to or is_muddled(was, before, after) }
-  from == to and not is_muddled(was, before, after) and not is_muddled(now, before, after)
+test "a new swap has no noes" {
+  set_time_limit(120s)
+  tab = open_swap(three_members)
+  record_no(tab, "Ada")
+  tab.click("New swap")
+  tab.click("Clear and start")
+  paste_again(tab, three_members)
+  expect notices(tab).is_empty()
+  find_loops(tab)
+  expect loops(tab) == ["A1 B1 C1"]
 }
 
-fn carried(noes: [(Text, Text)], before: Sheet, after: Sheet) -> List<(Text, Text)> {
-  var kept = List<(Text, Text)>()
-  for given, _ in after.titles {
-    for received, _ in after.titles {
-      is_refused = noes.any(no => {
-        applies(no.0, before, given, after) and applies(no.1, before, received, after)
-      })
+const take_back = "Take the no back: C1 for A1"
 
-      if is_refused { kept.push((given, received)) }
-    }
-  }
-
-  kept
+test "taking a no back can be undone, and adds no wish to lists that lack it" {
+  set_time_limit(120s)
+  tab = open_swap(three_members)
+  record_no(tab, "Ada")
+  paste_again(tab, three_members)
+  tab.click(take_back)
+  tab.click("Undo")
+  expect tab.is_visible("Undid taking back a no.") and notices(tab) == [notice]
+  tab.click(take_back)
+  discard_edits(tab)
+  expect tab.value(field).contains("A1: Coat; accepts B1\n")
+  find_loops(tab)
+  expect loops(tab) == ["A1 B1"]
 }
 
-fn wishes_in_use(swap: Swap) -> List<(Text, Text)> {
-  var wishes = List<(Text, Text)>()
-  for code, garment in swap.lists.garments {
-    for wanted in garment.accepts { wishes.push((code, wanted)) }
-  }
-
-  wishes.sorted()
-}
-
-test "what's on offer is what's on the sheet, less just what was refused or withdrawn" (seed: u32) {
-  var rng = random.new(seed)
-  var sheet = draw_sheet(Map(), edit rng), noes = List<(Text, Text)>(), withdrawn = Set<Text>()
-  var swap = Swap(read_lists(sheet.text()).lists)
-  for _ in 0..12 {
-    wishes = wishes_in_use(swap)
-    match rng.below(6) {
-      0 | 1 if not wishes.is_empty() => {
-        (code, unwanted) = wishes[rng.below(wishes.size)]
-        expect swap.decline(code, unwanted)
-        noes.push((code, unwanted))
-      }
-      2 => swap = json.decode<Swap>(json.encode(swap))
-      3 => {
-        code = pick(sheet.titles.keys(), edit rng)
-        swap.withdraw(code)
-        withdrawn.add(code)
-      }
-      else => {
-        pasted = draw_sheet(sheet.titles, edit rng)
-        lists = read_lists(pasted.text()).lists
-        noes = carried(noes, sheet, pasted)
-        withdrawn = Set.of(
-          pasted.titles.keys().filter(to => withdrawn.any(from => applies(from, sheet, to, pasted)))
-        )
-        noticed = swap.left_out_of(lists).map(wish => (wish.given, wish.received))
-        expect noticed.sorted() == pasted.wishes.filter(wish => noes.has(wish)).sorted()
-        swap.replace_lists(lists)
-        sheet = pasted
-      }
-    }
-
-    expect wishes_in_use(swap) == sheet.wishes.filter(wish => not noes.has(wish)).sorted()
-    expect swap.withdrawn == withdrawn
-    expect read_lists(swap.lists.text).lists == swap.lists
-  }
-}
-
-test "each no that's taken back frees its own wish, and no other trade" (seed: u32) {
-  var rng = random.new(seed)
-  sheet = draw_sheet(Map(), edit rng)
-  var swap = Swap(read_lists(sheet.text()).lists)
-  noes = sheet.wishes.filter(_ => rng.below(2) == 0)
-  for (code, unwanted) in noes { expect swap.decline(code, unwanted) }
-  pasted = draw_sheet(sheet.titles, edit rng)
-  lists = read_lists(pasted.text()).lists
-  var refused = carried(noes, sheet, pasted), noticed = swap.left_out_of(lists)
-  rng.shuffle(edit noticed)
-  for index, freed in noticed {
-    swap.take_back_no(freed, lists)
-    swap = json.decode<Swap>(json.encode(swap))
-    refused.retain(it => it != (freed.given, freed.received))
-    var after = copy swap
-    after.replace_lists(lists)
-    expect wishes_in_use(after) == pasted.wishes.filter(wish => not refused.has(wish)).sorted()
-    expect after.noes.size == refused.size
-
-    // If she goes back to the earlier sheet instead, no more are free there than she has freed.
-    expect swap.left_out_of(read_lists(sheet.text()).lists).size >= noes.size - (index + 1)
-  }
+test "a double click takes back one no, and leaves the next" {
+  set_time_limit(120s)
+  tab = open_swap(three_members)
+  record_no(tab, "Ada")
+  record_no(tab, "Ben", number: 2)
+  paste_again(tab, three_members)
+  tab.double_click(take_back)
+  expect notices(tab) == ["Ben refused A1 for B1, so that wish is left out."]
 }

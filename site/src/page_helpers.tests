@@ -93,6 +93,17 @@ pub const three_members = """
 pub const with_two_pairs = three_members.replace("Dress; accepts B1", "Dress; accepts B1, D1")
   + "\nMember: Dev\nD1: Hat; accepts C1"
 
+// These make Loop 1 of P1 and Q1, and Loop 2 of P2 and Q2.
+pub const two_pairs = """
+  Member: Pia
+  P1: Coat; accepts Q1
+  P2: Hat; accepts Q2
+  Member: Quinn
+  Address: 1 Quay Street
+  Q1: Boots; accepts P1
+  Q2: Scarf; accepts P2
+  """
+
 pub fn choose(tab: BrowserTab, number: Int, item: Str) {
   tab.click("More for Loop {number}")
   tab.click(item)

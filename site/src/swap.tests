@@ -58,19 +58,6 @@ test "new lists dissolve just the circles that they change" {
   expect outline(swap) == ["2: A2 B2 locked"]
 }
 
-test "a withdrawal doesn't spread to a garment just like it" {
-  var lists = lists_of("A1 A2")
-  lists.garments["A2"].title = "Coat A1"
-  var swap = Swap(lists)
-  swap.withdraw("A1")
-  lists.garments["A3"] = copy lists.garments["A1"]
-  swap.replace_lists(lists)
-  expect swap.open_codes() == ["A2", "A3"]
-  lists.garments.swap_remove("A1")
-  swap.replace_lists(lists)
-  expect swap.withdrawn.is_empty()
-}
-
 test "a saved swap reads back, unless it has been changed to break a rule" {
   saved = json.encode(with_two_locked())
   expect json.try_decode<Swap>(saved) == with_two_locked()
@@ -85,30 +72,6 @@ test "a no dissolves only the circle with that trade, and is refused while that'
   expect swap.decline("A1", "B1") and swap.circles.size == 2  // A1 goes to B, but isn't for B1.
   expect swap.decline("A1", "C1")
   expect swap.lists.garments["A1"].accepts == ["D1"] and outline(swap) == ["2: A2 B2 locked"]
-}
-
-test "a no doesn't spread to a garment just like it, and is forgotten once a garment has gone" {
-  var lists = lists_of("A1>B1 A2>B1 B1>A1,A2")
-  lists.garments["A2"].title = "Coat A1"
-  var swap = Swap(lists)
-  expect swap.decline("A1", "B1")
-  swap.replace_lists(lists)
-  expect not swap.lists.would_trade("A1", "B1") and swap.lists.would_trade("A2", "B1")
-  var shorter = copy lists
-  shorter.garments.swap_remove(each("A1", "B1"))
-  swap.replace_lists(shorter)
-  swap.replace_lists(lists)
-  expect swap.lists == lists
-}
-
-test "taking back the one notice for two refused trades leaves them refused in the lists in use" {
-  var lists = lists_of("A1>B1 A2>B1 B1>A1,A2"), merged = lists_of("A7>B1 B1>A7")
-  lists.garments["A2"].title = "Coat A1"
-  merged.garments["A7"].title = "Coat A1"
-  var swap = Swap(lists)
-  expect swap.decline("A1", "B1") and swap.decline("A2", "B1")
-  swap.take_back_no(Wish { given: "A7", received: "B1" }, merged)
-  expect swap.left_out_of(merged).is_empty() and swap.left_out_of(lists).size == 2
 }
 
 test "a swap that was saved before noes were kept still opens" {
