@@ -204,3 +204,17 @@ test "an asked loop keeps its yeses through a new address, and loses them with a
   expect open_counted(tab, "To tell") == 1
   expect tab.texts(css("#off-1 li")) == ["A1 Ada: Coat", "B1 Ben: Boots", "C1 Carmen: Dress"]
 }
+
+test "Undo names just ten loops, but the question about dissolving them names every one" {
+  set_time_limit(120s)
+  pairs = List.filled_by(24, it => "Member: M{it}\nG{it}: Coat; accepts G{it ^ 1}").join("\n")
+  ten = "Loop 1, Loop 2, Loop 3, Loop 4, Loop 5, Loop 6, Loop 7, Loop 8, Loop 9, Loop 10"
+  tab = open_swap(pairs)
+  tab.click("Mark all as asked")
+  tab.click("Undo")
+  expect tab.is_visible("Undid marking {ten} and 2 more as asked.")
+  tab.click("Redo")
+  paste_again(tab, pairs.replace("Coat", "Hat"))
+  tab.click("Find loops")
+  expect question(tab).contains("asked in {ten}, Loop 11, Loop 12.")
+}

@@ -1,4 +1,4 @@
-import test_tabs { BrowserTab }
+import test_tabs { BrowserTab, css }
 import ./page_helpers {
   choose, discard_edits, field, figures, find_loops, loops, open_swap, paste_again, paste_lists,
   record_no, two_pairs,
@@ -87,4 +87,30 @@ test "whenever edits are begun, they keep up with a no, or the page says that th
   expect tab.value(field).contains("Rae") and not tab.value(field).contains("accepts P2")
   if steps.last() == "Undo" { expect is_told }
   if steps.last() == "No" { expect not is_told }
+}
+
+test "new lists that only lose one wish are undone and redone as a no is" {
+  set_time_limit(120s)
+  reminder = "Your edits to the lists still leave out P2 for Q2. Add it there too."
+  shorter = two_pairs.replace("accepts P2", "accepts nothing")
+  tab = open_swap(two_pairs)
+  paste_again(tab, shorter)
+  find_loops(tab)
+  add_rae(tab)
+  undo_the_no(tab)
+  expect tab.is_visible(reminder)
+  paste_again(tab, "{two_pairs}\nMember: Rae")
+  tab.click("Redo")
+  expect tab.value(field) == "{shorter}\nMember: Rae"
+}
+
+test "a spreadsheet that can't be used can be discarded" {
+  set_time_limit(120s)
+  lists = "Member: Ada\n1: Coat; accepts 2\nMember: Ben\n2: Boots; accepts 1"
+  rows = "Member,Address,Code,Garment,Accepts,Address\nAda,1 Old Road,A1,Coat,B1,9 New Street"
+  tab = open_swap(lists)
+  paste_again(tab, rows)
+  expect tab.texts(css("aside .panel:has(.alert.danger) button")) == ["Discard edits"]
+  discard_edits(tab)
+  expect tab.value(field) == lists
 }

@@ -3,8 +3,8 @@ import test_tabs { BrowserTab, css, wait }
 import ./helpers { lists_of }
 import ./lists { Wish }
 import ./page_helpers {
-  field, find_loops, locked, loops, notices, open_swap, paste_again, paste_lists, record_no, stages,
-  three_members, to_tell, two_pairs, wait_for_search,
+  discard_edits, field, find_loops, locked, loops, notices, open_swap, paste_again, paste_lists,
+  record_no, stages, three_members, to_tell, two_pairs, wait_for_search,
 }
 import ./swap { Swap }
 
@@ -195,6 +195,26 @@ test "a wish that only has a refused garment's old code isn't refused, and that 
   expect tab.value(field).contains("A1: Scarf; accepts C1\n")
 }
 
+test "a no outlasts a corrected name" {
+  set_time_limit(120s)
+  tab = open_swap(coat_rows)
+  record_no(tab, "Ada")
+  paste_again(tab, coat_rows.replace("Ada", "Ada Okafor"))
+  expect notices(tab) == ["Ada Okafor refused 2 for 1, so that wish is left out."]
+  find_loops(tab)
+  expect loops(tab).is_empty()
+}
+
+test "a withdrawal doesn't spread to a garment that a correction makes just like it" {
+  set_time_limit(120s)
+  tab = open_swap(two_t_shirts.replace("A1: T-shirt", "A1: Tshirt"))
+  tab.click("Withdraw A1")
+  paste_again(tab, two_t_shirts)
+  expect still_withdrawn(tab) == ["Still withdrawn: A1."]
+  find_loops(tab)
+  expect loops(tab).is_empty()
+}
+
 test "a withdrawal outlasts a corrected description, but doesn't pass to a listed garment" {
   set_time_limit(120s)
   tab = open_swap(coat_rows)
@@ -280,6 +300,54 @@ test "taking back the no that has spread to an asked loop keeps that loop" {
   expect notices(tab) == [notice_for("A7")]
   find_loops(tab)
   expect stages(tab) == ["Loop 2 Asked"]
+}
+
+const t_shirts_and_boots = """
+  Member: Ada
+  A1: T-shirt; accepts B1, B2
+  A2: T-shirt; accepts B1, B2
+  Member: Ben
+  B1: Boots; accepts A1
+  B2: Boots; accepts nothing
+  """
+
+const four_notices: List<Text> = [
+  "Ada refused B7 for A7, so that wish is left out.",
+  "Ada refused B8 for A7, so that wish is left out.",
+  "Ada refused B7 for A8, so that wish is left out.",
+  "Ada refused B8 for A8, so that wish is left out.",
+]
+
+fn take_back_the_first_of_four() -> BrowserTab {
+  tab = open_swap(t_shirts_and_boots)
+  record_no(tab, "Ada")
+  recoded = t_shirts_and_boots.replace("1", "7").replace("2", "8")
+  paste_again(tab, recoded)
+  expect notices(tab) == four_notices
+  tab.click("Take the no back: B7 for A7")
+  expect notices(tab) == four_notices[1..]
+  tab
+}
+
+test "a no that has spread on both sides is taken back a trade at a time, and that can be undone" {
+  set_time_limit(120s)
+  tab = take_back_the_first_of_four()
+  tab.click("Undo")
+  expect notices(tab) == four_notices
+  tab.click("Redo")
+  expect notices(tab) == four_notices[1..]
+  find_loops(tab)
+  expect loops(tab) == ["A7 B7"]
+}
+
+test "a no that was taken back for only some of its trades stands once the edits are discarded" {
+  set_time_limit(120s)
+  tab = take_back_the_first_of_four()
+  discard_edits(tab)
+  paste_lists(tab, t_shirts_and_boots)
+  expect notices(tab) == [notice_for("A1")]
+  find_loops(tab)
+  expect loops(tab).is_empty()
 }
 
 // The rest need no page.

@@ -131,3 +131,26 @@ test "a hint isn't taken up if it no longer holds, or against a no or a withdraw
   before = copy swap
   expect not swap.take_up_hint("A1", "B1") and swap == before
 }
+
+test "a loop to tell of, and a no that's partly taken back, keep the names that they're saved under" {
+  var lists = lists_of("A1>B1 A2>B1 B1>A1"), recoded = lists_of("A7>B1 A8>B1 B1>A7")
+  lists.garments["A2"].title = "Coat A1"
+  for code in ["A7", "A8"] { recoded.garments[code].title = "Coat A1" }
+  var swap = Swap(lists)
+  expect swap.propose(codes("A1 B1"))
+  swap.mark_asked([1])
+  expect swap.decline("A1", "B1")
+  swap.take_back_no(Wish { given: "A8", received: "B1" }, recoded)
+  saved = [
+    `{"lists":{"text":"","addresses":{"A":"A Street","B":"B Street"},"garments":{`,
+    `"A1":{"owner":"A","title":"Coat A1","accepts":[]},`,
+    `"A2":{"owner":"A","title":"Coat A1","accepts":["B1"]},`,
+    `"B1":{"owner":"B","title":"Coat B1","accepts":["A1"]}}},"circles":[],"withdrawn":[],`,
+    `"noes":[{"wish":{"given":"A1","received":"B1"},"freed":[`,
+    `{"given":{"code":"A8","twins":["A7"]},"received":{"code":"B1","twins":[]}}]}],`,
+    `"to_tell":[{"number":1,"offers":[{"code":"A1","title":"Coat A1","owner":"A"},`,
+    `{"code":"B1","title":"Coat B1","owner":"B"}],"reason":{"no":"A1"}}],"next_number":2}`,
+  ].join("")
+
+  expect json.encode(swap) == saved and json.try_decode<Swap>(saved) == swap
+}

@@ -1,4 +1,5 @@
 import test_tabs { css, open_tab }
+import ./page_helpers { open_swap }
 
 with test_tabs
 
@@ -15,4 +16,15 @@ test "members with no trade are listed, with an offer that's still open to them"
   tab.click("Withdraw K2")
   tab.click("Loops")
   expect tab.count(css("#waiting .hint")) == 1
+}
+
+test "six members are shown at first, and one with no garments is said to have none" {
+  set_time_limit(120s)
+  names = List.filled_by(8, place => "M{place + 1}")
+  lists = names[..7].map(name => "Member: {name}\n{name}: Coat; accepts nothing\n").join("")
+  tab = open_swap("{lists}Member: M8")
+  expect tab.is_visible("No trade yet") and tab.texts(css("#waiting h3")) == names[..6]
+  tab.click("Show all 8")
+  expect tab.texts(css("#waiting h3")) == names
+  expect tab.texts(css("#waiting .member:last-of-type > *")) == ["M8", "Has listed no garments"]
 }
