@@ -4,7 +4,7 @@ built site, since a page test's storage is either full or has no limit."""
 import sys
 
 sys.dont_write_bytecode = True
-from large_swap import open_site
+from browser import open_site
 
 LISTS = f"""# {"Notes. " * 300}
 Member: Pia
@@ -32,7 +32,7 @@ def lists_after_reload(page):
     while page.receive().get("method") != "Page.frameNavigated":
         pass
     page.click("[role=tab]")
-    return page.run(f"{page.find('#lists')}.value")
+    return page.value("#lists")
 
 
 def do_nothing(page):
@@ -47,13 +47,13 @@ def say_no(page):
 
 def begin_an_edit(page):
     page.click("[role=tab]")
-    page.fill("#lists", LISTS + "\n")
+    page.paste("#lists", LISTS + "\n")
     page.find("aside .ghost")
 
 
 def retype(page):
     begin_an_edit(page)
-    page.fill("#lists", LISTS)
+    page.paste("#lists", LISTS)
     page.find("aside:not(:has(.ghost)) .primary")
 
 
@@ -70,7 +70,7 @@ def main():
         for next_step in [do_nothing, say_no, retype, discard_an_edit]:
             with open_site() as page:
                 page.click(".welcome button")
-                page.fill("#lists", LISTS)
+                page.paste("#lists", LISTS)
                 page.find(".primary:enabled")
                 leave_room(page, room)
                 page.click(".primary")

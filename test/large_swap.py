@@ -3,77 +3,12 @@
 checks the slips against the lists that were pasted, before and after they're pasted again. Then it
 asks every loop, and checks Waiting for and To tell, and takes up some hints. Last, it
 renumbers a swap of that size again and again."""
-import collections, contextlib, functools, http.server, json, os, random, re, shutil
-import subprocess, tempfile, threading, time
+import collections, contextlib, random, re, sys, time
+
+sys.dont_write_bytecode = True
+from browser import open_site
 
 GARMENTS, MEMBERS, WISHES, LOCKS, NOES, ASKED_NOES, HINTS = 1000, 400, 10, 10, 15, 3, 5
-
-
-class Page:
-    """A tab, which is driven by the DevTools protocol over Chromium's pipes."""
-
-    def __init__(self, browser, url):
-        self.browser, self.session, self.last_id = browser, {}, 0
-        target = self.call("Target.createTarget", url="about:blank")
-        self.session = self.call("Target.attachToTarget", flatten=True, **target)
-        self.call("Page.navigate", url=url)
-
-    def call(self, method, **params):
-        self.last_id += 1
-        request = {"id": self.last_id, "method": method, "params": params, **self.session}
-        self.browser.stdin.write(json.dumps(request).encode() + b"\0")
-        self.browser.stdin.flush()
-        while (reply := self.receive()).get("id") != self.last_id:
-            pass
-        return reply["result"]
-
-    def receive(self):
-        message = bytearray()
-        while (byte := self.browser.stdout.read(1)) != b"\0":
-            assert byte, "Chromium has quit"
-            message += byte
-        return json.loads(message)
-
-    def run(self, script):
-        reply = self.call("Runtime.evaluate", expression=script, returnByValue=True)
-        assert "exceptionDetails" not in reply, reply
-        return reply["result"].get("value")
-
-    def find(self, selector):
-        """Waits for an element, and returns a script that gives it."""
-        script, deadline = f"document.querySelector({json.dumps(selector)})", time.time() + 90
-        while not self.run(f"{script} != null"):
-            assert time.time() < deadline, f"{selector} never appeared"
-            time.sleep(0.02)
-        return script
-
-    def click(self, selector):
-        self.run(f"{self.find(selector)}.click()")
-
-    def fill(self, selector, text):
-        field = self.find(selector)
-        self.run(f"{field}.value = {json.dumps(text)}")
-        self.run(f"{field}.dispatchEvent(new InputEvent('input', {{bubbles: true}}))")
-
-    def texts(self, selector):
-        self.find(selector)
-        return self.run(f"[...document.querySelectorAll('{selector}')].map(it => it.textContent)")
-
-
-@contextlib.contextmanager
-def open_site():
-    handler = functools.partial(http.server.SimpleHTTPRequestHandler, directory=os.environ["SITE"])
-    server = http.server.ThreadingHTTPServer(("127.0.0.1", 0), handler)
-    threading.Thread(target=server.serve_forever, daemon=True).start()
-    chromium = os.environ.get("CHROME_PATH") or shutil.which("chromium") or "google-chrome"
-    with tempfile.TemporaryDirectory(ignore_cleanup_errors=True) as profile:
-        flags = ["--headless", "--no-sandbox", "--remote-debugging-pipe", f"--user-data-dir={profile}"]
-        command = ["sh", "-c", 'exec "$@" 3<&0 4>&1 >/dev/null 2>&1', "sh", chromium, *flags]
-        with subprocess.Popen(command, stdin=subprocess.PIPE, stdout=subprocess.PIPE) as browser:
-            try:
-                yield Page(browser, f"http://127.0.0.1:{server.server_port}/")
-            finally:
-                browser.terminate()
 
 
 @contextlib.contextmanager
@@ -128,12 +63,12 @@ def noticed(page):
 def paste_again(page, lists, noes, locked_members):
     page.click("[role=tab]")
     with timed("Pasting with every code changed"):
-        page.fill("#lists", lists.replace("G", "H"))
+        page.paste("#lists", lists.replace("G", "H"))
         page.find(".refusals [aria-label*='for H']")
     # Every garment is a blue coat, so a no follows all of those that its two members have.
     assert noticed(page) >= {(a.replace("G", "H"), b.replace("G", "H")) for a, b in noes}
     with timed("Pasting with every address changed"):
-        page.fill("#lists", lists.replace("Long Road", "New Road"))
+        page.paste("#lists", lists.replace("Long Road", "New Road"))
         page.find(".refusals [aria-label*='for G']")
     assert noticed(page) == noes
     with timed("Asking"):
@@ -172,7 +107,7 @@ def ask_everyone(page, lists, owners):
     assert page.texts("[role=tab] .badge") == [str(len(awaited)), str(ASKED_NOES)]
 
     page.click("[role=tab]")
-    page.fill("#lists", lists.replace("Blue", "Red"))
+    page.paste("#lists", lists.replace("Blue", "Red"))
     page.find(".refusals")
     with timed("Asking about every loop"):
         page.click("button.primary")
@@ -212,7 +147,7 @@ def take_up_hints(page, owners, wishes):
     assert page.texts(".loop .code") == before + taken
     assert page.texts(".asked [aria-pressed=true]") == [owners[code] for code in taken[::2]]
     page.click("[role=tab]")
-    lists = page.run(f"{page.find('#lists')}.value")
+    lists = page.value("#lists")
     for code, offer in zip(taken[::2], taken[1::2]):
         assert re.search(f"^{code}: .*, {offer}$", lists, re.MULTILINE)
 
@@ -229,7 +164,7 @@ def renumber_rows():
                 lines.append(f"Member: {owner}")
             lines.append(f"{place}: {title}; accepts {place ^ 2}")
         page.click("[role=tab]")
-        page.fill("#lists", "\n".join(lines))
+        page.paste("#lists", "\n".join(lines))
         page.find("aside:has(.ghost) .primary:enabled")
         shown = page.run("document.querySelector('aside .panel').innerText")
         page.click("aside .primary")
@@ -260,7 +195,7 @@ def main():
     with open_site() as page:
         page.click(".welcome button")
         with timed("Pasting"):
-            page.fill("#lists", write_lists(owners, wishes))
+            page.paste("#lists", write_lists(owners, wishes))
             page.find(".primary:enabled")
         with timed("Searching"):
             page.click(".primary")
