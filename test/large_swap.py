@@ -99,12 +99,12 @@ def ask_everyone(page, lists, owners):
         page.find("button.primary:not([aria-busy=true])")
     assert len(held - set(page.texts(".loop h3"))) == ASKED_NOES
 
-    awaited = sorted({owners[code] for code in page.texts(".asked .code")})
-    with timed(f"Showing {len(awaited)} who owe an answer"):
+    waiting_for = sorted({owners[code] for code in page.texts(".asked .code")})
+    with timed(f"Showing {len(waiting_for)} who owe an answer"):
         page.click("[role=tab]:nth-of-type(3)")
-        shown = page.texts("#awaited td:first-child")
-    assert shown == awaited[:len(shown)]
-    assert page.texts("[role=tab] .badge") == [str(len(awaited)), str(ASKED_NOES)]
+        shown = page.texts("#waiting-for td:first-child")
+    assert shown == waiting_for[:len(shown)]
+    assert page.texts("[role=tab] .badge") == [str(len(waiting_for)), str(ASKED_NOES)]
 
     page.click("[role=tab]")
     page.paste("#lists", lists.replace("Blue", "Red"))
@@ -131,8 +131,8 @@ def take_up_hints(page, owners, wishes):
     page.find(".cards:has(.loop):not(:has(li:nth-of-type(3)))")
     page.find("button.primary:not([aria-busy=true])")
     with timed("Showing every hint"):
-        page.click("#waiting > button")
-        page.find("#waiting:not(:has(> button))")
+        page.click("#no-trade > button")
+        page.find("#no-trade:not(:has(> button))")
     assert len(page.texts(".hint")) == len(page.texts(".hint + button")) > 500
 
     before, taken = page.texts(".loop .code"), []

@@ -5,7 +5,6 @@ import widgets/shortcuts
 import widgets/tabs
 import widgets/toasts
 import widgets/tooltips
-import ./awaited_screen { AwaitedScreen }
 import ./consent { ask, ask_about_moves }
 import ./desk
 import ./draft
@@ -15,6 +14,7 @@ import ./loops_screen { LoopsScreen }
 import ./screens { Screen }
 import ./slips_screen { SlipsScreen }
 import ./to_tell_screen { ToTellScreen }
+import ./waiting_for_screen { WaitingForScreen }
 
 // Whichever button leads to it, a change may name loops to dissolve only after a yes.
 claim before desk.change(consent: consent) {
@@ -84,7 +84,7 @@ view Page() {
         match screens.current {
           :lists => <ListsScreen/>
           :loops => <LoopsScreen/>
-          :awaited => <AwaitedScreen/>
+          :waiting_for => <WaitingForScreen/>
           :to_tell => <ToTellScreen/>
           :garments => <GarmentsScreen/>
           :slips => <SlipsScreen/>
@@ -99,7 +99,7 @@ view Page() {
 
 view TabLabel(screen: Screen) {
   {screen.label}
-  if screen == :awaited { <Count count={desk.awaited.size}/> }
+  if screen == :waiting_for { <Count count={desk.waiting_for.size}/> }
   if screen == :to_tell { <Count count={desk.swap.to_tell.size}/> }
 }
 

@@ -237,7 +237,7 @@ fn with_three_notices(width: Int) -> BrowserTab {
 }
 
 const member_lists = [
-  ("Loops", "#waiting"), ("Waiting for 6", "#awaited"), ("To tell 3", "#to-tell"),
+  ("Loops", "#no-trade"), ("Waiting for 6", "#waiting-for"), ("To tell 3", "#to-tell"),
 ]
 
 test "notices keep beside each list of members, however far the page is scrolled" {

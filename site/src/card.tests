@@ -46,7 +46,7 @@ test "an asked loop outlasts better lists and a lower limit, where a proposed on
     return
   }
 
-  expect stages(tab) == ["Loop 1 Asked"] and tab.texts(css("#waiting h3")) == ["Dev"]
+  expect stages(tab) == ["Loop 1 Asked"] and tab.texts(css("#no-trade h3")) == ["Dev"]
   tab.type("Longest loop", "Pairs only")
   wait_for_search(tab)
   tab.reload()

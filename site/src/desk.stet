@@ -5,7 +5,6 @@ import worker
 import extra/undo { History }
 import widgets/dialog
 import widgets/toasts
-import ./awaited { awaited_members }
 import ./consent { Consent, Move, ask, no_consent }
 import ./example { example_swap }
 import ./lists { Lists, Wish }
@@ -14,6 +13,7 @@ import ./parcels { Parcel }
 import ./search { search }
 import ./summary { loop_names }
 import ./swap { Swap }
+import ./waiting_for { members_to_wait_for }
 
 data Saved {
   swap: Swap,
@@ -34,7 +34,7 @@ live store = storage.slot(
 )
 
 pub live swap = @store.value.swap
-pub live awaited = awaited_members(@swap)
+pub live waiting_for = members_to_wait_for(@swap)
 pub live longest = @store.value.longest
 pub live needs_search = @store.value.needs_search
 pub live is_example = @swap.lists.text == example_swap.lists.text

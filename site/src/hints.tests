@@ -25,7 +25,7 @@ const four_members = """
 
 const about_boots = "Ask about B1 (Boots), which Ben would give for it."
 
-fn hints(tab: BrowserTab) -> List<Text> { tab.texts(css("#waiting .hint")) }
+fn hints(tab: BrowserTab) -> List<Text> { tab.texts(css("#no-trade .hint")) }
 
 test "a withdrawn garment has no hint until it's put back" {
   set_time_limit(120s)
@@ -67,7 +67,7 @@ fn expect_taken_up(tab: BrowserTab) {
 test "one click adds the wish and an asked pair with her yes, and they outlast a reload" {
   set_time_limit(120s)
   tab = open_swap(four_members)
-  expect hints(tab) == [about_boots] and tab.texts(css("#waiting button")) == ["Ada would take it"]
+  expect hints(tab) == [about_boots] and tab.texts(css("#no-trade button")) == ["Ada would take it"]
   tab.click(take_boots)
   expect tab.is_visible("Loop 2 pairs A1 with B1, and is waiting for Ben.")
   expect tab.is_visible("Search again") and tab.count(css(".alert.warning")) == 0
@@ -141,7 +141,7 @@ test "of a member's two hints, only the chosen one is taken up" {
   tab.click("Ada would take it: E1 for A2")
   expect loops(tab) == ["C1 D1", "A2 E1"] and waiting_for(tab) == ["Eve: Loop 2"]
   expect lists_text(tab) == with_scarf.replace("accepts nothing", "accepts E1")
-  expect tab.texts(css("#waiting h3")) == ["Ben"]
+  expect tab.texts(css("#no-trade h3")) == ["Ben"]
 }
 
 test "edits that aren't in use are left as they are" {

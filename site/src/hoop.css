@@ -9,6 +9,6 @@
 
 .pin { cursor: pointer }
 .pin circle { fill: var(--foreground); stroke: var(--foreground); stroke-width: 1.2 }
-.pin.waiting circle { fill: var(--paper) }
+.pin.no-trade circle { fill: var(--paper) }
 .pin text { fill: var(--muted-foreground) }
 .pin:hover text, .pin.chosen text { fill: var(--foreground); font-weight: 700 }

@@ -13,7 +13,7 @@ const max_labels = 56  // Any more names than this would overlap.
 
 pub view Hoop(swap: Swap, labels: Map<Text, Label>, chosen: Text?, on.choose: Text) {
   live angles = angles_of(swap.lists.addresses.keys())
-  live waiting = Set.of(members_without_trade(swap))
+  live without_trade = Set.of(members_without_trade(swap))
 
   <svg
     class="hoop"
@@ -39,7 +39,7 @@ pub view Hoop(swap: Swap, labels: Map<Text, Label>, chosen: Text?, on.choose: Te
       <g
         role="presentation"
         class="pin"
-        class.waiting={@waiting.has(name)}
+        class.no-trade={@without_trade.has(name)}
         class.chosen={chosen == name}
         data-tip={name}
         on.click={on.choose(name)}

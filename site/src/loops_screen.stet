@@ -7,9 +7,9 @@ import ./desk
 import ./hoop { Hoop }
 import ./labels { labels_for }
 import ./market { max_circle_size }
+import ./no_trade { NoTrade }
 import ./screens
 import ./summary { locked_numbers, members_without_trade, numbers_at, numbers_with, traded_codes }
-import ./waiting { Waiting }
 
 var query = ""
 live labels = labels_for(desk.swap.lists.addresses.keys())
@@ -35,7 +35,7 @@ view Results() {
   }
   <div class="workbench">
     <Cards/>
-    <aside class="stack"><Overview/><Waiting swap={desk.swap} chosen={@chosen}/></aside>
+    <aside class="stack"><Overview/><NoTrade swap={desk.swap} chosen={@chosen}/></aside>
   </div>
 }
 

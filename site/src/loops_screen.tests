@@ -7,7 +7,7 @@ test "the hoop has a thread for each garment that moves, from its sender's pin t
   tab = open_tab("/")
   tab.click("Lock Loop 3")
   expect tab.count(css(".threads path")) == 17 and tab.count(css(".threads.locked path")) == 3
-  expect tab.texts(css(".pin.waiting")) == ["Mo", "Noor"]
+  expect tab.texts(css(".pin.no-trade")) == ["Mo", "Noor"]
 
   thread = tab.attribute(css(".threads.locked path:first-child"), "d") else ""
   expect thread.starts_with("M20.5 -89.7Q") and thread.ends_with(" 57.4 -71.9")

@@ -126,7 +126,7 @@ pub fn open_counted(tab: BrowserTab, name: Str) -> Int {
 // Returns each member with their loops, as in "Ada: Loop 1, Loop 2", and goes back to the loops.
 pub fn waiting_for(tab: BrowserTab) -> List<Text> {
   count = open_counted(tab, "Waiting for")
-  rows = tab.texts(css("#awaited tr:has([aria-label^='Copy reminder']) td"))
+  rows = tab.texts(css("#waiting-for tr:has([aria-label^='Copy reminder']) td"))
     .chunks(3)
     .map(cells => "{cells[0]}: {cells[1]}")
   expect count == rows.size

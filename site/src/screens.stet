@@ -2,7 +2,7 @@
 pub table Screen | label: Str {
   lists          | "Lists"
   loops          | "Loops"
-  awaited        | "Waiting for"
+  waiting_for    | "Waiting for"
   to_tell        | "To tell"
   garments       | "Garments"
   slips          | "Slips"

@@ -3,11 +3,11 @@ import unicode
 import ./parcels { Parcel, parcels_of }
 import ./swap { Swap }
 
-// The parcels are those that the member would send, one for each circle that awaits their answer.
-pub data Awaited { member: Text, parcels: List<Parcel> }
+// The parcels are those that the member would send, one for each circle that lacks their answer.
+pub data WaitingFor { member: Text, parcels: List<Parcel> }
 
 // Returns the members in order of name.
-pub fn awaited_members(swap: Swap) -> List<Awaited> {
+pub fn members_to_wait_for(swap: Swap) -> List<WaitingFor> {
   var by_member = Map<Text, List<Parcel>>()
   for number, circle in swap.circles {
     if circle.stage() != :asked { continue }
@@ -20,6 +20,6 @@ pub fn awaited_members(swap: Swap) -> List<Awaited> {
 
   // Taking the accents apart from their letters puts Émile among the E's, and not after Zoe.
   by_member
-    .map((member, parcels) => Awaited { member, parcels })
-    .sorted_by(awaited => unicode.nfd(unicode.name_key(awaited.member)))
+    .map((member, parcels) => WaitingFor { member, parcels })
+    .sorted_by(entry => unicode.nfd(unicode.name_key(entry.member)))
 }

@@ -6,7 +6,7 @@ import ./page_helpers {
 
 with test_tabs
 
-test "a member is awaited for each asked loop until they answer it, or it's dissolved" {
+test "a member is under Waiting for until they answer each asked loop, or it's dissolved" {
   set_time_limit(120s)
   tab = open_swap(three_members)
   with_scarf = three_members.replace("Member: Ben", "A2: Scarf; accepts D1\nMember: Ben")
@@ -51,7 +51,7 @@ test "members are in order of name, whatever their case or accents" {
   expect waiting_for(tab) == ["de Vries: Loop 1", "Émile: Loop 1", "Zoe: Loop 1"]
 }
 
-test "with nothing asked, the screen says that nobody is awaited" {
+test "with nothing asked, the screen says that nobody owes an answer" {
   tab = open_tab("/")
   expect open_counted(tab, "Waiting for") == 0 and tab.is_visible("Nobody owes an answer.")
 }

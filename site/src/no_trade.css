@@ -4,4 +4,4 @@ h3 { margin: 0; font: 600 0.9rem var(--font-sans) }
 .garment div { display: grid; line-height: 1.3 }
 .hint { margin-top: 0.3rem; color: var(--locked) }
 .garment button { justify-self: start; height: auto; margin-top: 0.4rem; white-space: normal }
-#waiting { outline: none }
+#no-trade { outline: none }

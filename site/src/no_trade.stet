@@ -1,4 +1,4 @@
-// The members who have no trade, with why not, and what might change that.
+// The panel "No trade yet", which says why each of those members has none, and gives them hints.
 import ./clicks { is_repeat }
 import ./draft
 import ./pictures { Picture }
@@ -8,13 +8,13 @@ import ./swap { Swap }
 
 const first_shown = 6
 
-pub view Waiting(swap: Swap, chosen: Text?) {
+pub view NoTrade(swap: Swap, chosen: Text?) {
   var shows_all = false
   live names = members_without_trade(swap).sorted_by(name => chosen != name)
   live shown = if @shows_all { @names.size } else { min(@names.size, first_shown) }
   live standing_of = standings(swap)
 
-  <section class="panel stack" id="waiting" tabindex="-1">
+  <section class="panel stack" id="no-trade" tabindex="-1">
     <h2>
       if @names.is_empty() { "Everyone has a trade" } else { "No trade yet" }
     </h2>

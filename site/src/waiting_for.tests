@@ -146,9 +146,9 @@ fn compare(swap: Swap, tally: Tally) {
     }
   }
 
-  awaited = awaited_members(swap)
-  expect awaited.size == Set.of(owed.map(it => it.0)).size
-  expect awaited.flat_map(it => it.parcels.map(parcel => (it.member, parcel.circle_number)))
+  waiting_for = members_to_wait_for(swap)
+  expect waiting_for.size == Set.of(owed.map(it => it.0)).size
+  expect waiting_for.flat_map(it => it.parcels.map(parcel => (it.member, parcel.circle_number)))
     == owed.sorted()
   expect tally.to_tell == swap.to_tell.map(entry => {
     why: Text = match entry.reason {

@@ -5,8 +5,8 @@ with test_tabs
 
 test "members with no trade are listed, with an offer that's still open to them" {
   tab = open_tab("/")
-  expect tab.texts(css("#waiting h3")) == ["Mo Diallo", "Noor Aziz"]
-  expect tab.texts(css("#waiting small")) == [
+  expect tab.texts(css("#no-trade h3")) == ["Mo Diallo", "Noor Aziz"]
+  expect tab.texts(css("#no-trade small")) == [
     "Would fit in a loop of 5",
     "Ask about C2 (Mustard canvas tote), which Carmen Ruiz would give for it.",
     "Wanted, but no loop is left for it",
@@ -15,7 +15,7 @@ test "members with no trade are listed, with an offer that's still open to them"
   tab.click("Garments")
   tab.click("Withdraw K2")
   tab.click("Loops")
-  expect tab.count(css("#waiting .hint")) == 1
+  expect tab.count(css("#no-trade .hint")) == 1
 }
 
 test "six members are shown at first, and one with no garments is said to have none" {
@@ -23,8 +23,8 @@ test "six members are shown at first, and one with no garments is said to have n
   names = List.filled_by(8, place => "M{place + 1}")
   lists = names[..7].map(name => "Member: {name}\n{name}: Coat; accepts nothing\n").join("")
   tab = open_swap("{lists}Member: M8")
-  expect tab.is_visible("No trade yet") and tab.texts(css("#waiting h3")) == names[..6]
+  expect tab.is_visible("No trade yet") and tab.texts(css("#no-trade h3")) == names[..6]
   tab.click("Show all 8")
-  expect tab.texts(css("#waiting h3")) == names
-  expect tab.texts(css("#waiting .member:last-of-type > *")) == ["M8", "Has listed no garments"]
+  expect tab.texts(css("#no-trade h3")) == names
+  expect tab.texts(css("#no-trade .member:last-of-type > *")) == ["M8", "Has listed no garments"]
 }
