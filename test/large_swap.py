@@ -139,17 +139,17 @@ def take_up_hints(page, owners, wishes):
     with timed(f"Taking up {HINTS} hints"):
         for _ in range(HINTS):
             label = page.run(f"{page.find('.hint + button')}.ariaLabel")
-            offer, code = re.findall(r"G\d+", label)
-            assert code in wishes[offer] and offer not in wishes[code]
+            hinted, code = re.findall(r"G\d+", label)
+            assert code in wishes[hinted] and hinted not in wishes[code]
             page.click(".hint + button")
             page.find(f".asked [aria-label='Withdraw {code}']")
-            taken += [code, offer]
+            taken += [code, hinted]
     assert page.texts(".loop .code") == before + taken
     assert page.texts(".asked [aria-pressed=true]") == [owners[code] for code in taken[::2]]
     page.click("[role=tab]")
     lists = page.value("#lists")
-    for code, offer in zip(taken[::2], taken[1::2]):
-        assert re.search(f"^{code}: .*, {offer}$", lists, re.MULTILINE)
+    for code, hinted in zip(taken[::2], taken[1::2]):
+        assert re.search(f"^{code}: .*, {hinted}$", lists, re.MULTILINE)
 
 
 def renumber_rows():

@@ -186,14 +186,14 @@ pub fn take_back_yes(parcel: Parcel) {
   })
 }
 
-pub fn take_up_hint(code: Str, offer: Str) {
+pub fn take_up_hint(code: Str, hinted: Str) {
   change(
-    "taking up the hint about {offer} for {code}",
-    saved => saved.swap.take_up_hint(code, offer),
+    "taking up the hint about {hinted} for {code}",
+    saved => saved.swap.take_up_hint(code, hinted),
   )
-  if @swap.circle_with(code) is some(number) and @swap.circles[number].codes == [code, offer] {
-    other = @swap.lists.garments[offer].owner
-    toasts.show("Loop {number} pairs {code} with {offer}, and is waiting for {other}.")
+  if @swap.circle_with(code) is some(number) and @swap.circles[number].codes == [code, hinted] {
+    other = @swap.lists.garments[hinted].owner
+    toasts.show("Loop {number} pairs {code} with {hinted}, and is waiting for {other}.")
   } else {
     toasts.show("Another tab has just changed that hint, so it wasn't taken up.", kind: :error)
   }

@@ -1,14 +1,18 @@
 // What's kept of an asked or locked circle that has been dissolved, until its members are told.
+import json { Json }
 import ./lists { Lists }
 import ./swap { Circle }
 
 // With a no, the code is that of the garment whose owner said it.
 pub type Reason = no(code: Text) | withdrawal(code: Text) | new_lists | called_off
 
-pub data Offer { code: Text, title: Text, owner: Text }
+pub data RememberedGarment { code: Text, title: Text, owner: Text }
 
-// The offers are as they were at the time, since later lists may change or drop them.
-pub data Dissolved { number: Int, offers: List<Offer>, reason: Reason }
+// The garments are as they were at the time, since later lists may change or drop them.
+pub data Dissolved { number: Int, garments: List<RememberedGarment>, reason: Reason }
+
+// Saved swaps have this field under its earlier name.
+pub Dissolved is Json { garments as "offers" }
 
 // Returns the asked and locked circles that are in `before` and not in `after`.
 pub fn dissolved_between(
@@ -29,14 +33,14 @@ pub fn dissolved_between(
 
   before.keys()
     .filter(number => before[number].is_held() and not after.has(number))
-    .map(number => Dissolved { number, offers: offers_of(before[number].codes, lists), reason })
+    .map(number => Dissolved { number, garments: remember(before[number].codes, lists), reason })
 }
 
-fn offers_of(codes: [Text], lists: Lists) -> List<Offer> {
-  claim are_offers_of(result, codes, lists)
+fn remember(codes: [Text], lists: Lists) -> List<RememberedGarment> {
+  claim are_garments_of(result, codes, lists)
 
   codes.map(code => {
-    Offer { code, title: lists.garments[code].title, owner: lists.garments[code].owner }
+    RememberedGarment { code, title: lists.garments[code].title, owner: lists.garments[code].owner }
   })
 }
 
@@ -50,13 +54,13 @@ pub spec fn is_loss(
   before.get(entry.number) is some(circle)
     and circle.is_held()
     and not after.has(entry.number)
-    and are_offers_of(entry.offers, circle.codes, lists)
+    and are_garments_of(entry.garments, circle.codes, lists)
 }
 
-spec fn are_offers_of(offers: [Offer], codes: [Text], lists: Lists) -> Bool {
-  offers.size == codes.size and every place, offer in offers {
-    offer.code == codes[place]
-      and lists.garments.get(offer.code) is some(garment)
-      and (offer.title, offer.owner) == (garment.title, garment.owner)
+spec fn are_garments_of(garments: [RememberedGarment], codes: [Text], lists: Lists) -> Bool {
+  garments.size == codes.size and every place, garment in garments {
+    garment.code == codes[place]
+      and lists.garments.get(garment.code) is some(listed)
+      and (garment.title, garment.owner) == (listed.title, listed.owner)
   }
 }

@@ -122,9 +122,9 @@ fn follow_no(wish: Wish) {
 
 // Edits are left as they are. But a saved draft that only repeats the lists in use isn't an edit,
 // and would look like one if it didn't gain the wish too.
-pub fn take_up_hint(code: Str, offer: Str) {
+pub fn take_up_hint(code: Str, hinted: Str) {
   has_edits = @is_changed
-  desk.take_up_hint(code, offer)
+  desk.take_up_hint(code, hinted)
   if not has_edits { set_text(desk.swap.lists.text) }
 }
 

@@ -38,7 +38,7 @@ test "a withdrawn garment has no hint until it's put back" {
   }
 }
 
-test "a trade that a member has refused isn't hinted, but the next offer is" {
+test "a trade that a member has refused isn't hinted, but the next garment is" {
   set_time_limit(120s)
   with_pair = four_members.replace("Coat; accepts C1", "Coat; accepts B1")
   tab = open_swap("{with_pair}\nMember: Eve\nE1: Jeans; accepts A1")

@@ -7,9 +7,14 @@ import unicode
 import ./lists { Wish }
 import ./wardrobe { kind_of }
 
-pub data Offer { code: Text, title: Text, accepts: List<Text> }
+pub data GarmentLine { code: Text, title: Text, accepts: List<Text> }
 
-pub type Line = blank | member(Text) | address(Text) | offer(Offer) | unreadable(reason: Text)
+pub type Line =
+  | blank
+  | member(Text)
+  | address(Text)
+  | garment(GarmentLine)
+  | unreadable(reason: Text)
 
 const keyword = "accepts"
 const run_together = "Two lines may have run together here. Give each its own line."
@@ -29,18 +34,18 @@ pub fn read_line(text: Str) -> Line {
       :unreadable(run_together)
     some(name) if label == "MEMBER" => :member(name)
     some(address) if label == "ADDRESS" => :address(address)
-    some(details) if is_code(label) => read_offer(label, details)
+    some(details) if is_code(label) => read_garment(label, details)
     else => :unreadable("Start this line with “Member:”, “Address:” or a code such as “A1:”.")
   }
 }
 
 fn holds_another_line(rest: Str) -> Bool {
   squeezed = rest.lower_ascii().replace(" :", ":")
-  has_offer = squeezed.cut(':').1 is some(details) and details.contains(keyword)
-  has_offer or squeezed.contains("member:") or squeezed.contains("address:")
+  has_garment = squeezed.cut(':').1 is some(details) and details.contains(keyword)
+  has_garment or squeezed.contains("member:") or squeezed.contains("address:")
 }
 
-fn read_offer(code: Str, details: Str) -> Line {
+fn read_garment(code: Str, details: Str) -> Line {
   at = details.lower_ascii().find_bytes(keyword) else return :unreadable(
     "End this line with “accepts” and some codes, or with “accepts nothing”."
   )
@@ -77,7 +82,7 @@ fn read_offer(code: Str, details: Str) -> Line {
     if not accepts.has(wanted) { accepts.push(wanted) }
   }
 
-  :offer(Offer { code, title, accepts })
+  :garment(GarmentLine { code, title, accepts })
 }
 
 // Looks for a word before a colon that's like this garment's code. So after "A1:", "A2:" counts and
@@ -102,10 +107,10 @@ fn ends_description(before: Str) -> Bool {
 // Rewrites the lists without these wishes. Other garments' lines stay as they were typed.
 pub fn without_wishes(text: Str, unwanted: [Wish]) -> Text {
   lines = text.split('\n').list().map(line => match read_line(line) {
-    :offer(offer) if unwanted.any(wish => wish.given == offer.code) => {
+    :garment(garment) if unwanted.any(wish => wish.given == garment.code) => {
       accepts =
-        offer.accepts.filter(received => not unwanted.has(Wish { given: offer.code, received }))
-      write_offer(Offer { ..offer, accepts })
+        garment.accepts.filter(received => not unwanted.has(Wish { given: garment.code, received }))
+      write_garment(GarmentLine { ..garment, accepts })
     }
     else => Text(line)
   })
@@ -116,9 +121,9 @@ pub fn without_wishes(text: Str, unwanted: [Wish]) -> Text {
 // Adds a wish at the end of its garment's line. Other wishes and lines stay as they were typed.
 pub fn with_wish(text: Str, wish: Wish) -> Text {
   lines = text.split('\n').list().map(line => match read_line(line) {
-    :offer(offer) if offer.code == wish.given => {
-      if offer.accepts.is_empty() {
-        return write_offer(Offer { ..offer, accepts: [wish.received] })
+    :garment(garment) if garment.code == wish.given => {
+      if garment.accepts.is_empty() {
+        return write_garment(GarmentLine { ..garment, accepts: [wish.received] })
       }
 
       typed = unicode.split_suffix_where(line, c => not is_code_char(c)).0
@@ -130,9 +135,9 @@ pub fn with_wish(text: Str, wish: Wish) -> Text {
   lines.join("\n")
 }
 
-fn write_offer(offer: Offer) -> Text {
-  accepts: Text = if offer.accepts.is_empty() { "nothing" } else { offer.accepts.join(", ") }
-  "{offer.code}: {offer.title}; {keyword} {accepts}"
+fn write_garment(garment: GarmentLine) -> Text {
+  accepts: Text = if garment.accepts.is_empty() { "nothing" } else { garment.accepts.join(", ") }
+  "{garment.code}: {garment.title}; {keyword} {accepts}"
 }
 
 // A code has a digit in it, which tells it from an ordinary word.

@@ -28,7 +28,7 @@ pub view ListsScreen() {
   <div class="workbench">
     <Editor/>
     <aside class="stack">
-      if @sheet is some(sheet) { <SpreadsheetOffer sheet={sheet}/> } else { <Verdict/> }
+      if @sheet is some(sheet) { <SpreadsheetVerdict sheet={sheet}/> } else { <Verdict/> }
       <Help/>
     </aside>
   </div>
@@ -74,7 +74,7 @@ view Editor() {
   </div>
 }
 
-view SpreadsheetOffer(sheet: Sheet) {
+view SpreadsheetVerdict(sheet: Sheet) {
   <section class="panel stack">
     <h2>"That looks like a spreadsheet"</h2>
     match sheet {

@@ -40,15 +40,15 @@ view Member(name: Str, swap: Swap, standing_of: Map<Text, Standing>) {
         <div>
           <span>"{code}: {title}"</span>
           <small class="muted">{standing_of[code].explain()}</small>
-          if hint_for(code, swap) is some(offer) {
-            other = swap.lists.garments[offer]
+          if hint_for(code, swap) is some(hinted) {
+            other = swap.lists.garments[hinted]
             <small class="hint">
-              "Ask about {offer} ({other.title}), which {other.owner} would give for it."
+              "Ask about {hinted} ({other.title}), which {other.owner} would give for it."
             </small>
             <button
               class="small"
-              aria-label="{name} would take it: {offer} for {code}"
-              on.click={if not is_repeat(event) { draft.take_up_hint(code, offer) }}
+              aria-label="{name} would take it: {hinted} for {code}"
+              on.click={if not is_repeat(event) { draft.take_up_hint(code, hinted) }}
             >
               "{name} would take it"
             </button>

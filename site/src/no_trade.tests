@@ -3,7 +3,7 @@ import ./page_helpers { open_swap }
 
 with test_tabs
 
-test "members with no trade are listed, with an offer that's still open to them" {
+test "members with no trade are listed, with a hint that still holds" {
   tab = open_tab("/")
   expect tab.texts(css("#no-trade h3")) == ["Mo Diallo", "Noor Aziz"]
   expect tab.texts(css("#no-trade small")) == [

@@ -1,6 +1,6 @@
 // Reads the members' lists from pasted text, and says what's wrong with them.
 import unicode
-import ./lines { Offer, read_line }
+import ./lines { GarmentLine, read_line }
 import ./lists { Garment, Lists }
 
 // An error stops the lists from being used, since a guess might send a garment to the wrong person.
@@ -20,7 +20,7 @@ pub fn read_lists(text: Str) -> Reading {
       :blank => {}
       :member(name) => reader.start_member(name)
       :address(address) => reader.add_address(address)
-      :offer(offer) => reader.add_offer(offer)
+      :garment(garment) => reader.add_garment(garment)
       :unreadable(reason) => reader.refuse(reason)
     }
   }
@@ -77,10 +77,10 @@ fn Reader.add_address(edit self, line: Str) {
   address.add(line)
 }
 
-fn Reader.add_offer(edit self, offer: Offer) {
+fn Reader.add_garment(edit self, garment: GarmentLine) {
   owner = @member else return @refuse("Put a “Member:” line above this garment.")
-  if @garment_lines.get(offer.code) is some(first_line) {
-    return @refuse("{offer.code} is already the code of the garment on line {first_line}.")
+  if @garment_lines.get(garment.code) is some(first_line) {
+    return @refuse("{garment.code} is already the code of the garment on line {first_line}.")
   }
 
   if @section == :late_address {
@@ -88,8 +88,8 @@ fn Reader.add_offer(edit self, offer: Offer) {
   }
 
   @section = :garments
-  @garment_lines[offer.code] = @line_number
-  @lists.garments[offer.code] = Garment { owner, title: offer.title, accepts: offer.accepts }
+  @garment_lines[garment.code] = @line_number
+  @lists.garments[garment.code] = Garment { owner, title: garment.title, accepts: garment.accepts }
 }
 
 fn Reader.drop_impossible_wishes(edit self) {

@@ -207,9 +207,9 @@ test "no line is hidden by a description or a comment that it has run into" (see
   at = rng.below(lines.size)
   line_break = pick(["\u{b}", "\u{c}", "\u{85}", "\u{2028}", "\u{2029}"], edit rng)
   start: Text = match read_line(lines[at]) {
-    :offer(offer) if rng.below(2) == 0 => {
+    :garment(garment) if rng.below(2) == 0 => {
       between = pick([" ", ", ", ",", " and ", "; wants 1 ", "/", line_break], edit rng)
-      "{offer.code}7: {members[0].items[0].title}{between}"
+      "{garment.code}7: {members[0].items[0].title}{between}"
     }
     else => pick(["#", "# Late entries"], edit rng) + line_break
   }

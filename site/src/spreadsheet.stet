@@ -23,7 +23,7 @@ const address_parts: List<Text> = [
 
 data Record { line_number: Size, cells: List<Text> }
 data Layout { fields: List<Size>, address: List<Size> }  // `fields` has a column for each Field.
-data Row { line_number: Size, member: Text, address: Text, offer: Text }
+data Row { line_number: Size, member: Text, address: Text, garment_line: Text }
 type Unclear { reason: Text }
 
 // Returns none unless the text is a table whose first row names the columns that are needed.
@@ -143,15 +143,16 @@ fn read_row(record: Record, layout: Layout) -> Row {
     }
   }
 
-  offer = "{code}: {title}; accepts {if accepts.is_empty() { "nothing" } else { accepts[..] }}"
+  garment_line =
+    "{code}: {title}; accepts {if accepts.is_empty() { "nothing" } else { accepts[..] }}"
 
   // The reader marks most bad codes, but would take one such as "# 1" or "1:2" for something else.
-  if code.has(':') or read_line(offer) is :blank | :member(_) | :address(_) {
+  if code.has(':') or read_line(garment_line) is :blank | :member(_) | :address(_) {
     fail Unclear { reason: "“{code}” on line {record.line_number} isn't a code." }
   }
 
   parts = layout.address.map(column => cell(record, column)).filter(part => not part.is_empty())
-  Row { line_number: record.line_number, member, address: parts.join(", "), offer }
+  Row { line_number: record.line_number, member, address: parts.join(", "), garment_line }
 }
 
 // Returns a cell on one line. A row may leave off its last cells if they're empty.
@@ -173,7 +174,7 @@ fn write_lists(rows: [Row]) -> Text {
     name = unicode.name_key(row.member)
     address = address_for(row, addresses[name])
     edit list = lists.get_or_insert((name, address), "Member: {row.member}\nAddress: {address}\n")
-    list.add("{row.offer}\n")
+    list.add("{row.garment_line}\n")
   }
 
   lists.values().join("\n")

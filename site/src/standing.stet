@@ -67,11 +67,11 @@ fn standing_among(leftovers: Market, garment: Size) -> Standing {
 // Returns the first leftover garment that would make a pair with this one, if only its owner
 // accepted it.
 pub fn hint_for(code: Str, swap: Swap) -> Text? {
-  claim if result is some(offer) {
-    swap.can_take_up(code, offer)
+  claim if result is some(hinted) {
+    swap.can_take_up(code, hinted)
   } else {
-    every offer: Text { not swap.can_take_up(code, offer) }
+    every hinted: Text { not swap.can_take_up(code, hinted) }
   }
 
-  swap.lists.garments.keys().first_where(offer => swap.can_take_up(code, offer))
+  swap.lists.garments.keys().first_where(hinted => swap.can_take_up(code, hinted))
 }

@@ -198,13 +198,14 @@ pub fn Swap.set_proposals(edit self, proposals: [List<Text>]) {
 
   // Each proposal is taken, unless it breaks a rule or shares a garment with a circle that's there.
   claim every codes in proposals {
-    if is_on_offer(codes, @lists, @withdrawn) {
+    if breaks_no_rule(codes, @lists, @withdrawn) {
       any _, circle in @circles { overlap(codes, circle.codes) }
     }
   }
 
   claim every codes in proposals {
-    if is_on_offer(codes, @lists, @withdrawn) and is_uncontested(codes, proposals, old @circles) {
+    if breaks_no_rule(codes, @lists, @withdrawn)
+        and is_uncontested(codes, proposals, old @circles) {
       any _, circle in @circles { circle.codes == codes }
     }
   }
@@ -219,7 +220,7 @@ pub fn Swap.set_proposals(edit self, proposals: [List<Text>]) {
   @circles.retain((_, circle) => circle.is_held() or proposals.has(circle.codes))
   for done, codes in proposals {
     invariant every earlier in proposals[..done] {
-      if is_on_offer(earlier, @lists, @withdrawn) {
+      if breaks_no_rule(earlier, @lists, @withdrawn) {
         any _, circle in @circles { overlap(earlier, circle.codes) }
       }
     }
@@ -229,7 +230,7 @@ pub fn Swap.set_proposals(edit self, proposals: [List<Text>]) {
 
   // If nothing contests a proposal, the circle that it overlaps can only be itself.
   prove every codes in proposals {
-    if is_on_offer(codes, @lists, @withdrawn) {
+    if breaks_no_rule(codes, @lists, @withdrawn) {
       any _, circle in @circles { overlap(codes, circle.codes) }
     }
   }
@@ -241,7 +242,7 @@ pub fn Swap.set_proposals(edit self, proposals: [List<Text>]) {
   }
 }
 
-spec fn is_on_offer(codes: [Text], lists: Lists, withdrawn: Set<Text>) -> Bool {
+spec fn breaks_no_rule(codes: [Text], lists: Lists, withdrawn: Set<Text>) -> Bool {
   lists.allows(codes) and every code in codes { not withdrawn.has(code) }
 }
 
@@ -323,42 +324,42 @@ spec fn changes_one_circle(before: Swap, after: Swap, number: Int) -> Bool {
     }
 }
 
-// Whether two garments would make a pair, if only the owner of `code` accepted `offer` for it, and
+// Whether two garments would make a pair, if only the owner of `code` accepted `hinted` for it, and
 // they haven't said no to that.
-pub fn Swap.can_take_up(self, code: Str, offer: Str) -> Bool {
+pub fn Swap.can_take_up(self, code: Str, hinted: Str) -> Bool {
   claim result
     == (@lists.garments.get(code) is some(ours)
-      and @lists.garments.get(offer) is some(theirs)
+      and @lists.garments.get(hinted) is some(theirs)
       and ours.owner != theirs.owner
       and theirs.accepts.has(code)
-      and not ours.accepts.has(offer)
-      and not (@withdrawn.has(code) or @withdrawn.has(offer))
-      and (every _, circle in @circles { not (circle.codes.has(code) or circle.codes.has(offer)) })
-      and every no in @noes { no.wish != Wish { given: code, received: offer } })
+      and not ours.accepts.has(hinted)
+      and not (@withdrawn.has(code) or @withdrawn.has(hinted))
+      and (every _, circle in @circles { not (circle.codes.has(code) or circle.codes.has(hinted)) })
+      and every no in @noes { no.wish != Wish { given: code, received: hinted } })
 
-  @lists.would_trade(offer, code)
-    and not @lists.would_trade(code, offer)
+  @lists.would_trade(hinted, code)
+    and not @lists.would_trade(code, hinted)
     and @lists.garments.has(code)
-    and @lists.owner_of(code) != @lists.owner_of(offer)
-    and not (@withdrawn.has(code) or @withdrawn.has(offer))
-    and @circles.all((_, circle) => are_apart([code, offer], circle.codes))
-    and not @noes.any(no => no.wish == Wish { given: code, received: offer })
+    and @lists.owner_of(code) != @lists.owner_of(hinted)
+    and not (@withdrawn.has(code) or @withdrawn.has(hinted))
+    and @circles.all((_, circle) => are_apart([code, hinted], circle.codes))
+    and not @noes.any(no => no.wish == Wish { given: code, received: hinted })
 }
 
-// Records that the owner of `code` would take `offer` for it, and pairs the two in an asked circle
+// Records that the owner of `code` would take `hinted` for it, and pairs the two in an asked circle
 // that has that member's yes. Returns false if the hint doesn't hold.
-pub fn Swap.take_up_hint(edit self, code: Str, offer: Str) -> ignorable Bool {
-  claim result == old @can_take_up(code, offer)
+pub fn Swap.take_up_hint(edit self, code: Str, hinted: Str) -> ignorable Bool {
+  claim result == old @can_take_up(code, hinted)
   claim if not result { identical(self, old self) }
 
   // It adds that one wish, that one circle and that one yes.
   claim if result {
-    gains_just(@lists, old @lists, Wish { given: code, received: offer })
+    gains_just(@lists, old @lists, Wish { given: code, received: hinted })
   }
 
   claim if result {
     @circles.get(old @next_number) is some(pair)
-      and pair.codes == [code, offer]
+      and pair.codes == [code, hinted]
       and pair.stage() == :asked
       and every other: Text { pair.yeses.has(other) == (other == code) }
   }
@@ -370,14 +371,14 @@ pub fn Swap.take_up_hint(edit self, code: Str, offer: Str) -> ignorable Bool {
 
   // The other member isn't taken to have agreed, and is asked only about a trade that they listed.
   claim if result {
-    (old @lists).would_trade(offer, code) and every _, circle in @circles {
-      if circle.codes.has(offer) { not circle.is_locked and not circle.yeses.has(offer) }
+    (old @lists).would_trade(hinted, code) and every _, circle in @circles {
+      if circle.codes.has(hinted) { not circle.is_locked and not circle.yeses.has(hinted) }
     }
   }
 
-  if not @can_take_up(code, offer) { return false }
-  @lists.add_wish(Wish { given: code, received: offer })
-  @circles[@next_number] = Circle { codes: [code, offer], was_asked: true, yeses: Set.of([code]) }
+  if not @can_take_up(code, hinted) { return false }
+  @lists.add_wish(Wish { given: code, received: hinted })
+  @circles[@next_number] = Circle { codes: [code, hinted], was_asked: true, yeses: Set.of([code]) }
   @next_number += 1
   true
 }
@@ -436,7 +437,7 @@ pub fn Swap.withdraw(edit self, code: Str) {
   @withdrawn.add(code)
 }
 
-// Offers a withdrawn garment again. The circle that it was in doesn't come back with it.
+// The circle that the garment was in doesn't come back with it.
 pub fn Swap.put_back(edit self, code: Str) {
   claim every other: Text {
     @withdrawn.has(other) == (other != code and (old @withdrawn).has(other))

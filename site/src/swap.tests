@@ -1,9 +1,9 @@
 import ./helpers { codes, lists_of, outline }
 
-const offers = "A1>C1,D1 B1>A1 C1>B1 D1>A1 A2>B2 B2>A2"
+const wishes = "A1>C1,D1 B1>A1 C1>B1 D1>A1 A2>B2 B2>A2"
 
 fn with_two_locked() -> Swap {
-  var swap = Swap(lists_of(offers))
+  var swap = Swap(lists_of(wishes))
   expect swap.propose(codes("A1 B1 C1")) and swap.propose(codes("A2 B2"))
   swap.set_locked(1, true)
   swap.set_locked(2, true)
@@ -11,7 +11,7 @@ fn with_two_locked() -> Swap {
 }
 
 test "a circle is taken only in the direction that its members accept" {
-  var swap = Swap(lists_of(offers))
+  var swap = Swap(lists_of(wishes))
   expect not swap.propose(codes("C1 B1 A1"))
   expect swap.propose(codes("A1 B1 C1"))
   expect outline(swap) == ["1: A1 B1 C1"]
@@ -44,7 +44,7 @@ test "a garment that's put back can be traded again, in a circle with a new numb
 }
 
 test "new lists dissolve just the circles that they change" {
-  var swap = with_two_locked(), changed = lists_of("{offers} E1>A1")
+  var swap = with_two_locked(), changed = lists_of("{wishes} E1>A1")
   swap.replace_lists(changed)
   expect swap.circles.size == 2
   match each(0..4) {

@@ -1,7 +1,7 @@
 // The asked and locked loops that have been dissolved, whose members have yet to be told.
 import ./copying { copy_message }
 import ./desk
-import ./dissolved { Dissolved, Offer }
+import ./dissolved { Dissolved, RememberedGarment }
 
 pub view ToTellScreen() {
   <div class="workbench">
@@ -27,15 +27,15 @@ view Entry(entry: Dissolved) {
       <h3>{@name}</h3>
       <p class="reason">{explain(entry)}</p>
       <ul>
-        for offer in entry.offers key offer.code {
-          <li><span class="code">{offer.code}</span>" {offer.owner}: {offer.title}"</li>
+        for garment in entry.garments key garment.code {
+          <li><span class="code">{garment.code}</span>" {garment.owner}: {garment.title}"</li>
         }
       </ul>
     </div>
     <div class="row">
       <button
         aria-label="Copy message: {@name}"
-        on.click={await copy_message(message_for(entry.number, entry.offers))}
+        on.click={await copy_message(message_for(entry.number, entry.garments))}
       >
         "Copy message"
       </button>
@@ -49,8 +49,9 @@ view Entry(entry: Dissolved) {
 fn explain(entry: Dissolved) -> Text {
   match entry.reason {
     :no(code) => {
-      offer = entry.offers.first_where(it => it.code == code) else panic("a no ends only its loop")
-      "{offer.owner} said no."
+      garment =
+        entry.garments.first_where(it => it.code == code) else panic("a no ends only its loop")
+      "{garment.owner} said no."
     }
     :withdrawal(code) => "{code} was withdrawn."
     :new_lists => "New lists changed it."
@@ -59,13 +60,13 @@ fn explain(entry: Dissolved) -> Text {
 }
 
 // This isn't given the reason or any address, since its readers mustn't learn them.
-fn message_for(number: Int, offers: [Offer]) -> Text {
-  garments = offers.map(offer => "- {offer.code} ({offer.title}), from {offer.owner}")
+fn message_for(number: Int, garments: [RememberedGarment]) -> Text {
+  lines = garments.map(garment => "- {garment.code} ({garment.title}), from {garment.owner}")
 
   """
     Loop {number} of this month's clothing swap is off. It had these garments:
 
-    {garments.join("\n")}
+    {lines.join("\n")}
 
     Please don't mail anything for Loop {number}, and throw away any slip that you have for it.
     """

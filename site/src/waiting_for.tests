@@ -50,21 +50,21 @@ fn propose_some(edit swap: Swap, edit tally: Tally, edit rng: Rng) {
   }
 }
 
-// Tries each offer for one garment, whether or not it's a hint, until one is taken up.
+// Tries each other garment for one, whether or not it's a hint, until one is taken up.
 fn take_up_a_hint(edit swap: Swap, edit tally: Tally, edit rng: Rng) {
   garments = copy swap.lists.garments
   code = garments.keys()[rng.below(garments.size)]
-  for offer, theirs in garments {
-    codes: List<Text> = [code, offer]
+  for hinted, theirs in garments {
+    codes: List<Text> = [code, hinted]
     members = codes.map(it => garments[it].owner)
     is_hint = theirs.accepts.has(code)
-      and not garments[code].accepts.has(offer)
+      and not garments[code].accepts.has(hinted)
       and members[0] != members[1]
-      and not tally.refused.has((code, offer))
+      and not tally.refused.has((code, hinted))
       and not codes.any(it => swap.withdrawn.has(it))
       and tally.lines.all((_, line) => not codes.any(it => line.codes.has(it)))
 
-    expect swap.take_up_hint(code, offer) == is_hint
+    expect swap.take_up_hint(code, hinted) == is_hint
     if not is_hint { continue }
     number = swap.circle_with(code) else panic("the pair was made")
     tally.lines[number] = Line {
@@ -158,7 +158,7 @@ fn compare(swap: Swap, tally: Tally) {
       :called_off => "called off"
     }
 
-    (entry.number, why, entry.offers.map(offer => offer.owner))
+    (entry.number, why, entry.garments.map(garment => garment.owner))
   })
 }
 
