@@ -43,7 +43,7 @@ pub live is_saved = not @store.has_failed
 pub live can_undo = @history.can_undo()
 pub live can_redo = @history.can_redo()
 
-type Outcome = changed(before: Saved) | unchanged | refused(reason: Text)
+type Outcome = changed(before: Saved) | unchanged | blocked(reason: Text)
 
 // Makes a change, but takes it back if it has dissolved a loop, or changed an address on a slip,
 // without the consent that that needs.
@@ -75,27 +75,27 @@ fn Saved.attempt(edit self, consent: Consent, make_change: pure fn(edit Saved)) 
     }
   }
 
-  claim if result is :refused(_) { identical(self, old self) }
+  claim if result is :blocked(_) { identical(self, old self) }
 
   var changed = copy self
   make_change(edit changed)
   if changed == self { return :unchanged }
   if not consent.covers(@swap, changed.swap) {
-    return :refused("That would dissolve a loop that has just been locked")
+    return :blocked("That would dissolve a loop that has just been locked")
   }
 
   if not consent.covers_asked(@swap, changed.swap) {
-    return :refused("That would dissolve a loop that has just been asked or answered")
+    return :blocked("That would dissolve a loop that has just been asked or answered")
   }
 
   if not consent.covers_moves(@swap, changed.swap) {
-    return :refused("That would change a locked loop's slips in a way that you weren't asked about")
+    return :blocked("That would change a locked loop's slips in a way that you weren't asked about")
   }
 
   :changed(replace(edit self, changed))
 }
 
-// Returns false if the change is refused.
+// Returns false if the change is blocked.
 fn change(
   description: Str,
   make_change: pure fn(edit Saved),
@@ -108,7 +108,7 @@ fn change(
   })
 
   if outcome is :changed(before) { @history.record(before) }
-  :refused(reason) = outcome else return true
+  :blocked(reason) = outcome else return true
   toasts.show("{reason}, so nothing was changed.", kind: :error)
   false
 }
@@ -153,12 +153,12 @@ pub fn use_lists(lists: Lists, consent: Consent) -> Bool {
 }
 
 // Returns false if the trade is in a locked loop, as it may be if another tab has just locked it.
-pub fn decline(code: Str, unwanted: Str) -> Bool {
+pub fn record_no(refused: Wish) -> Bool {
   change("changing the lists", saved => {
-    if saved.swap.decline(code, unwanted) { saved.needs_search = true }
+    if saved.swap.record_no(refused) { saved.needs_search = true }
   })
 
-  if @swap.lists.would_trade(code, unwanted) { return false }
+  if @swap.lists.would_trade(refused.given, refused.received) { return false }
   search_again()
   true
 }

@@ -103,12 +103,13 @@ fn dissolving_question(locked: [Int], asked: [Int]) -> (Text, Text) {
 // loop, and keeps the search from offering it to them in another.
 pub fn decline(parcel: Parcel) {
   Parcel { sender, code, in_return, .. } = parcel
-  if not desk.decline(code, in_return) {
+  refused = Wish { given: code, received: in_return }
+  if not desk.record_no(refused) {
     return toasts.show("That loop is locked now, so unlock it first.", kind: :error)
   }
 
   toasts.show("{sender} no longer accepts {in_return} for {code}.")
-  follow_no(Wish { given: code, received: in_return })
+  follow_no(refused)
 }
 
 fn follow_no(wish: Wish) {

@@ -20,7 +20,7 @@ test "unused edits outlast a reload, and are pointed out until they're discarded
   expect tab.value(field) == two_pairs
 }
 
-test "edits that were begun earlier don't bring back a withdrawn garment or a declined trade" {
+test "edits that were begun earlier don't bring back a withdrawn garment or a refused trade" {
   set_time_limit(120s)
   tab = open_swap(two_pairs)
   paste_again(tab, "{two_pairs}\nMember: Rae")

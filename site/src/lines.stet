@@ -105,11 +105,11 @@ fn ends_description(before: Str) -> Bool {
 }
 
 // Rewrites the lists without these wishes. Other garments' lines stay as they were typed.
-pub fn without_wishes(text: Str, unwanted: [Wish]) -> Text {
+pub fn without_wishes(text: Str, refused: [Wish]) -> Text {
   lines = text.split('\n').list().map(line => match read_line(line) {
-    :garment(garment) if unwanted.any(wish => wish.given == garment.code) => {
+    :garment(garment) if refused.any(wish => wish.given == garment.code) => {
       accepts =
-        garment.accepts.filter(received => not unwanted.has(Wish { given: garment.code, received }))
+        garment.accepts.filter(received => not refused.has(Wish { given: garment.code, received }))
       write_garment(GarmentLine { ..garment, accepts })
     }
     else => Text(line)

@@ -69,13 +69,13 @@ spec fn has_no_owner_twice(codes: [Text], lists: Lists) -> Bool {
 // This edits the garments and the text side by side. Reading the text again could change more,
 // since it may have been saved when the page was less strict. That the two still agree is only
 // tested.
-pub fn Lists.remove_wishes(edit self, unwanted: [Wish]) {
-  claim lacks_just(self, old self, unwanted)
-  claim if unwanted.is_empty() { identical(self, old self) }
+pub fn Lists.remove_wishes(edit self, refused: [Wish]) {
+  claim lacks_just(self, old self, refused)
+  claim if refused.is_empty() { identical(self, old self) }
 
-  if unwanted.is_empty() { return }
-  @text = without_wishes(@text, unwanted)
-  for wish in unwanted {
+  if refused.is_empty() { return }
+  @text = without_wishes(@text, refused)
+  for wish in refused {
     if edit @garments.get(wish.given) is some(garment) {
       garment.accepts.retain(wanted => wanted != wish.received)
     }
@@ -83,7 +83,7 @@ pub fn Lists.remove_wishes(edit self, unwanted: [Wish]) {
 }
 
 // These wishes are gone, and every other wish, garment and address is as it was.
-pub spec fn lacks_just(after: Lists, before: Lists, unwanted: [Wish]) -> Bool {
+pub spec fn lacks_just(after: Lists, before: Lists, refused: [Wish]) -> Bool {
   identical(after.addresses, before.addresses)
     and (every given, _ in after.garments { before.garments.has(given) })
     and every given, was in before.garments {
@@ -91,7 +91,7 @@ pub spec fn lacks_just(after: Lists, before: Lists, unwanted: [Wish]) -> Bool {
         and (now.owner, now.title) == (was.owner, was.title)
         and every received: Text {
           now.accepts.has(received)
-            == (was.accepts.has(received) and not unwanted.has(Wish { given, received }))
+            == (was.accepts.has(received) and not refused.has(Wish { given, received }))
         }
     }
 }
@@ -122,9 +122,9 @@ pub fn Lists.no_leading_to(self, later: Lists) -> Wish? {
   for given, garment in @garments {
     received = garment.accepts.first_where(it => not later.would_trade(given, it)) else continue
     wish = Wish { given, received }
-    var declined = copy self
-    declined.remove_wishes([wish])
-    return if declined == later { wish } else { none }
+    var shorter = copy self
+    shorter.remove_wishes([wish])
+    return if shorter == later { wish } else { none }
   }
 
   none

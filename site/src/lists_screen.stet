@@ -78,7 +78,7 @@ view SpreadsheetVerdict(sheet: Sheet) {
   <section class="panel stack">
     <h2>"That looks like a spreadsheet"</h2>
     match sheet {
-      :refused(reason) => <p class="alert danger">{reason}</p>
+      :unreadable(reason) => <p class="alert danger">{reason}</p>
       :converted(lists, left_out) => {
         if not left_out.is_empty() {
           <p class="alert warning">
@@ -107,7 +107,7 @@ view Verdict() {
     if not @withdrawn.is_empty() {
       <p class="muted">"Still withdrawn: {@withdrawn.join(", ")}."</p>
     }
-    <Refusals lists={@lists}/>
+    <RefusedWishes lists={@lists}/>
     <div class="row">
       <button
         class="primary"
@@ -131,7 +131,7 @@ view DiscardButton() {
   }
 }
 
-view Refusals(lists: Lists) {
+view RefusedWishes(lists: Lists) {
   live wishes = desk.swap.left_out_of(lists)
 
   if not @wishes.is_empty() {

@@ -368,7 +368,7 @@ test "a no doesn't spread to a garment just like it, and is forgotten once a gar
   var lists = lists_of("A1>B1 A2>B1 B1>A1,A2")
   lists.garments["A2"].title = "Coat A1"
   var swap = Swap(lists)
-  expect swap.decline("A1", "B1")
+  expect swap.record_no(Wish { given: "A1", received: "B1" })
   swap.replace_lists(lists)
   expect not swap.lists.would_trade("A1", "B1") and swap.lists.would_trade("A2", "B1")
   var shorter = copy lists
@@ -383,7 +383,8 @@ test "taking back the one notice for two refused trades leaves them refused in t
   lists.garments["A2"].title = "Coat A1"
   merged.garments["A7"].title = "Coat A1"
   var swap = Swap(lists)
-  expect swap.decline("A1", "B1") and swap.decline("A2", "B1")
+  expect swap.record_no(Wish { given: "A1", received: "B1" })
+    and swap.record_no(Wish { given: "A2", received: "B1" })
   swap.take_back_no(Wish { given: "A7", received: "B1" }, merged)
   expect swap.left_out_of(merged).is_empty() and swap.left_out_of(lists).size == 2
 }

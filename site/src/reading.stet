@@ -21,7 +21,7 @@ pub fn read_lists(text: Str) -> Reading {
       :member(name) => reader.start_member(name)
       :address(address) => reader.add_address(address)
       :garment(garment) => reader.add_garment(garment)
-      :unreadable(reason) => reader.refuse(reason)
+      :unreadable(reason) => reader.report_error(reason)
     }
   }
 
@@ -45,14 +45,16 @@ type Reader {
   garment_lines: Map<Text, Size> = Map(),
 }
 
-fn Reader.refuse(edit self, message: Str) {
+fn Reader.report_error(edit self, message: Str) {
   @problems.push(Problem { line_number: @line_number, severity: :error, message })
 }
 
 fn Reader.start_member(edit self, name: Str) {
   first_line = copy @member_lines.get_or_insert(unicode.name_key(name), @line_number)
   if first_line != @line_number {
-    @refuse("{name} is already on line {first_line}. Join the two lists, or tell the names apart.")
+    @report_error(
+      "{name} is already on line {first_line}. Join the two lists, or tell the names apart."
+    )
   }
 
   @member = name
@@ -61,12 +63,12 @@ fn Reader.start_member(edit self, name: Str) {
 }
 
 fn Reader.add_address(edit self, line: Str) {
-  member = @member else return @refuse("Put a “Member:” line above this address.")
+  member = @member else return @report_error("Put a “Member:” line above this address.")
 
   // Without their “Member:” line, someone's garments would be taken for the last member's.
   if @section == :garments {
     if not @lists.addresses[member].is_empty() {
-      return @refuse("{member} already has an address. Is a “Member:” line missing?")
+      return @report_error("{member} already has an address. Is a “Member:” line missing?")
     }
 
     @section = :late_address
@@ -78,13 +80,13 @@ fn Reader.add_address(edit self, line: Str) {
 }
 
 fn Reader.add_garment(edit self, garment: GarmentLine) {
-  owner = @member else return @refuse("Put a “Member:” line above this garment.")
+  owner = @member else return @report_error("Put a “Member:” line above this garment.")
   if @garment_lines.get(garment.code) is some(first_line) {
-    return @refuse("{garment.code} is already the code of the garment on line {first_line}.")
+    return @report_error("{garment.code} is already the code of the garment on line {first_line}.")
   }
 
   if @section == :late_address {
-    @refuse("An address comes between {owner}'s garments. Is a “Member:” line missing?")
+    @report_error("An address comes between {owner}'s garments. Is a “Member:” line missing?")
   }
 
   @section = :garments

@@ -106,9 +106,9 @@ test "after a no, the text differs in one line and still says what the lists do"
   members = draw_members(edit rng)
   var lists = read_lists(write_text(write_lines(members, edit rng), edit rng)).lists
   for code, garment in garments_meant(members) {
-    for unwanted in garment.accepts {
+    for received in garment.accepts {
       before = copy lists.text
-      lists.remove_wishes([Wish { given: code, received: unwanted }])
+      lists.remove_wishes([Wish { given: code, received }])
       reading = read_lists(lists.text)
       expect reading.lists == lists and reading.error_count() == 0
       expect before.lines().count(line => not lists.text.lines().has(line)) == 1

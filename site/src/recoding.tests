@@ -3,7 +3,7 @@
 import json
 import random { Rng }
 import ./drawn { pick, some_of }
-import ./lists { Garment, Lists }
+import ./lists { Garment, Lists, Wish }
 import ./reading { read_lists }
 import ./swap { Swap }
 
@@ -54,7 +54,7 @@ test "however the rows move, a withdrawal or a no stays with its garments and an
       swap.withdraw(code_of(ours, rows))
       withdrawn.push(ours)
     } else {
-      expect swap.decline(code_of(ours, rows), code_of(theirs, rows))
+      expect swap.record_no(Wish { given: code_of(ours, rows), received: code_of(theirs, rows) })
       refused.push((ours, theirs))
     }
 
@@ -184,9 +184,9 @@ test "what's on offer is what's on the sheet, less just what was refused or with
     wishes = wishes_in_use(swap)
     match rng.below(6) {
       0 | 1 if not wishes.is_empty() => {
-        (code, unwanted) = wishes[rng.below(wishes.size)]
-        expect swap.decline(code, unwanted)
-        noes.push((code, unwanted))
+        (given, received) = wishes[rng.below(wishes.size)]
+        expect swap.record_no(Wish { given, received })
+        noes.push((given, received))
       }
       2 => swap = json.decode<Swap>(json.encode(swap))
       3 => {
@@ -219,7 +219,7 @@ test "each no that's taken back frees its own wish, and no other trade" (seed: u
   sheet = draw_sheet(Map(), edit rng)
   var swap = Swap(read_lists(sheet.text()).lists)
   noes = sheet.wishes.filter(_ => rng.below(2) == 0)
-  for (code, unwanted) in noes { expect swap.decline(code, unwanted) }
+  for (given, received) in noes { expect swap.record_no(Wish { given, received }) }
   pasted = draw_sheet(sheet.titles, edit rng)
   lists = read_lists(pasted.text()).lists
   var refused = carried(noes, sheet, pasted), noticed = swap.left_out_of(lists)

@@ -64,7 +64,7 @@ test "unlocking a loop takes away its slips" {
 
 // What the members wrote and the organizer has done since, kept apart from the page's own record.
 data Ledger {
-  garments: Map<Text, Garment>,  // A withdrawn garment is taken out, and so is a declined wish.
+  garments: Map<Text, Garment>,  // A withdrawn garment is taken out, and so is a refused wish.
   addresses: Map<Text, Text>,
   locked: Map<Text, List<Text>> = Map(),  // These are the codes under each loop's name.
 }

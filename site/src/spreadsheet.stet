@@ -4,7 +4,7 @@ import unicode
 import ./lines { read_line }
 
 // `left_out` names each column that has something in it, but isn't in the lists.
-pub type Sheet = converted(lists: Text, left_out: List<Text>) | refused(reason: Text)
+pub type Sheet = converted(lists: Text, left_out: List<Text>) | unreadable(reason: Text)
 
 // These columns are needed. Another name counts only if no column has the usual one.
 table Field | other_names: Str {
@@ -36,10 +36,10 @@ pub fn read_sheet(text: Str) -> Sheet? {
   if Field.all.any(field => columns_for(field, header).is_empty()) { return none }
 
   body = read_body(edit reader) catch error {
-    return Sheet.refused("Line {error.line} can't be read: {error.kind.message()}.")
+    return Sheet.unreadable("Line {error.line} can't be read: {error.kind.message()}.")
   }
 
-  convert(header, body, separator) catch unclear { Sheet.refused(unclear.reason) }
+  convert(header, body, separator) catch unclear { Sheet.unreadable(unclear.reason) }
 }
 
 fn read_body(edit reader: csv.Reader) -> List<Record> {

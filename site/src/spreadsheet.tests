@@ -39,9 +39,9 @@ test "one name at two addresses isn't taken for one person" {
 test "a row that doesn't say whose it is is refused" {
   header = "Member,Address,Code,Garment,Accepts"
   expect read_sheet("{header}\nAnn,1 Elm,A1,Coat,\n,,A2,Hat,\nBo,2 Oak,B1,Boots,\n,,B2,Scarf,")
-    == Sheet.refused("Line 3 has no member. Put their name on each of their rows.")
+    == Sheet.unreadable("Line 3 has no member. Put their name on each of their rows.")
   expect read_sheet("{header}\nSam,York,S1,Coat,\nSam,Hull,S2,Hat,\nSam,,S3,Cap,")
-    == Sheet.refused("Line 4 could be Sam at York or Sam at Hull. Tell the names apart.")
+    == Sheet.unreadable("Line 4 could be Sam at York or Sam at Hull. Tell the names apart.")
 }
 
 test "a quote at the start of a cell doesn't hide that the text is a table" {
@@ -49,8 +49,8 @@ test "a quote at the start of a cell doesn't hide that the text is a table" {
   expect read_sheet("{start}\"Vintage\" coat\t1") is some(:converted(text, _))
     and text.contains(`2: "Vintage" coat; accepts 1`)
   expect read_sheet("{start}\"Vintage coat\t1")
-    == Sheet.refused("Line 3 can't be read: a quote isn't closed.")
-  expect read_sheet("{start}\"Vintage coat\t1\" or so") is some(:refused(_))
+    == Sheet.unreadable("Line 3 can't be read: a quote isn't closed.")
+  expect read_sheet("{start}\"Vintage coat\t1\" or so") is some(:unreadable(_))
 }
 
 test "other text isn't taken for a table" {
@@ -83,7 +83,7 @@ test "an address takes in the city and the zip, and other columns that hold some
 
 test "two Address columns are refused, but Address and Address 2 are joined" {
   rows = "\nAda,1 Old Road,A1,Coat,B1,9 New Street\nBen,2 Birch Lane,B1,Boots,A1,"
-  expect read_sheet("Member,Address,Code,Garment,Accepts,Address{rows}") == Sheet.refused(
+  expect read_sheet("Member,Address,Code,Garment,Accepts,Address{rows}") == Sheet.unreadable(
     "“Address” and “Address” could each be the address column. Rename all but one."
   )
   text = converted("Member,Address,Code,Garment,Accepts,Address 2{rows}").0
@@ -96,8 +96,9 @@ test "whichever column is read, a second of that name is refused, and both are n
   expect read_sheet(header.join(",")) is some(:converted(_, _))
   again = each(name, unicode.upper(name))
   header.push(" {again} ")
-  expect read_sheet(header.join(","))
-    == Sheet.refused("“{name}” and “{again}” could each be the {name} column. Rename all but one.")
+  expect read_sheet(header.join(",")) == Sheet.unreadable(
+    "“{name}” and “{again}” could each be the {name} column. Rename all but one."
+  )
 }
 
 test "rows that could be misread are refused" {
@@ -126,7 +127,7 @@ test "rows that could be misread are refused" {
     ("{header}\nAnn,1 Elm,1:2,Coat,2", "“1:2” on line 2 isn't a code."),
     ("{header}\nAnn,1 Elm,Member,Coat,2", "“Member” on line 2 isn't a code."),
   ] {
-    expect read_sheet(rows) == Sheet.refused(reason)
+    expect read_sheet(rows) == Sheet.unreadable(reason)
   }
 }
 
@@ -217,7 +218,7 @@ test "each member's garments stay together and apart from others', or the rows a
       expect gathered.map(codes => codes.sorted()).sorted()
         == members.map(member => member.items.map(item => item.code).sorted()).sorted()
     }
-    some(:refused(_)) =>
+    some(:unreadable(_)) =>
       expect rows.any(row => row[0].is_empty() or (has_namesakes and row[1].is_empty()))
     none => panic("those rows are a table")
   }
@@ -258,7 +259,7 @@ test "two stray quotes never make one row of several" {
   table[last][closing].add(`"`)
 
   separator = pick(["\t", ",", ";"], edit rng)
-  expect read_sheet(table.map(row => row.join(separator)).join("\n")) is some(:refused(_))
+  expect read_sheet(table.map(row => row.join(separator)).join("\n")) is some(:unreadable(_))
 }
 
 test "an address with several lines isn't taken for several rows" (seed: u32) {

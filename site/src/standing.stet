@@ -8,7 +8,7 @@ pub type Standing =
   | proposed(number: Int)
   | withdrawn
   | accepts_nothing
-  | unwanted
+  | nobody_accepts
   | could_fit(size: Int)  // It makes a circle of this size with other garments that are left over.
   | stranded
 
@@ -17,7 +17,7 @@ pub fn Standing.explain(self) -> Text {
     :locked(number) | :asked(number) | :proposed(number) => "Loop {number}"
     :withdrawn => ""
     :accepts_nothing => "Accepts nothing that's on offer"
-    :unwanted => "Nobody accepts it"
+    :nobody_accepts => "Nobody accepts it"
     :could_fit(size) => "Would fit in a loop of {size}"
     :stranded => "Wanted, but no loop is left for it"
   }
@@ -43,7 +43,7 @@ pub fn standings(swap: Swap) -> Map<Text, Standing> {
     found[code] = if swap.lists.garments[code].accepts.all(other => swap.withdrawn.has(other)) {
       :accepts_nothing
     } else if not wanted.has(code) {
-      :unwanted
+      :nobody_accepts
     } else {
       standing_among(leftovers, garment)
     }

@@ -39,10 +39,10 @@ pub fn Circle.unanswered(self) -> List<Text> {
   @codes.filter(code => not @yeses.has(code))
 }
 
-// Whether the owner of `given` gets `received` for it in this circle.
-fn Circle.trades(self, given: Str, received: Str) -> Bool {
+// Whether this circle gives the wish's owner what they wished for.
+fn Circle.trades(self, wish: Wish) -> Bool {
   any place in 0..@codes.size {
-    @codes[place] == given and @codes[previous_place(place, @codes.size)] == received
+    @codes[place] == wish.given and @codes[previous_place(place, @codes.size)] == wish.received
   }
 }
 
@@ -449,15 +449,13 @@ pub fn Swap.put_back(edit self, code: Str) {
   @withdrawn.swap_remove(code)
 }
 
-// Records that the owner of `code` won't take `unwanted` for it after all, in these lists or later
-// ones. Returns false if that trade is in a locked circle.
-pub fn Swap.decline(edit self, code: Str, unwanted: Str) -> Bool {
-  claim result
-    == not any _, circle in old @circles { circle.is_locked and circle.trades(code, unwanted) }
+// Records that a member won't make this trade after all, in these lists or later ones.
+// Returns false if that trade is in a locked circle.
+pub fn Swap.record_no(edit self, refused: Wish) -> Bool {
+  claim result == not any _, circle in old @circles { circle.is_locked and circle.trades(refused) }
 
   claim if not result { identical(self, old self) }
 
-  spec refused = Wish { given: code, received: unwanted }
   claim if result { lacks_just(@lists, old @lists, [refused]) }
   claim if result {
     every no: No {
@@ -466,11 +464,11 @@ pub fn Swap.decline(edit self, code: Str, unwanted: Str) -> Bool {
   }
 
   claim identical(@withdrawn, old @withdrawn)
-  claim gives_reason(old self, self, :no(code))
+  claim gives_reason(old self, self, :no(refused.given))
 
   // Only the circle with that trade goes, and never a locked one.
   claim every number, circle in old @circles {
-    if circle.is_locked or not circle.trades(code, unwanted) {
+    if circle.is_locked or not circle.trades(refused) {
       @circles.get(number) == circle
     } else {
       not @circles.has(number)
@@ -480,21 +478,18 @@ pub fn Swap.decline(edit self, code: Str, unwanted: Str) -> Bool {
   claim every number, _ in @circles { (old @circles).has(number) }
 
   // These don't rest on `trades`: other garments' circles neither refuse a no nor suffer by it.
-  claim result or any _, circle in @circles { circle.is_locked and circle.codes.has(code) }
+  claim result or any _, circle in @circles { circle.is_locked and circle.codes.has(refused.given) }
   claim every number, circle in old @circles {
-    if not circle.codes.has(code) { @circles.get(number) == circle }
+    if not circle.codes.has(refused.given) { @circles.get(number) == circle }
   }
 
-  if @circles.any((_, circle) => circle.is_locked and circle.trades(code, unwanted)) {
-    return false
-  }
+  if @circles.any((_, circle) => circle.is_locked and circle.trades(refused)) { return false }
 
-  wish = Wish { given: code, received: unwanted }
   before = copy @circles
-  @circles.retain((_, circle) => not circle.trades(code, unwanted))
-  @to_tell.append(dissolved_between(before, @circles, @lists, :no(code)))
-  @lists.remove_wishes([wish])
-  if not @noes.has(No { wish }) { @noes.push(No { wish }) }
+  @circles.retain((_, circle) => not circle.trades(refused))
+  @to_tell.append(dissolved_between(before, @circles, @lists, :no(refused.given)))
+  @lists.remove_wishes([refused])
+  if not @noes.has(No { wish: refused }) { @noes.push(No { wish: refused }) }
   prove every _, circle in @circles { @lists.allows(circle.codes) } by {
     outlasts_wishes(circle, old @lists, @lists, [refused])
   }
@@ -502,9 +497,9 @@ pub fn Swap.decline(edit self, code: Str, unwanted: Str) -> Bool {
   true
 }
 
-proof fn outlasts_wishes(circle: Circle, before: Lists, after: Lists, unwanted: [Wish]) {
-  require before.allows(circle.codes) and lacks_just(after, before, unwanted)
-  require every wish in unwanted { not circle.trades(wish.given, wish.received) }
+proof fn outlasts_wishes(circle: Circle, before: Lists, after: Lists, refused: [Wish]) {
+  require before.allows(circle.codes) and lacks_just(after, before, refused)
+  require every wish in refused { not circle.trades(wish) }
   claim after.allows(circle.codes)
 }
 
@@ -576,7 +571,7 @@ pub fn Swap.replace_lists(edit self, lists: Lists) {
   claim every no in old @noes {
     every wish: Wish {
       if is_about(no, wish, old @lists, lists) {
-        every _, circle in @circles { not circle.trades(wish.given, wish.received) }
+        every _, circle in @circles { not circle.trades(wish) }
       }
     }
   }
@@ -662,7 +657,7 @@ pub fn Swap.replace_lists(edit self, lists: Lists) {
 }
 
 spec fn avoids(circle: Circle, noes: [No]) -> Bool {
-  every no in noes { not circle.trades(no.wish.given, no.wish.received) }
+  every no in noes { not circle.trades(no.wish) }
 }
 
 proof fn outlasts_noes(circle: Circle, before: Lists, after: Lists, noes: [No], left_out: [Wish]) {

@@ -67,10 +67,12 @@ test "a saved swap reads back, unless it has been changed to break a rule" {
 
 test "a no dissolves only the circle with that trade, and is refused while that's locked" {
   var swap = with_two_locked()
-  expect not swap.decline("A1", "C1") and swap == with_two_locked()
+  expect not swap.record_no(Wish { given: "A1", received: "C1" }) and swap == with_two_locked()
   swap.set_locked(1, false)
-  expect swap.decline("A1", "B1") and swap.circles.size == 2  // A1 goes to B, but isn't for B1.
-  expect swap.decline("A1", "C1")
+
+  // A1 goes to B, but isn't for B1.
+  expect swap.record_no(Wish { given: "A1", received: "B1" }) and swap.circles.size == 2
+  expect swap.record_no(Wish { given: "A1", received: "C1" })
   expect swap.lists.garments["A1"].accepts == ["D1"] and outline(swap) == ["2: A2 B2 locked"]
 }
 
@@ -82,7 +84,7 @@ test "a swap that was saved before noes were kept still opens" {
 
 test "a swap that was saved while noes stayed with their old codes still opens" {
   var swap = with_two_locked()
-  expect swap.decline("A1", "D1")
+  expect swap.record_no(Wish { given: "A1", received: "D1" })
   no = `{"wish":{"given":"A1","received":"D1"},"keeps_old_codes":true}`
   narrowed = no.replace("true", "false")
   (start, some(rest)) = json.encode(swap).cut_text(`"noes":`) else panic("noes are saved")
@@ -120,8 +122,8 @@ test "a hint isn't taken up if it no longer holds, or against a no or a withdraw
   match each(0..8) {
     0 => swap.withdraw("A1")
     1 => swap.withdraw("B1")
-    2 => expect swap.decline("A1", "B1")
-    3 => expect swap.decline("B1", "A1")
+    2 => expect swap.record_no(Wish { given: "A1", received: "B1" })
+    3 => expect swap.record_no(Wish { given: "B1", received: "A1" })
     4 => expect swap.propose(codes("A1 C1"))
     5 => expect swap.propose(codes("B1 C1"))
     6 => swap.replace_lists(lists_of("A1>B1 B1>A1"))
@@ -139,7 +141,7 @@ test "a loop to tell of, and a no that's partly taken back, keep the names that 
   var swap = Swap(lists)
   expect swap.propose(codes("A1 B1"))
   swap.mark_asked([1])
-  expect swap.decline("A1", "B1")
+  expect swap.record_no(Wish { given: "A1", received: "B1" })
   swap.take_back_no(Wish { given: "A8", received: "B1" }, recoded)
   saved = [
     `{"lists":{"text":"","addresses":{"A":"A Street","B":"B Street"},"garments":{`,

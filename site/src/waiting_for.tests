@@ -1,6 +1,7 @@
 import json
 import random { Rng }
 import ./helpers { random_lists }
+import ./lists { Wish }
 
 // The organizer's own tally, which follows the rules for loops and hints in README.md. It learns
 // from the swap only which loops have been proposed, and who is in them.
@@ -103,11 +104,11 @@ fn take_step(edit swap: Swap, edit tally: Tally, edit rng: Rng) {
       if line.is_asked and not line.is_locked { ending = "called off" }
     }
     6 => {
-      unwanted = line.codes[(place + line.codes.size - 1) % line.codes.size]
-      _ = swap.decline(code, unwanted)
+      received = line.codes[(place + line.codes.size - 1) % line.codes.size]
+      _ = swap.record_no(Wish { given: code, received })
       if not line.is_locked {
         ending = "no for {code}"
-        tally.refused.push((code, unwanted))
+        tally.refused.push((code, received))
       }
     }
     7 => {
