@@ -7,7 +7,7 @@ import widgets/toasts
 import widgets/tooltips
 import ./consent { ask, ask_about_moves }
 import ./desk
-import ./draft
+import ./edits
 import ./garments_screen { GarmentsScreen }
 import ./lists_screen { ListsScreen }
 import ./loops_screen { LoopsScreen }
@@ -27,8 +27,8 @@ claim before desk.change(consent: consent) {
     and (consent.moves.is_empty() or ask_about_moves returned some(_))
 }
 
-// The swap is saved only by such a change, or by Undo and Redo. The rest save just the draft.
-claim never uses Storage.set except [desk.change, desk.go_back_to, draft.save]
+// The swap is saved only by such a change, or by Undo and Redo. The rest save just the edits.
+claim never uses Storage.set except [desk.change, desk.go_back_to, edits.save]
 
 const config = site.Config { base: "./" }
 
@@ -44,8 +44,8 @@ view Page() {
 
   fn press(key: KeyEvent) {
     match @listener.press(key, commands) {
-      some(:undo) => draft.undo()
-      some(:redo) => draft.redo()
+      some(:undo) => edits.undo()
+      some(:redo) => edits.redo()
       none => {}
     }
   }
@@ -70,13 +70,13 @@ view Page() {
     </tabs.Tabs>
     <main>
       <tabs.Panel id="screens" class="stack">
-        if draft.is_changed and screens.current != :lists {
+        if edits.is_changed and screens.current != :lists {
           <p class="alert warning screen-only">
             "Your edits to the lists aren't in use yet. Choose “Find loops” under Lists."
           </p>
         }
         // Lists that were saved when the page was less strict may be in use with such a line.
-        if not draft.is_changed and screens.current != :lists and draft.reading.error_count() > 0 {
+        if not edits.is_changed and screens.current != :lists and edits.reading.error_count() > 0 {
           <p class="alert danger screen-only">
             "A line of the lists may have been misread. Mend it under Lists before you print."
           </p>
@@ -117,7 +117,7 @@ view Masthead() {
         aria-label="Undo"
         data-tip="Undo"
         disabled={not desk.can_undo}
-        on.click={draft.undo()}
+        on.click={edits.undo()}
       >
         <Icon name={icons.undo_2}/>
       </button>
@@ -126,12 +126,12 @@ view Masthead() {
         aria-label="Redo"
         data-tip="Redo"
         disabled={not desk.can_redo}
-        on.click={draft.redo()}
+        on.click={edits.redo()}
       >
         <Icon name={icons.redo_2}/>
       </button>
       if not desk.is_example {
-        <button on.click={draft.start_new_swap()}>"New swap"</button>
+        <button on.click={edits.start_new_swap()}>"New swap"</button>
       }
     </div>
   </header>
@@ -143,6 +143,6 @@ view Welcome() {
       <strong>"Ada's coat goes to Ben, Ben's boots to Carmen, and Carmen's dress to Ada."</strong>
       "This is a made-up swap to try. Lock a loop, snip out a garment and search again, then print the slips."
     </p>
-    <button on.click={draft.start_new_swap()}>"Paste your own lists"</button>
+    <button on.click={edits.start_new_swap()}>"Paste your own lists"</button>
   </aside>
 }

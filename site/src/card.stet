@@ -5,7 +5,7 @@ import widgets/toasts
 import ./clicks { is_repeat }
 import ./copying { copy_message }
 import ./desk
-import ./draft
+import ./edits
 import ./labels { Label }
 import ./lists { Lists }
 import ./parcels { Parcel, parcels_of }
@@ -53,7 +53,7 @@ pub view Card(number: Int, circle: Circle, lists: Lists, labels: Map<Text, Label
         </MenuItem>
         if not circle.is_locked {
           for parcel in @parcels key parcel.code {
-            <MenuItem on.click={draft.decline(parcel)}>"{parcel.sender} said no"</MenuItem>
+            <MenuItem on.click={edits.decline(parcel)}>"{parcel.sender} said no"</MenuItem>
           }
         }
         if circle.stage() == :asked {

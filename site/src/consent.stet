@@ -122,7 +122,7 @@ pub fn Consent.covers_moves(self, before: Swap, after: Swap) -> Bool {
 }
 
 // Whether she agreed to lose each locked circle that's in `before` and not in `after`.
-pub fn Consent.covers(self, before: Swap, after: Swap) -> Bool {
+pub fn Consent.covers_locked(self, before: Swap, after: Swap) -> Bool {
   before.circles.all((number, circle) => {
     not circle.is_locked
       or after.circles.get(number)?.codes == circle.codes

@@ -1,28 +1,18 @@
 // The organizer's work in progress, which is saved in the browser. Every change to it is made here.
-import json { Json }
 import storage
-import worker
 import extra/undo { History }
 import widgets/dialog
 import widgets/toasts
-import ./consent { Consent, Move, ask, no_consent }
+import ./consent { Consent, ask, no_consent }
 import ./example { example_swap }
 import ./lists { Lists, Wish }
 import ./market { CircleSize }
 import ./parcels { Parcel }
-import ./search { search }
+import ./saved { Saved }
+import ./searching
 import ./summary { loop_names }
 import ./swap { Swap }
 import ./waiting_for { members_to_wait_for }
-
-data Saved {
-  swap: Swap,
-  longest: CircleSize = 4,
-  needs_search: Bool = false,  // Something has changed that could let a search do better.
-  latest_change: Text = "",    // Undo says this, since what it takes back may be out of sight.
-}
-
-Saved is Json
 
 var history = History<Saved>.new(max_steps: 100)
 
@@ -33,6 +23,7 @@ live store = storage.slot(
   on.outside_change: @history.clear(),
 )
 
+pub live saved = @store.value
 pub live swap = @store.value.swap
 pub live waiting_for = members_to_wait_for(@swap)
 pub live longest = @store.value.longest
@@ -43,60 +34,8 @@ pub live is_saved = not @store.has_failed
 pub live can_undo = @history.can_undo()
 pub live can_redo = @history.can_redo()
 
-type Outcome = changed(before: Saved) | unchanged | blocked(reason: Text)
-
-// Makes a change, but takes it back if it has dissolved a loop, or changed an address on a slip,
-// without the consent that that needs.
-fn Saved.attempt(edit self, consent: Consent, make_change: pure fn(edit Saved)) -> Outcome {
-  claim every number, circle in old @swap.circles {
-    if circle.is_locked and consent.circles.get(number) != circle {
-      @swap.circles.get(number) is some(kept) and kept.codes == circle.codes
-    }
-  }
-
-  // Unless she agreed, an asked loop goes only by a no, a withdrawal or being called off.
-  claim every number, circle in old @swap.circles {
-    if circle.stage() == :asked and consent.circles.get(number) != circle {
-      @swap.circles.get(number)?.codes == circle.codes or any entry in @swap.to_tell {
-        entry.number == number and entry.reason is :no(_) | :withdrawal(_) | :called_off
-      }
-    }
-  }
-
-  // An address that may be on a printed slip changes only as she agreed, for that very loop.
-  claim every circle_number, circle in old @swap.circles {
-    if circle.is_locked and @swap.circles.has(circle_number) {
-      every code in circle.codes {
-        member = (old @swap).lists.owner_of(code) else ""
-        from = (old @swap).lists.addresses.get(member) else ""
-        to = @swap.lists.addresses.get(member) else ""
-        from.is_empty() or to == from or consent.moves.has(Move { circle_number, member, from, to })
-      }
-    }
-  }
-
-  claim if result is :blocked(_) { identical(self, old self) }
-
-  var changed = copy self
-  make_change(edit changed)
-  if changed == self { return :unchanged }
-  if not consent.covers(@swap, changed.swap) {
-    return :blocked("That would dissolve a loop that has just been locked")
-  }
-
-  if not consent.covers_asked(@swap, changed.swap) {
-    return :blocked("That would dissolve a loop that has just been asked or answered")
-  }
-
-  if not consent.covers_moves(@swap, changed.swap) {
-    return :blocked("That would change a locked loop's slips in a way that you weren't asked about")
-  }
-
-  :changed(replace(edit self, changed))
-}
-
 // Returns false if the change is blocked.
-fn change(
+pub fn change(
   description: Str,
   make_change: pure fn(edit Saved),
   consent: Consent = no_consent,
@@ -114,22 +53,22 @@ fn change(
 }
 
 pub fn undo() {
-  var saved = copy @store.value
-  if not @history.undo(edit saved) { return }
+  var version = copy @store.value
+  if not @history.undo(edit version) { return }
   toasts.show("Undid {@store.value.latest_change}.")
-  go_back_to(saved)
+  go_back_to(version)
 }
 
 pub fn redo() {
-  var saved = copy @store.value
-  if not @history.redo(edit saved) { return }
-  toasts.show("Redid {saved.latest_change}.")
-  go_back_to(saved)
+  var version = copy @store.value
+  if not @history.redo(edit version) { return }
+  toasts.show("Redid {version.latest_change}.")
+  go_back_to(version)
 }
 
-fn go_back_to(saved: Saved) {
-  search_again.stop()
-  @store.set(Saved { ..saved, swap: saved.swap.in_place_of(@swap) })
+fn go_back_to(version: Saved) {
+  searching.search_again.stop()
+  @store.set(Saved { ..version, swap: version.swap.in_place_of(@swap) })
 }
 
 pub fn clear(consent: Consent) -> Bool {
@@ -138,7 +77,7 @@ pub fn clear(consent: Consent) -> Bool {
     saved.needs_search = false
   })
 
-  if is_done { search_again.stop() }
+  if is_done { searching.search_again.stop() }
   is_done
 }
 
@@ -148,7 +87,7 @@ pub fn use_lists(lists: Lists, consent: Consent) -> Bool {
     saved.needs_search = true
   })
 
-  if is_done { search_again() }
+  if is_done { searching.search_again() }
   is_done
 }
 
@@ -159,7 +98,7 @@ pub fn record_no(refused: Wish) -> Bool {
   })
 
   if @swap.lists.would_trade(refused.given, refused.received) { return false }
-  search_again()
+  searching.search_again()
   true
 }
 
@@ -283,40 +222,5 @@ pub fn set_longest(size: CircleSize) {
     saved.needs_search = true
   })
 
-  search_again()
-}
-
-pub action search_again() {
-  restart if running
-
-  loop {
-    before = copy @store.value
-    seed = Random.below(1_000_000)
-
-    // A worker keeps the page responsive, but one can't always be loaded, as when she's offline.
-    answer = await worker.run(() => search(before.swap, before.longest, seed))
-    found = answer else search(before.swap, before.longest, seed)
-
-    // If the organizer has changed something meanwhile, this answers an old question.
-    if @store.value != before { continue }
-    change("the search", saved => {
-      saved.swap.set_proposals(found)
-      saved.needs_search = false
-    })
-
-    return toasts.show(describe_search(before.swap, @swap))
-  }
-}
-
-fn describe_search(before: Swap, after: Swap) -> Text {
-  added = after.circles.count((number, _) => not before.circles.has(number))
-  dropped = before.circles.keys().filter(number => not after.circles.has(number))
-  news = if added == 0 {
-    "Found no new loops."
-  } else {
-    "Found {added.with_noun("new loop", "new loops")}."
-  }
-
-  if dropped.is_empty() { return news }
-  "{news} No longer proposed: {loop_names(dropped)}."
+  searching.search_again()
 }

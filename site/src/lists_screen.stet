@@ -1,7 +1,7 @@
 // Where the organizer pastes the members' lists, and sees how they were read.
 import extra/code_view { CodeField, Mark }
 import ./desk
-import ./draft
+import ./edits
 import ./example { example_swap }
 import ./lists { Lists }
 import ./reading { Problem }
@@ -23,7 +23,7 @@ const sample = """
   """
 
 pub view ListsScreen() {
-  live sheet = read_sheet(draft.text)
+  live sheet = read_sheet(edits.text)
 
   <div class="workbench">
     <Editor/>
@@ -35,28 +35,28 @@ pub view ListsScreen() {
 }
 
 view Editor() {
-  // A CodeField can only edit a var, so these tasks keep one in step with the draft.
-  var typed = draft.text
+  // A CodeField can only edit a var, so these tasks keep one in step with the edits.
+  var typed = edits.text
 
   // The browser's undo steps only fit the text that they were made in, so whenever the page
   // rewrites that, it replaces the field too.
   var rewrites = 0
 
-  task follow_draft {
-    restart on draft.text
-    if @typed == draft.text { return }
-    @typed = draft.text
+  task follow_edits {
+    restart on edits.text
+    if @typed == edits.text { return }
+    @typed = edits.text
     @rewrites += 1
     if Window.find("#lists", "id").any(((_, has_focus)) => has_focus) { Window.focus("lists") }
   }
 
-  task save_draft {
+  task save_edits {
     restart on @typed
-    draft.set_text(@typed)
+    edits.set_text(@typed)
   }
 
-  live lines = draft.text.lines().map(line => line.size)
-  live marks = draft.reading.problems.map(problem => Mark {
+  live lines = edits.text.lines().map(line => line.size)
+  live marks = edits.reading.problems.map(problem => Mark {
     line: problem.line_number,
     start: 0,
     end: @lines[problem.line_number - 1],
@@ -85,7 +85,7 @@ view SpreadsheetVerdict(sheet: Sheet) {
             "This leaves out {left_out.join(", ")}. If you need one of those, name its column as below."
           </p>
         }
-        <button class="primary" on.click={draft.set_text(lists)}>"Turn the rows into lists"</button>
+        <button class="primary" on.click={edits.set_text(lists)}>"Turn the rows into lists"</button>
       }
     }
     <DiscardButton/>
@@ -93,8 +93,8 @@ view SpreadsheetVerdict(sheet: Sheet) {
 }
 
 view Verdict() {
-  live lists = draft.reading.lists
-  live errors = draft.reading.error_count()
+  live lists = edits.reading.lists
+  live errors = edits.reading.error_count()
   live withdrawn = desk.swap.withdrawn_in(@lists)
 
   <section class="panel stack">
@@ -112,22 +112,22 @@ view Verdict() {
       <button
         class="primary"
         disabled={@errors > 0 or @lists.garments.is_empty()}
-        on.click={draft.find_loops()}
+        on.click={edits.find_loops()}
       >
         "Find loops"
       </button>
-      if draft.text.is_blank() {
-        <button on.click={draft.set_text(example_swap.lists.text)}>"Try the example"</button>
+      if edits.text.is_blank() {
+        <button on.click={edits.set_text(example_swap.lists.text)}>"Try the example"</button>
       }
       <DiscardButton/>
     </div>
-    if not draft.reading.problems.is_empty() { <Problems problems={draft.reading.problems}/> }
+    if not edits.reading.problems.is_empty() { <Problems problems={edits.reading.problems}/> }
   </section>
 }
 
 view DiscardButton() {
-  if draft.is_changed {
-    <button class="ghost" on.click={draft.discard()}>"Discard edits"</button>
+  if edits.is_changed {
+    <button class="ghost" on.click={edits.discard()}>"Discard edits"</button>
   }
 }
 
@@ -170,7 +170,7 @@ view Problems(problems: [Problem]) {
 }
 
 fn go_to_line(number: Size) {
-  Window.place_caret("lists", draft.text.lines()[..number].join("\n"))
+  Window.place_caret("lists", edits.text.lines()[..number].join("\n"))
   Window.focus("lists")
   Window.scroll("editor", 0, max(0, number - lines_of_context - 1) * line_height)
 }

@@ -9,6 +9,7 @@ import ./labels { labels_for }
 import ./market { max_circle_size }
 import ./no_trade { NoTrade }
 import ./screens
+import ./searching
 import ./summary { locked_numbers, members_without_trade, numbers_at, numbers_with, traded_codes }
 
 var query = ""
@@ -28,7 +29,7 @@ pub view LoopsScreen() {
 
 view Results() {
   <div class="toolbar"><Figures/><SearchControls/></div>
-  if desk.needs_search and not desk.search_again.running {
+  if desk.needs_search and not searching.search_again.running {
     <p class="alert warning">
       "Things have changed since the last search. Search again to look for new loops."
     </p>
@@ -144,9 +145,13 @@ view SearchControls() {
     <button disabled={@proposed.is_empty()} on.click={desk.mark_asked(@proposed)}>
       "Mark all as asked"
     </button>
-    <button class="primary" aria-busy={desk.search_again.running} on.click={desk.search_again()}>
+    <button
+      class="primary"
+      aria-busy={searching.search_again.running}
+      on.click={searching.search_again()}
+    >
       <Icon name={icons.refresh_cw}/>
-      if desk.search_again.running { "Searching…" } else { "Search again" }
+      if searching.search_again.running { "Searching…" } else { "Search again" }
     </button>
   </div>
 }

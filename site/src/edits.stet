@@ -16,16 +16,16 @@ import ./swap { Swap }
 data Edits { text: Text? = none }
 Edits is Json
 
-live edits = storage.slot("draft", Edits {})
+live store = storage.slot("draft", Edits {})
 
-pub live text = @edits.value.text else desk.swap.lists.text
+pub live text = @store.value.text else desk.swap.lists.text
 pub live is_changed = @text != desk.swap.lists.text
 pub live reading = read_lists(@text)
 
 // Lists that are in use needn't be kept here too, unless the swap couldn't be saved.
 fn save(typed: Str) {
   is_kept_in_swap = typed == desk.swap.lists.text and desk.is_saved
-  @edits.set(if is_kept_in_swap { Edits {} } else { Edits { text: typed } })
+  @store.set(if is_kept_in_swap { Edits {} } else { Edits { text: typed } })
 }
 
 pub fn set_text(typed: Str) {
