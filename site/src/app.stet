@@ -5,6 +5,7 @@ import widgets/shortcuts
 import widgets/tabs
 import widgets/toasts
 import widgets/tooltips
+import ./commands
 import ./consent { ask, ask_about_moves }
 import ./desk
 import ./edits
@@ -28,13 +29,13 @@ claim before desk.change(consent: consent) {
 }
 
 // The swap is saved only by such a change, or by Undo and Redo. The rest save just the edits.
-claim never uses Storage.set except [desk.change, desk.go_back_to, edits.save]
+claim never uses Storage.set except [desk.change, desk.restore, edits.save]
 
 const config = site.Config { base: "./" }
 
 type Command = undo | redo
 
-const commands = [
+const keys = [
   shortcuts.Command { id: Command.undo, label: "Undo", keys: "mod+z" },
   shortcuts.Command { id: Command.redo, label: "Redo", keys: "mod+shift+z" },
 ]
@@ -43,9 +44,9 @@ view Page() {
   var listener = shortcuts.Listener()
 
   fn press(key: KeyEvent) {
-    match @listener.press(key, commands) {
-      some(:undo) => edits.undo()
-      some(:redo) => edits.redo()
+    match @listener.press(key, keys) {
+      some(:undo) => commands.undo()
+      some(:redo) => commands.redo()
       none => {}
     }
   }
@@ -117,7 +118,7 @@ view Masthead() {
         aria-label="Undo"
         data-tip="Undo"
         disabled={not desk.can_undo}
-        on.click={edits.undo()}
+        on.click={commands.undo()}
       >
         <Icon name={icons.undo_2}/>
       </button>
@@ -126,12 +127,12 @@ view Masthead() {
         aria-label="Redo"
         data-tip="Redo"
         disabled={not desk.can_redo}
-        on.click={edits.redo()}
+        on.click={commands.redo()}
       >
         <Icon name={icons.redo_2}/>
       </button>
       if not desk.is_example {
-        <button on.click={edits.start_new_swap()}>"New swap"</button>
+        <button on.click={commands.start_new_swap()}>"New swap"</button>
       }
     </div>
   </header>
@@ -143,6 +144,6 @@ view Welcome() {
       <strong>"Ada's coat goes to Ben, Ben's boots to Carmen, and Carmen's dress to Ada."</strong>
       "This is a made-up swap to try. Lock a loop, snip out a garment and search again, then print the slips."
     </p>
-    <button on.click={edits.start_new_swap()}>"Paste your own lists"</button>
+    <button on.click={commands.start_new_swap()}>"Paste your own lists"</button>
   </aside>
 }

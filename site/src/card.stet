@@ -3,9 +3,9 @@ import icons { Icon }
 import widgets/menus { Menu, MenuItem }
 import widgets/toasts
 import ./clicks { is_repeat }
+import ./commands
 import ./copying { copy_message }
 import ./desk
-import ./edits
 import ./labels { Label }
 import ./lists { Lists }
 import ./parcels { Parcel, parcels_of }
@@ -41,7 +41,7 @@ pub view Card(number: Int, circle: Circle, lists: Lists, labels: Map<Text, Label
     }
     <footer>
       if circle.stage() == :proposed {
-        <button aria-label="Mark as asked: Loop {number}" on.click={desk.mark_asked([number])}>
+        <button aria-label="Mark as asked: Loop {number}" on.click={commands.mark_asked([number])}>
           "Mark as asked"
         </button>
       }
@@ -53,11 +53,11 @@ pub view Card(number: Int, circle: Circle, lists: Lists, labels: Map<Text, Label
         </MenuItem>
         if not circle.is_locked {
           for parcel in @parcels key parcel.code {
-            <MenuItem on.click={edits.decline(parcel)}>"{parcel.sender} said no"</MenuItem>
+            <MenuItem on.click={commands.record_no(parcel)}>"{parcel.sender} said no"</MenuItem>
           }
         }
         if circle.stage() == :asked {
-          <MenuItem on.click={desk.call_off(number)}>"Call it off"</MenuItem>
+          <MenuItem on.click={commands.call_off(number)}>"Call it off"</MenuItem>
         }
       </Menu>
     </footer>
@@ -75,7 +75,7 @@ view Trade(parcel: Parcel, title: Str) {
       class="ghost icon small"
       aria-label="Withdraw {parcel.code}"
       data-tip="Withdraw this garment"
-      on.click={if not is_repeat(event) { desk.withdraw(parcel.code) }}
+      on.click={if not is_repeat(event) { commands.withdraw(parcel.code) }}
     >
       <Icon name={icons.scissors}/>
     </button>
@@ -96,7 +96,7 @@ view Yeses(number: Int, circle: Circle, parcels: [Parcel]) {
         disabled={circle.is_locked}
         on.click={
           if is_repeat(event) { return }
-          if has_said_yes { desk.take_back_yes(parcel) } else { desk.record_yes(parcel) }
+          if has_said_yes { commands.take_back_yes(parcel) } else { commands.record_yes(parcel) }
         }
       >
         <Icon name={if has_said_yes { icons.circle_check } else { icons.circle }}/>
@@ -114,7 +114,7 @@ view LockButton(number: Int, is_locked: Bool) {
     aria-label="{@verb} Loop {number}"
     on.click={
       if is_repeat(event) { return }
-      if is_locked { desk.unlock(number) } else { desk.lock(number) }
+      if is_locked { commands.unlock(number) } else { commands.lock(number) }
     }
   >
     <Icon name={if is_locked { icons.lock_open } else { icons.lock }}/>
@@ -141,7 +141,7 @@ action copy_invitation(number: Int, message: Text) {
   overlap if running
 
   if not await copy_message(message) { return }
-  desk.mark_asked([number])
+  commands.mark_asked([number])
 
   // A search may have ended while the browser was copying.
   if not desk.swap.circles.has(number) {

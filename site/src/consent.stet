@@ -2,6 +2,7 @@
 // other file can make a Consent that names either.
 import widgets/dialog
 import ./lists { Lists }
+import ./summary { all_loop_names }
 import ./swap { Circle, Swap }
 
 // A change to an address on one locked circle's slips. `to` is empty if the address is removed.
@@ -27,6 +28,27 @@ pub fn ask(swap: Swap, numbers: [Int], title: Str, detail: Str, accept: Str) -> 
   circles.retain((number, _) => numbers.has(number))
   is_sure = await dialog.confirm(title, detail: detail, accept: accept, is_destructive: true)
   if is_sure { Consent { circles } } else { none }
+}
+
+// Asks whether new lists may dissolve these circles, and names every one however many there are.
+pub fn ask_about_dissolving(swap: Swap, locked: [Int], asked: [Int]) -> Consent? {
+  var counts = List<Text>(), paragraphs = List<Text>()
+  if not locked.is_empty() {
+    counts.push(locked.size.with_noun("locked loop", "locked loops"))
+    paragraphs.push(
+      "These lists change what was agreed in {all_loop_names(locked)}. Tell those members not to mail anything, and throw away their slips."
+    )
+  }
+
+  if not asked.is_empty() {
+    counts.push(asked.size.with_noun("asked loop", "asked loops"))
+    paragraphs.push(
+      "These lists change what was asked in {all_loop_names(asked)}. Any yeses from those members will be lost, and you'll need to tell them."
+    )
+  }
+
+  title = "Dissolve {counts.join(" and ")}?"
+  await ask(swap, locked + asked, title, paragraphs.join("\n\n"), "Use the new lists")
 }
 
 // Asks about these moves too. Returns none unless she says yes.

@@ -2,6 +2,7 @@
 import fields
 import extra/data_table { DataTable, actions_column, column }
 import ./clicks { is_repeat }
+import ./commands
 import ./desk
 import ./pictures { Picture }
 import ./standing { Standing, standings }
@@ -71,7 +72,7 @@ view WithdrawButton(code: Str) {
     aria-label="{@verb} {code}"
     on.click={
       if is_repeat(event) { return }
-      if @is_withdrawn { desk.put_back(code) } else { desk.withdraw(code) }
+      if @is_withdrawn { commands.put_back(code) } else { commands.withdraw(code) }
     }
   >
     {@verb}

@@ -117,14 +117,15 @@ pub spec fn gains_just(after: Lists, before: Lists, wish: Wish) -> Bool {
     }
 }
 
-// Returns the lost wish, if `later` is just these lists after a no.
-pub fn Lists.no_leading_to(self, later: Lists) -> Wish? {
-  for given, garment in @garments {
-    received = garment.accepts.first_where(it => not later.would_trade(given, it)) else continue
+// Returns the wish that was lost, if `after` is just `before` without one. That's what a no leaves,
+// but so may new lists from which she has deleted the wish by hand, and the two count alike.
+pub fn wish_lost_between(before: Lists, after: Lists) -> Wish? {
+  for given, garment in before.garments {
+    received = garment.accepts.first_where(it => not after.would_trade(given, it)) else continue
     wish = Wish { given, received }
-    var shorter = copy self
+    var shorter = copy before
     shorter.remove_wishes([wish])
-    return if shorter == later { wish } else { none }
+    return if shorter == after { wish } else { none }
   }
 
   none

@@ -1,5 +1,6 @@
 // Where the organizer pastes the members' lists, and sees how they were read.
 import extra/code_view { CodeField, Mark }
+import ./commands
 import ./desk
 import ./edits
 import ./example { example_swap }
@@ -112,7 +113,7 @@ view Verdict() {
       <button
         class="primary"
         disabled={@errors > 0 or @lists.garments.is_empty()}
-        on.click={edits.find_loops()}
+        on.click={commands.find_loops()}
       >
         "Find loops"
       </button>
@@ -127,7 +128,7 @@ view Verdict() {
 
 view DiscardButton() {
   if edits.is_changed {
-    <button class="ghost" on.click={edits.discard()}>"Discard edits"</button>
+    <button class="ghost" on.click={commands.discard_edits()}>"Discard edits"</button>
   }
 }
 
@@ -143,7 +144,7 @@ view RefusedWishes(lists: Lists) {
           <button
             class="link"
             aria-label="Take the no back: {wish.received} for {wish.given}"
-            on.click={desk.take_back_no(wish, lists)}
+            on.click={commands.take_back_no(wish, lists)}
           >
             "Take the no back"
           </button>

@@ -3,6 +3,7 @@ import icons { Icon }
 import unicode
 import widgets/combobox { Combobox }
 import ./card { Card }
+import ./commands
 import ./desk
 import ./hoop { Hoop }
 import ./labels { labels_for }
@@ -29,7 +30,7 @@ pub view LoopsScreen() {
 
 view Results() {
   <div class="toolbar"><Figures/><SearchControls/></div>
-  if desk.needs_search and not searching.search_again.running {
+  if desk.needs_search and not searching.run.running {
     <p class="alert warning">
       "Things have changed since the last search. Search again to look for new loops."
     </p>
@@ -135,23 +136,19 @@ view SearchControls() {
 
   <div class="row">
     <MemberFinder/>
-    <select aria-label="Longest loop" value={desk.longest} on.change={desk.set_longest(value)}>
+    <select aria-label="Longest loop" value={desk.longest} on.change={commands.set_longest(value)}>
       for size in 2..=max_circle_size {
         <option value="{size}">
           if size == 2 { "Pairs only" } else { "Up to {size} people a loop" }
         </option>
       }
     </select>
-    <button disabled={@proposed.is_empty()} on.click={desk.mark_asked(@proposed)}>
+    <button disabled={@proposed.is_empty()} on.click={commands.mark_asked(@proposed)}>
       "Mark all as asked"
     </button>
-    <button
-      class="primary"
-      aria-busy={searching.search_again.running}
-      on.click={searching.search_again()}
-    >
+    <button class="primary" aria-busy={searching.run.running} on.click={commands.search_again()}>
       <Icon name={icons.refresh_cw}/>
-      if searching.search_again.running { "Searching…" } else { "Search again" }
+      if searching.run.running { "Searching…" } else { "Search again" }
     </button>
   </div>
 }

@@ -1,6 +1,6 @@
 // The panel "No trade yet", which says why each of those members has none, and gives them hints.
 import ./clicks { is_repeat }
-import ./edits
+import ./commands
 import ./pictures { Picture }
 import ./standing { Standing, hint_for, standings }
 import ./summary { members_without_trade }
@@ -48,7 +48,7 @@ view Member(name: Str, swap: Swap, standing_of: Map<Text, Standing>) {
             <button
               class="small"
               aria-label="{name} would take it: {hinted} for {code}"
-              on.click={if not is_repeat(event) { edits.take_up_hint(code, hinted) }}
+              on.click={if not is_repeat(event) { commands.take_up_hint(code, hinted) }}
             >
               "{name} would take it"
             </button>

@@ -6,7 +6,7 @@ import ./search { search }
 import ./summary { loop_names }
 import ./swap { Swap }
 
-pub action search_again() {
+pub action run() {
   restart if running
 
   loop {

@@ -1,4 +1,5 @@
 // The asked and locked loops that have been dissolved, whose members have yet to be told.
+import ./commands
 import ./copying { copy_message }
 import ./desk
 import ./dissolved { Dissolved, RememberedGarment }
@@ -39,7 +40,7 @@ view Entry(entry: Dissolved) {
       >
         "Copy message"
       </button>
-      <button aria-label="Mark as told: {@name}" on.click={desk.mark_told(entry.number)}>
+      <button aria-label="Mark as told: {@name}" on.click={commands.mark_told(entry.number)}>
         "Mark as told"
       </button>
     </div>
