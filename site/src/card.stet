@@ -2,6 +2,7 @@
 import icons { Icon }
 import widgets/menus { Menu, MenuItem }
 import widgets/toasts
+import ./circle { Circle }
 import ./clicks { is_repeat }
 import ./commands
 import ./copying { copy_message }
@@ -10,7 +11,6 @@ import ./labels { Label }
 import ./lists { Lists }
 import ./parcels { Parcel, parcels_of }
 import ./ring { Ring }
-import ./swap { Circle }
 
 pub view Card(number: Int, circle: Circle, lists: Lists, labels: Map<Text, Label>) {
   live parcels = parcels_of(lists, number, circle.codes)

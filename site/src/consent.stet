@@ -1,9 +1,10 @@
 // The organizer's leave to dissolve asked or locked loops, or to change the addresses on slips. No
 // other file can make a Consent that names either.
 import widgets/dialog
+import ./circle { Circle }
 import ./lists { Lists }
 import ./summary { all_loop_names }
-import ./swap { Circle, Swap }
+import ./swap { Swap }
 
 // A change to an address on one locked circle's slips. `to` is empty if the address is removed.
 pub data Move { circle_number: Int, member: Text, from: Text, to: Text }

@@ -1,7 +1,7 @@
 // What's kept of an asked or locked circle that has been dissolved, until its members are told.
 import json { Json }
+import ./circle { Circle }
 import ./lists { Lists }
-import ./swap { Circle }
 
 // With a no, the code is that of the garment whose owner said it.
 pub type Reason = no(code: Text) | withdrawal(code: Text) | new_lists | called_off

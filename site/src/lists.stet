@@ -1,8 +1,4 @@
-// What the members have offered, and which loops of trades their offers allow.
-//
-// `loop` is a keyword, so the code calls a loop of trades a circle. A circle is a list of garments'
-// codes, in which each garment goes to the owner of the next, and the last to the owner of the
-// first.
+// What the members have listed, and which circles of trades their wishes allow (see circle.stet).
 import ./lines { with_wish, without_wishes }
 
 // `accepts` has the codes of the garments that the owner would take in return for this one.

@@ -1,5 +1,6 @@
 // The figures that say how a swap is going.
-import ./swap { Stage, Swap }
+import ./circle { Stage }
+import ./swap { Swap }
 
 const max_names = 10
 

@@ -1,50 +1,11 @@
 // One month's swap, and every change that can be made to it. Other files can read a Swap but can't
 // write its fields, so the claims on the type hold whatever the search or the page does.
 import json { Json }
+import ./circle { Circle }
 import ./dissolved { Dissolved, Reason, dissolved_between, is_loss }
-import ./lists { Lists, Wish, gains_just, lacks_just, previous_place }
+import ./lists { Lists, Wish, gains_just, lacks_just }
 import ./noes { No, is_about }
 import ./recoding { follow, is_alike, is_alike_or_new, may_be, passes_to }
-
-pub data Circle {
-  codes: List<Text>,
-  is_locked: Bool = false,
-  was_asked: Bool = false,   // This outlasts a lock, so that unlocking goes back to it.
-  yeses: Set<Text> = Set(),  // These are the codes of the garments whose owners have said yes.
-}
-
-pub table Stage | label: Str {
-  proposed      | "Proposed"
-  asked         | "Asked"
-  locked        | "Locked"
-}
-
-pub fn Circle.stage(self) -> Stage {
-  if @is_locked { :locked } else if @was_asked { :asked } else { :proposed }
-}
-
-// Whether its members are counting on it, so that a search has to work around it.
-pub fn Circle.is_held(self) -> Bool {
-  claim result == (@stage() is :asked | :locked)
-
-  @is_locked or @was_asked
-}
-
-// Returns the codes of the garments whose owners haven't said yes.
-pub fn Circle.unanswered(self) -> List<Text> {
-  claim every code: Text {
-    result.has(code) == (@codes.has(code) and not @yeses.has(code))
-  }
-
-  @codes.filter(code => not @yeses.has(code))
-}
-
-// Whether this circle gives the wish's owner what they wished for.
-fn Circle.trades(self, wish: Wish) -> Bool {
-  any place in 0..@codes.size {
-    @codes[place] == wish.given and @codes[previous_place(place, @codes.size)] == wish.received
-  }
-}
 
 pub type Swap {
   pub readonly lists: Lists = Lists {},
