@@ -102,6 +102,20 @@ pub fn Swap.in_place_of(self, current: Swap) -> Swap {
   Swap { ..self, next_number: max(@next_number, current.next_number) }
 }
 
+// Drops the circles that `should_go` picks, and puts those that are asked or locked on To tell.
+fn Swap.dissolve(edit self, reason: Reason, should_go: pure fn(Int, Circle) -> Bool) {
+  claim identical(self, Swap { ..old self, circles: @circles, to_tell: @to_tell })
+  claim gives_reason(old self, self, reason)
+  claim every number, _ in @circles { (old @circles).has(number) }
+  claim every number, circle in old @circles {
+    @circles.get(number) == if should_go(number, circle) { none } else { some(circle) }
+  }
+
+  before = copy @circles
+  @circles.retain((number, circle) => not should_go(number, circle))
+  @to_tell.append(dissolved_between(before, @circles, @lists, reason))
+}
+
 pub fn Swap.circle_with(self, code: Str) -> Int? {
   @circles.keys().first_where(number => @circles[number].codes.has(code))
 }
@@ -345,11 +359,9 @@ pub fn Swap.take_up_hint(edit self, code: Str, hinted: Str) -> ignorable Bool {
 }
 
 pub fn Swap.set_locked(edit self, number: Int, is_locked: Bool) {
-  claim identical(self, Swap { ..old self, circles: @circles })
-  claim every other, _ in @circles { (old @circles).has(other) }
-  claim @circles.size == old @circles.size
-  claim every other, circle in old @circles {
-    @circles.get(other) == if other == number { Circle { ..circle, is_locked } } else { circle }
+  claim changes_one_circle(old self, self, number)
+  claim if (old @circles).get(number) is some(was) {
+    @circles.get(number) == Circle { ..was, is_locked }
   }
 
   if edit @circles.get(number) is some(circle) { circle.is_locked = is_locked }
@@ -365,9 +377,7 @@ pub fn Swap.call_off(edit self, number: Int) {
       == if other == number and circle.stage() == :asked { none } else { some(circle) }
   }
 
-  before = copy @circles
-  @circles.retain((other, circle) => other != number or circle.stage() != :asked)
-  @to_tell.append(dissolved_between(before, @circles, @lists, :called_off))
+  @dissolve(:called_off, (other, circle) => other == number and circle.stage() == :asked)
 }
 
 pub fn Swap.mark_told(edit self, number: Int) {
@@ -392,9 +402,7 @@ pub fn Swap.withdraw(edit self, code: Str) {
 
   claim every number, _ in @circles { (old @circles).has(number) }
 
-  before = copy @circles
-  @circles.retain((_, circle) => not circle.codes.has(code))
-  @to_tell.append(dissolved_between(before, @circles, @lists, :withdrawal(code)))
+  @dissolve(:withdrawal(code), (_, circle) => circle.codes.has(code))
   @withdrawn.add(code)
 }
 
@@ -446,9 +454,7 @@ pub fn Swap.record_no(edit self, refused: Wish) -> Bool {
 
   if @circles.any((_, circle) => circle.is_locked and circle.trades(refused)) { return false }
 
-  before = copy @circles
-  @circles.retain((_, circle) => not circle.trades(refused))
-  @to_tell.append(dissolved_between(before, @circles, @lists, :no(refused.given)))
+  @dissolve(:no(refused.given), (_, circle) => circle.trades(refused))
   @lists.remove_wishes([refused])
   if not @noes.has(No { wish: refused }) { @noes.push(No { wish: refused }) }
   prove every _, circle in @circles { @lists.allows(circle.codes) } by {
@@ -591,11 +597,6 @@ pub fn Swap.replace_lists(edit self, lists: Lists) {
   left_out = @left_out_of(lists)
   var allowed = copy lists
   allowed.remove_wishes(left_out)
-  var circles = copy @circles
-  circles.retain((_, circle) => {
-    allowed.allows(circle.codes)
-      and circle.codes.all(code => @lists.agrees_on(lists, code) and not withdrawn.has(code))
-  })
 
   prove every wish in left_out { refused.has(wish) }
   prove every wish in refused { noes.has(No { wish }) }
@@ -610,8 +611,12 @@ pub fn Swap.replace_lists(edit self, lists: Lists) {
     outlasts_noes(circle, lists, allowed, noes, left_out)
   }
 
-  @to_tell.append(dissolved_between(@circles, circles, @lists, :new_lists))
-  @circles = circles
+  before = copy @lists
+  @dissolve(:new_lists, (_, circle) => {
+    not allowed.allows(circle.codes)
+      or circle.codes.any(code => not before.agrees_on(lists, code) or withdrawn.has(code))
+  })
+
   @withdrawn = withdrawn
   @noes = noes
   @lists = allowed
