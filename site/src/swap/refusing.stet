@@ -40,6 +40,8 @@ pub fn Swap.record_no(edit self, refused: Wish) -> Bool {
   @dissolve(:no(refused.given), (_, circle) => circle.trades(refused))
   @lists.remove_wishes([refused])
   if not @noes.has(No { wish: refused }) { @noes.push(No { wish: refused }) }
+
+  // The circles that are left didn't need that wish.
   prove every _, circle in @circles { @lists.allows(circle.codes) } by {
     outlasts_wishes(circle, old @lists, @lists, [refused])
   }
@@ -47,19 +49,23 @@ pub fn Swap.record_no(edit self, refused: Wish) -> Bool {
   true
 }
 
+// Taking wishes out of the lists rules out just the circles that trade on one of them.
 proof fn outlasts_wishes(circle: Circle, before: Lists, after: Lists, refused: [Wish]) {
-  require before.allows(circle.codes) and lacks_just(after, before, refused)
-  require every wish in refused { not circle.trades(wish) }
-  claim after.allows(circle.codes)
+  require lacks_just(after, before, refused)
+  claim after.allows(circle.codes) == (before.allows(circle.codes) and avoids(circle, refused))
+}
+
+spec fn avoids(circle: Circle, refused: [Wish]) -> Bool {
+  every wish in refused { not circle.trades(wish) }
 }
 
 // Returns what the noes would refuse in these lists, whether or not anyone lists it there.
-fn Swap.refused_in(self, lists: Lists) -> Set<Wish> {
+fn Swap.refused_in(self, lists: Lists) -> List<Wish> {
   claim every wish: Wish {
     result.has(wish) == any no in @noes { is_about(no, wish, @lists, lists) }
   }
 
-  Set.of(@noes.flat_map(no => no.wishes_in(@lists, lists)))
+  Set.of(@noes.flat_map(no => no.wishes_in(@lists, lists))).keys()
 }
 
 // Returns the wishes that would be left out of these lists.
@@ -70,7 +76,11 @@ pub fn Swap.left_out_of(self, lists: Lists) -> List<Wish> {
         and any no in @noes { is_about(no, wish, @lists, lists) })
   }
 
-  @refused_in(lists).keys().filter(wish => lists.would_trade(wish.given, wish.received))
+  listed_in(lists, @refused_in(lists))
+}
+
+fn listed_in(lists: Lists, wishes: [Wish]) -> List<Wish> {
+  wishes.filter(wish => lists.would_trade(wish.given, wish.received))
 }
 
 // Lets one wish count again, once these lists are used.

@@ -2,119 +2,134 @@
 part of swap
 
 pub fn Swap.replace_lists(edit self, lists: Lists) {
+  // These give the rules exactly.
   claim lacks_just(@lists, lists, (old self).left_out_of(lists))
   claim if (old self).left_out_of(lists).is_empty() { identical(@lists, lists) }
+  claim carries_withdrawals(old self, self, lists)
+  claim carries_noes(old self, self, lists)
+  claim keeps_unchanged_circles(old self, self, lists)
   claim gives_reason(old self, self, :new_lists)
 
-  // A no goes on for as long as the lists have both of its garments, and nothing else is refused.
-  claim every wish: Wish {
-    @noes.has(No { wish }) == any no in old @noes { is_about(no, wish, old @lists, lists) }
-  }
+  // These are second opinions, which say what harm mustn't come of those rules.
+  claim frees_no_withdrawn_garment(old self, self, lists)
+  claim frees_no_refused_trade(old self, self, lists)
+  claim withdraws_no_bystander(old self, self, lists)
+  claim refuses_for_no_bystander(old self, self, lists)
+  claim leaves_no_refused_trade_in_a_circle(old self, self, lists)
 
-  claim every no in @noes { no.freed.is_empty() }
-
-  // No circle has a trade that was refused, whatever its garments' codes are now.
-  claim every no in old @noes {
-    every wish: Wish {
-      if is_about(no, wish, old @lists, lists) {
-        every _, circle in @circles { not circle.trades(wish) }
-      }
-    }
-  }
-
-  // Members agree to particular garments, so a circle doesn't outlast a change to what a code
-  // means. Nor does it outlast a withdrawal or a no that has spread to it. Every other circle
-  // stays.
-  claim every number, circle in old @circles {
-    is_kept = lists.allows(circle.codes)
-      and (every code in circle.codes {
-        is_alike(code, old @lists, code, lists) and not @withdrawn.has(code)
-      })
-      and avoids(circle, @noes)
-    @circles.get(number) == if is_kept { some(circle) } else { none }
-  }
-
-  claim every code: Text {
-    @withdrawn.has(code)
-      == any earlier in old @withdrawn { passes_to(earlier, old @lists, code, lists) }
-  }
-
-  // Whichever garments may be the ones that were withdrawn or refused, they still are.
-  claim every code in old @withdrawn {
-    every other: Text {
-      if may_be(code, old @lists, other, lists) { @withdrawn.has(other) }
-    }
-  }
-
-  claim every no in old @noes {
-    every wish: Wish {
-      if may_be(no.wish.given, old @lists, wish.given, lists)
-          and may_be(no.wish.received, old @lists, wish.received, lists) {
-        @noes.has(No { wish }) or no.is_taken_back(wish, lists)
-      }
-    }
-  }
-
-  // Neither passes to a garment that was listed already, unless it has the same owner and
-  // description.
-  claim every code in @withdrawn {
-    any earlier in old @withdrawn { is_alike_or_new(earlier, old @lists, code, lists) }
-  }
-
-  claim every no in @noes {
-    any earlier in old @noes {
-      is_alike_or_new(earlier.wish.given, old @lists, no.wish.given, lists)
-        and is_alike_or_new(earlier.wish.received, old @lists, no.wish.received, lists)
-    }
-  }
-
-  claim every number, _ in @circles { (old @circles).has(number) }
-
+  earlier = copy @lists
   withdrawn = Set.of(@withdrawn_in(lists))
-  refused = @refused_in(lists).keys()
-  noes = refused.map(wish => No { wish })
-  left_out = @left_out_of(lists)
-  var allowed = copy lists
-  allowed.remove_wishes(left_out)
+  refused = @refused_in(lists)
+  allowed = without_refused(lists, refused)
 
-  prove every wish in left_out { refused.has(wish) }
-  prove every wish in refused { noes.has(No { wish }) }
-  prove every wish in left_out { noes.has(No { wish }) }
-  prove every no in noes {
-    if lists.would_trade(no.wish.given, no.wish.received) { left_out.has(no.wish) }
-  }
-
+  // The code asks only whether `allowed` allows a circle, where the rule speaks of the noes.
   prove every _, circle in @circles {
-    allowed.allows(circle.codes) == (lists.allows(circle.codes) and avoids(circle, noes))
+    allowed.allows(circle.codes) == (lists.allows(circle.codes) and avoids(circle, refused))
   } by {
-    outlasts_noes(circle, lists, allowed, noes, left_out)
+    outlasts_wishes(circle, lists, allowed, refused)
   }
 
-  before = copy @lists
   @dissolve(:new_lists, (_, circle) => {
     not allowed.allows(circle.codes)
-      or circle.codes.any(code => not before.agrees_on(lists, code) or withdrawn.has(code))
+      or circle.codes.any(code => not earlier.agrees_on(lists, code) or withdrawn.has(code))
   })
 
   @withdrawn = withdrawn
-  @noes = noes
+  @noes = refused.map(wish => No { wish })
   @lists = allowed
 }
 
-spec fn avoids(circle: Circle, noes: [No]) -> Bool {
-  every no in noes { not circle.trades(no.wish) }
+// A garment's line stays as it was typed, unless it lists one of these wishes.
+fn without_refused(lists: Lists, refused: [Wish]) -> Lists {
+  claim lacks_just(result, lists, refused)
+  claim identical(result, lists)
+    or any wish in refused { lists.would_trade(wish.given, wish.received) }
+
+  var allowed = copy lists
+  allowed.remove_wishes(listed_in(lists, refused))
+  allowed
 }
 
-proof fn outlasts_noes(circle: Circle, before: Lists, after: Lists, noes: [No], left_out: [Wish]) {
-  require lacks_just(after, before, left_out)
-  require every wish in left_out { noes.has(No { wish }) }
-  require every no in noes {
-    if before.would_trade(no.wish.given, no.wish.received) { left_out.has(no.wish) }
+// The exact rules come first.
+
+spec fn carries_withdrawals(before: Swap, after: Swap, lists: Lists) -> Bool {
+  every code: Text {
+    after.withdrawn.has(code)
+      == any earlier in before.withdrawn { passes_to(earlier, before.lists, code, lists) }
   }
+}
 
-  claim after.allows(circle.codes) == (before.allows(circle.codes) and avoids(circle, noes))
+// A no goes on for as long as the lists have both of its garments, and nothing else is refused.
+spec fn carries_noes(before: Swap, after: Swap, lists: Lists) -> Bool {
+  (every no in after.noes { no.freed.is_empty() }) and every wish: Wish {
+    after.noes.has(No { wish }) == any no in before.noes { is_about(no, wish, before.lists, lists) }
+  }
+}
 
-  if before.allows(circle.codes) and avoids(circle, noes) {
-    outlasts_wishes(circle, before, after, left_out)
+// Members agree to particular garments, so a circle doesn't outlast a change to what a code means.
+// Nor does it outlast a withdrawal or a no that has spread to it. Every other circle stays, and
+// none is added.
+spec fn keeps_unchanged_circles(before: Swap, after: Swap, lists: Lists) -> Bool {
+  (every number, _ in after.circles { before.circles.has(number) })
+    and every number, circle in before.circles {
+      is_kept = lists.allows(circle.codes)
+        and (every code in circle.codes {
+          is_alike(code, before.lists, code, lists) and not after.withdrawn.has(code)
+        })
+        and every no in after.noes { not circle.trades(no.wish) }
+      after.circles.get(number) == if is_kept { some(circle) } else { none }
+    }
+}
+
+// The rest are the second opinions.
+
+// Whichever garments may be the ones that were withdrawn, they still are.
+spec fn frees_no_withdrawn_garment(before: Swap, after: Swap, lists: Lists) -> Bool {
+  every code in before.withdrawn {
+    every other: Text {
+      if may_be(code, before.lists, other, lists) { after.withdrawn.has(other) }
+    }
+  }
+}
+
+// Whichever trades may be the ones that were refused, they still are, unless that's been taken
+// back.
+spec fn frees_no_refused_trade(before: Swap, after: Swap, lists: Lists) -> Bool {
+  every no in before.noes {
+    every wish: Wish {
+      if may_be(no.wish.given, before.lists, wish.given, lists)
+          and may_be(no.wish.received, before.lists, wish.received, lists) {
+        after.noes.has(No { wish }) or no.is_taken_back(wish, lists)
+      }
+    }
+  }
+}
+
+// A withdrawal passes to no garment that was listed already, unless it has the same owner and
+// description.
+spec fn withdraws_no_bystander(before: Swap, after: Swap, lists: Lists) -> Bool {
+  every code in after.withdrawn {
+    any earlier in before.withdrawn { is_alike_or_new(earlier, before.lists, code, lists) }
+  }
+}
+
+// Nor does a no.
+spec fn refuses_for_no_bystander(before: Swap, after: Swap, lists: Lists) -> Bool {
+  every no in after.noes {
+    any earlier in before.noes {
+      is_alike_or_new(earlier.wish.given, before.lists, no.wish.given, lists)
+        and is_alike_or_new(earlier.wish.received, before.lists, no.wish.received, lists)
+    }
+  }
+}
+
+// No circle has a trade that was refused, whatever its garments' codes are now.
+spec fn leaves_no_refused_trade_in_a_circle(before: Swap, after: Swap, lists: Lists) -> Bool {
+  every no in before.noes {
+    every wish: Wish {
+      if is_about(no, wish, before.lists, lists) {
+        every _, circle in after.circles { not circle.trades(wish) }
+      }
+    }
   }
 }
