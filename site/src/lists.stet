@@ -126,11 +126,3 @@ pub fn wish_lost_between(before: Lists, after: Lists) -> Wish? {
 
   none
 }
-
-// Whether a code still means the same garment, from the same member, in another version of the
-// lists.
-pub fn Lists.agrees_on(self, other: Lists, code: Str) -> Bool {
-  ours = @garments.get(code) else return false
-  theirs = other.garments.get(code) else return false
-  ours.owner == theirs.owner and ours.title == theirs.title
-}

@@ -1,80 +1,67 @@
 // Which garments in new lists are those of the earlier ones, when their codes may have changed.
+//
+// Garments are alike if they have the same owner and description. A garment is found in other lists
+// by being alike, and only its code can tell it from others that are alike too.
 import ./lists { Garment, Lists }
+
+fn are_alike(garment: Garment, other: Garment) -> Bool {
+  garment.owner == other.owner and garment.title == other.title
+}
+
+// Whether a code still means the same garment.
+pub fn keeps_its_garment(code: Str, before: Lists, after: Lists) -> Bool {
+  was = before.garments.get(code) else return false
+  now = after.garments.get(code) else return false
+  are_alike(was, now)
+}
 
 // Returns the codes in `after` that a withdrawal or a no about `code` in `before` applies to.
 pub fn follow(code: Str, before: Lists, after: Lists) -> List<Text> {
   claim every other: Text { result.has(other) == passes_to(code, before, other, after) }
 
   codes = counterparts(code, before, after)
-  is_corrected =
-    codes.is_empty() and after.garments.has(code) and counterparts(code, after, before).is_empty()
-  if is_corrected { [code] } else { codes }
+
+  // If the garment has gone and a new one has its code, it's taken to be the same one, corrected.
+  if codes.is_empty() and is_new(code, before, after) { [code] } else { codes }
+}
+
+// Whether `after` has a garment under this code that can't be any that was in `before`. That's a
+// question about where it came from, so this looks for counterparts from the later lists back.
+fn is_new(code: Str, before: Lists, after: Lists) -> Bool {
+  after.garments.has(code) and counterparts(code, after, before).is_empty()
 }
 
 // Returns the codes in `other_lists` that may belong to the garment that has `code` in `lists`.
+// Either lists may be the earlier.
 fn counterparts(code: Str, lists: Lists, other_lists: Lists) -> List<Text> {
   claim every other: Text { result.has(other) == may_be(code, lists, other, other_lists) }
 
-  garment = lists.garments.get(code) else return []
-  (ours, theirs) = (codes_like(garment, lists), codes_like(garment, other_lists))
+  (ours, theirs) = (codes_like(code, lists, lists), codes_like(code, lists, other_lists))
   if are_reshuffled(ours, theirs) { theirs } else { theirs.filter(other => other == code) }
 }
 
-// Whether the garment may be missing from `after`, though there are others that can't be told from
-// it.
-pub fn may_have_gone(code: Str, before: Lists, after: Lists) -> Bool {
-  garment = before.garments.get(code) else return false
-  (ours, theirs) = (codes_like(garment, before), codes_like(garment, after))
-  are_reshuffled(ours, theirs) and theirs.size < ours.size
-}
-
-// Singles out one of some alike garments, in lists that may yet be edited or discarded. `twins` has
-// the codes of the others.
-pub data Choice { code: Text, twins: List<Text> }
-
-pub fn Choice.new(code: Str, lists: Lists) -> Choice {
-  require lists.garments.has(code)
+// Returns the codes in `other_lists` of all that are like the garment that has `code` in `lists`.
+pub fn codes_like(code: Str, lists: Lists, other_lists: Lists) -> List<Text> {
   claim every other: Text {
-    if is_alike(code, lists, other, lists) { result.is_of(other, lists) == (other == code) }
-  }
-
-  Choice { code, twins: twins_of(code, lists) }
-}
-
-// Whether this is still the one that was chosen, among those alike in these lists. None of them is,
-// once they can't be told apart.
-pub fn Choice.is_of(self, code: Str, lists: Lists) -> Bool {
-  if code == @code { return not are_reshuffled(@twins, twins_of(code, lists)) }
-  @twins.is_empty() and twins_of(code, lists).is_empty()
-}
-
-fn twins_of(code: Str, lists: Lists) -> List<Text> {
-  claim every other: Text {
-    result.has(other) == (other != code and is_alike(code, lists, other, lists))
+    result.has(other) == is_alike(code, lists, other, other_lists)
   }
 
   garment = lists.garments.get(code) else return []
-  codes_like(garment, lists).filter(other => other != code)
-}
-
-fn codes_like(garment: Garment, lists: Lists) -> List<Text> {
-  claim every code: Text {
-    result.has(code)
-      == (lists.garments.get(code) is some(other)
-        and (other.owner, other.title) == (garment.owner, garment.title))
-  }
-
   var codes = List<Text>()
-  for code, other in lists.garments {
-    if other.owner == garment.owner and other.title == garment.title { codes.push(code) }
+  for other, candidate in other_lists.garments {
+    if are_alike(garment, candidate) { codes.push(other) }
   }
 
   codes
 }
 
-fn are_reshuffled(codes: [Text], others: [Text]) -> Bool {
+// Whether some alike garments have both lost a code and gained one, so that their codes no longer
+// say which is which.
+pub fn are_reshuffled(codes: [Text], others: [Text]) -> Bool {
   codes.any(code => not others.has(code)) and others.any(other => not codes.has(other))
 }
+
+// The rest is for the claims. It shares nothing with the code above, so that it can check it.
 
 // Whether a withdrawal or a no about `from` in `before` is about `to` in `after`. It goes with its
 // garment, and stays with the code only if that garment has gone and the code's garment is new.

@@ -6,7 +6,7 @@ import ./circle { Circle }
 import ./dissolved { Dissolved, Reason, dissolved_between, is_loss }
 import ./lists { Lists, Wish, gains_just, lacks_just }
 import ./noes { No, is_about }
-import ./recoding { follow, is_alike, is_alike_or_new, may_be, passes_to }
+import ./recoding { follow, is_alike, is_alike_or_new, keeps_its_garment, may_be, passes_to }
 
 part swap/proposing, swap/agreeing, swap/hinting
 part swap/withdrawing, swap/refusing, swap/replacing_lists

@@ -102,5 +102,5 @@ pub fn Swap.take_back_no(edit self, wish: Wish, lists: Lists) {
         == any no in old @noes { is_about(no, other, @lists, lists) }
   }
 
-  @noes = @noes.filter_map(no => no.without(wish, @lists, lists))
+  @noes = @noes.filter_map(no => no.after_taking_back(wish, @lists, lists))
 }

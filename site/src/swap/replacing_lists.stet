@@ -31,7 +31,9 @@ pub fn Swap.replace_lists(edit self, lists: Lists) {
 
   @dissolve(:new_lists, (_, circle) => {
     not allowed.allows(circle.codes)
-      or circle.codes.any(code => not earlier.agrees_on(lists, code) or withdrawn.has(code))
+      or circle.codes.any(
+        code => not keeps_its_garment(code, earlier, lists) or withdrawn.has(code)
+      )
   })
 
   @withdrawn = withdrawn
@@ -61,7 +63,7 @@ spec fn carries_withdrawals(before: Swap, after: Swap, lists: Lists) -> Bool {
 
 // A no goes on for as long as the lists have both of its garments, and nothing else is refused.
 spec fn carries_noes(before: Swap, after: Swap, lists: Lists) -> Bool {
-  (every no in after.noes { no.freed.is_empty() }) and every wish: Wish {
+  (every no in after.noes { no.taken_back_in_edits.is_empty() }) and every wish: Wish {
     after.noes.has(No { wish }) == any no in before.noes { is_about(no, wish, before.lists, lists) }
   }
 }
