@@ -10,6 +10,7 @@ import ./reading { read_lists }
 data Edits { text: Text? = none }
 Edits is Json
 
+// Browsers have the edits under this key, so it can't be renamed.
 live store = storage.slot("draft", Edits {})
 
 pub live text = @store.value.text else desk.swap.lists.text

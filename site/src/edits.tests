@@ -44,8 +44,8 @@ test "a no comes with a reminder if the edits have a line that can't be read" {
   expect tab.is_visible(reminder) == not ending.is_empty()
 }
 
-// Undo takes back the search that follows a no, if it changed anything, and then the no.
-fn undo_the_no(tab: BrowserTab) {
+// Undo takes back the search, if that changed anything, and then the change that it followed.
+fn undo_until_paired(tab: BrowserTab) {
   while not loops(tab).has("P2 Q2") { tab.click("Undo") }
 }
 
@@ -59,7 +59,7 @@ test "edits don't bring back a trade whose no was undone and redone" {
   set_time_limit(120s)
   tab = open_swap(two_pairs)
   record_no(tab, "Quinn", number: 2)
-  undo_the_no(tab)
+  undo_until_paired(tab)
   add_rae(tab)
   tab.click("Redo")
   tab.click("Lists")
@@ -77,7 +77,7 @@ test "whenever edits are begun, they keep up with a no, or the page says that th
     if index == edited_before { add_rae(tab) }
     match step {
       "No" => record_no(tab, "Quinn", number: 2)
-      "Undo" => undo_the_no(tab)
+      "Undo" => undo_until_paired(tab)
       else => tab.click("Redo")
     }
   }
@@ -97,7 +97,7 @@ test "new lists that only lose one wish are undone and redone as a no is" {
   paste_again(tab, shorter)
   find_loops(tab)
   add_rae(tab)
-  undo_the_no(tab)
+  undo_until_paired(tab)
   expect tab.is_visible(reminder)
   paste_again(tab, "{two_pairs}\nMember: Rae")
   tab.click("Redo")

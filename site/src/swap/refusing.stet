@@ -5,9 +5,7 @@ part of swap
 // Returns false if that trade is in a locked circle.
 pub fn Swap.record_no(edit self, refused: Wish) -> Bool {
   claim result == not any _, circle in old @circles { circle.is_locked and circle.trades(refused) }
-
   claim if not result { identical(self, old self) }
-
   claim if result { lacks_just(@lists, old @lists, [refused]) }
   claim if result {
     every no: No {
@@ -29,7 +27,7 @@ pub fn Swap.record_no(edit self, refused: Wish) -> Bool {
 
   claim every number, _ in @circles { (old @circles).has(number) }
 
-  // These don't rest on `trades`: other garments' circles neither refuse a no nor suffer by it.
+  // These don't rest on `trades`: other garments' circles neither block a no nor suffer by it.
   claim result or any _, circle in @circles { circle.is_locked and circle.codes.has(refused.given) }
   claim every number, circle in old @circles {
     if not circle.codes.has(refused.given) { @circles.get(number) == circle }

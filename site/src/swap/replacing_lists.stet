@@ -31,9 +31,8 @@ pub fn Swap.replace_lists(edit self, lists: Lists) {
 
   @dissolve(:new_lists, (_, circle) => {
     not allowed.allows(circle.codes)
-      or circle.codes.any(
-        code => not keeps_its_garment(code, earlier, lists) or withdrawn.has(code)
-      )
+      or circle.codes.any(code => withdrawn.has(code))
+      or circle.codes.any(code => not keeps_its_garment(code, earlier, lists))
   })
 
   @withdrawn = withdrawn
