@@ -66,11 +66,12 @@ pub fn No.after_taking_back(self, wish: Wish, before: Lists, after: Lists) -> No
     received: GarmentInEdits(wish.received, after),
   }
 
-  // The trades that a no is about differ only by twins, so `trade` picks out just this one.
+  // Of all the trades that the no is about, `trade` picks out just this one.
   prove every other: Wish {
     if is_about(self, other, before, after) { trade.is_now(other, after) == (other == wish) }
   } by {
     if is_about(self, other, before, after) {
+      // They differ only by twins, which a GarmentInEdits tells apart.
       passes_only_to_alike(@wish.given, before, wish.given, other.given, after)
       passes_only_to_alike(@wish.received, before, wish.received, other.received, after)
     }
